@@ -1,0 +1,16 @@
+# Notes
+
+## Open questions
+- **What is "too few cases to reach a median"?** It's read as "the curve never falls to one half". There's no least number of cases, so a type with one decided case has a median. As always with Kaplan-Meier, a few decisions among the very oldest cases can also take the curve to one half while most younger cases are open. Each curve gives its counts, so that a publisher can ask for more.
+- **How should a withdrawn application count?** SPEC.md doesn't mention them. One counts as pending until the day it's withdrawn, and never as decided. If people give up *because* their cases are slow, the figures still understate the delay.
+- **Calendar days or working days?** Calendar days, since those are what an applicant waits.
+
+## Rules that must always hold
+1. No slow case vanishes: an unfinished application counts as pending at every age that it has reached.
+2. A day spent waiting on the applicant is subtracted once, however many holds cover it, and no other day is subtracted.
+3. The pending and decided counts at each age are exactly those that counting case by case gives.
+4. The share still waiting never rises from one day to the next.
+5. The median is the first day on which the curve is at or below one half. If too few cases have finished for that, there's no median. Rounding never changes the answer.
+6. An open case's remaining wait is judged only by the cases that waited longer than it has, and none is given if they don't support one.
+
+## Other rules

@@ -1,0 +1,4 @@
+// Estimates how long permits take, counting unfinished applications so that slow cases don't vanish
+// from the figures.
+
+pub module
