@@ -2,3 +2,7 @@
 // from the figures.
 
 pub module
+
+import ./src/holds
+
+pub type Hold = holds.Hold

@@ -1,0 +1,39 @@
+fn hold(from: u8, until: u8?) -> Hold {
+  Hold { from: Date.from_day_number(from), until: until.map(day => Date.from_day_number(day)) }
+}
+
+test "a hold covers its first day and not its last" {
+  expect held_days([], 0, 30) == 0
+  expect held_days([hold(5, 9)], 0, 30) == 4
+  expect held_days([hold(5, 5)], 0, 30) == 0
+}
+
+test "overlapping holds are subtracted once" {
+  expect held_days([hold(5, 10), hold(8, 12)], 0, 30) == 7
+  expect held_days([hold(5, 10), hold(5, 10)], 0, 30) == 5
+  expect held_days([hold(5, 10), hold(10, 12)], 0, 30) == 7
+  expect held_days([hold(1, 20), hold(3, 4), hold(6, 9)], 0, 30) == 19
+}
+
+test "holds may be in any order" {
+  expect held_days([hold(20, 25), hold(8, 12), hold(5, 10)], 0, 30) == 12
+}
+
+test "only the days between the start and the end count" {
+  expect held_days([hold(0, 12), hold(18, 99)], 10, 20) == 4
+  expect held_days([hold(0, 5), hold(25, none)], 10, 20) == 0
+  expect held_days([hold(15, none), hold(16, 18)], 10, 20) == 5
+}
+
+type Day = u8 where it < 40
+
+test "held days match days crossed off a calendar" (spans: [(Day, Day?)], a: Day, b: Day) {
+  var calendar = [false; 40]
+  for (from, until) in spans {
+    for day in Int(from)..Int(until else 39) { calendar[day] = true }
+  }
+
+  (start, end) = (Int(min(a, b)), Int(max(a, b)))
+  holds = spans.map(((from, until)) => hold(from, until.map(day => u8(day))))
+  expect held_days(holds, start, end) == calendar[start..end].count(is_crossed => is_crossed)
+}
