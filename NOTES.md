@@ -14,3 +14,5 @@
 6. An open case's remaining wait is judged only by the cases that waited longer than it has, and none is given if they don't support one.
 
 ## Other rules
+- Only the part of a hold between the filing and the close (or the report's date) is subtracted. A hold that lies outside them isn't an error.
+- A history whose dates run backward is refused even if those dates are after the report's.

@@ -3,6 +3,13 @@
 
 pub module
 
+import ./src/history
 import ./src/holds
+import ./src/wait
 
+pub type Application = history.Application
+pub type Outcome = history.Outcome
 pub type Hold = holds.Hold
+pub type Problem = history.Problem
+pub type Age = wait.Age
+pub type Wait = wait.Wait
