@@ -5,6 +5,7 @@ pub module
 
 import ./src/history
 import ./src/holds
+import ./src/tally
 import ./src/wait
 
 pub type Application = history.Application
@@ -13,3 +14,4 @@ pub type Hold = holds.Hold
 pub type Problem = history.Problem
 pub type Age = wait.Age
 pub type Wait = wait.Wait
+pub type Tally = tally.Tally

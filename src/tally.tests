@@ -1,0 +1,43 @@
+// The plain version takes each case through each day of its wait.
+fn plain_tally(cases: [(Int, Bool)]) -> Tally {
+  var pending = List<Int>(), decided = List<Int>()
+  for (age, is_decided) in cases {
+    pending.grow_to(age + 1, 0)
+    decided.grow_to(age + 1, 0)
+    for day in 0..=age { pending[day] += 1 }
+    if is_decided { decided[age] += 1 }
+  }
+
+  Tally { pending, decided }
+}
+
+fn tally_of(cases: [(Int, Bool)]) -> Tally {
+  Tally.of(cases.map(((age, is_decided)) => {
+    if is_decided { Wait.decided(age) } else { Wait.unfinished(age) }
+  }))
+}
+
+test "a case is pending at every age that it reached" {
+  tally = Tally.of([Wait.decided(1), Wait.unfinished(4), Wait.decided(3), Wait.unfinished(1)])
+  expect tally.pending == [4, 4, 2, 2, 1]
+  expect tally.decided == [0, 1, 0, 1, 0]
+}
+
+test "no cases give no ages" { expect Tally.of([]) == Tally { pending: [], decided: [] } }
+
+test "the counts match the plain version" (drawn: [(u8, Bool)]) {
+  cases = drawn.map(((age, is_decided)) => (Int(age), is_decided))
+  expect tally_of(cases) == plain_tally(cases)
+}
+
+test "every pair of ranks in the first three blocks matches the plain version" {
+  cases = [(each(0..12), each(false, true)), (each(0..12), each(false, true))]
+  expect tally_of(cases) == plain_tally(cases)
+}
+
+test "a lane doesn't overflow, however many waits are equal" {
+  count = each(batch_size - 1, batch_size, batch_size + 1, 2 * batch_size + 3)
+  tally = Tally.of(List.filled(count, Wait.decided(1)))
+  expect tally.pending == [count, count]
+  expect tally.decided == [0, count]
+}
