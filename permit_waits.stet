@@ -3,6 +3,7 @@
 
 pub module
 
+import ./src/curve
 import ./src/history
 import ./src/holds
 import ./src/tally
@@ -15,3 +16,4 @@ pub type Problem = history.Problem
 pub type Age = wait.Age
 pub type Wait = wait.Wait
 pub type Tally = tally.Tally
+pub type Curve = curve.Curve

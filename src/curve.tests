@@ -1,0 +1,55 @@
+import ./wait { Wait }
+
+fn curve_of(decided: [Int], unfinished: [Int] = []) -> Curve {
+  waits = decided.map(age => Wait.decided(age)) + unfinished.map(age => Wait.unfinished(age))
+  Curve.of(Tally.of(waits))
+}
+
+// The weeks of remission of the 21 treated patients in Freireich's trial of 1963, which is the
+// usual textbook example of the method.
+fn textbook_curve() -> Curve {
+  curve_of([6, 6, 6, 7, 10, 13, 16, 22, 23], [6, 9, 10, 11, 17, 19, 20, 25, 32, 32, 34, 35])
+}
+
+test "the textbook example has its published curve" {
+  curve = textbook_curve()
+  expect (curve.cases, curve.decided, curve.oldest) == (21, 9, 35)
+  expect [5, 6, 7, 9, 10, 13, 16, 22, 23, 35].map(
+    day => (curve.share_waiting(day) else -1.0).to_fixed(3)
+  ) == ["1.000", "0.857", "0.807", "0.807", "0.753", "0.690", "0.627", "0.538", "0.448", "0.448"]
+}
+
+test "an unfinished case holds the curve up" {
+  expect curve_of([2], [9, 9, 9]).share_waiting(2) == 0.75
+  expect curve_of([2], [2, 2, 2]).share_waiting(2) == 0.75
+  expect curve_of([], [9]).share_waiting(9) == 1.0
+}
+
+test "a case can be decided on the day that it's filed" {
+  expect curve_of([0, 3]).share_waiting(-1) == 1.0
+  expect curve_of([0, 3]).share_waiting(0) == 0.5
+}
+
+test "nothing is known beyond the oldest case, unless nobody is left" {
+  expect curve_of([2], [9]).share_waiting(10) is none
+  expect curve_of([9], [9]).share_waiting(10) is none
+  expect curve_of([9], [2]).share_waiting(Int.max_value()) == 0.0
+  expect curve_of([]).share_waiting(0) is none
+}
+
+// Ages are few, so that ties are common.
+type FewDays = Int where 0 <= it < 12
+
+test "the curve is the product of each day's share left undecided" (
+  decided: [FewDays],
+  unfinished: [FewDays],
+) {
+  curve = curve_of(decided.map(age => Int(age)), unfinished.map(age => Int(age)))
+  var product = 1.0
+  for day in 0..12 {
+    pending = decided.count(age => age >= day) + unfinished.count(age => age >= day)
+    if pending == 0 { break }
+    product *= 1.0 - F64(decided.count(age => age == day)) / F64(pending)
+    expect curve.share_waiting(day) is some(share) and (share - product).abs() < 1e-14
+  }
+}
