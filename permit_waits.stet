@@ -6,6 +6,7 @@ pub module
 import ./src/curve
 import ./src/history
 import ./src/holds
+import ./src/steps
 import ./src/tally
 import ./src/wait
 
@@ -17,3 +18,4 @@ pub type Age = wait.Age
 pub type Wait = wait.Wait
 pub type Tally = tally.Tally
 pub type Curve = curve.Curve
+pub type Percent = steps.Percent

@@ -1,20 +1,8 @@
 // The Kaplan-Meier curve: the estimated share of cases that are still waiting after each day.
 
+import ./steps { Percent, Step, are_heights_right, decides, first_to_decide, height, scaled, whole }
 import ./tally { Tally }
 import ./wait { Age }
-
-// Shares are whole numbers of parts, so that their rounding is easy to bound.
-const whole = 1_000_000_000_000_000_000
-
-type Parts = Int where 0 <= it <= whole
-
-// An age at which cases were decided. The curve is level between its steps.
-type Step {
-  age: Age,
-  pending: Size,
-  undecided: Size,
-  waiting: Parts,  // The curve's height after this step, rounded down.
-} where undecided < pending
 
 pub type Curve {
   pub readonly cases: Int,
@@ -22,7 +10,7 @@ pub type Curve {
   pub readonly oldest: Age?,  // This is none if there are no cases.
   steps: List<Step>,
 }
-  claim is_staircase(@steps)
+  claim is_staircase(@steps) and are_heights_right(@steps)
 
 spec fn is_staircase(steps: [Step]) -> Bool {
   every j in 0..steps.size {
@@ -32,11 +20,24 @@ spec fn is_staircase(steps: [Step]) -> Bool {
   }
 }
 
+spec fn has_counts(step: Step, tally: Tally) -> Bool {
+  step.age < tally.pending.size
+    and step.pending == tally.pending[step.age]
+    and step.undecided == step.pending - tally.decided[step.age]
+}
+
 pub fn Curve.of(tally: Tally) -> Curve {
+  // There's a step for each age that has decisions, with that age's counts, and no other.
+  claim result.steps.map(step => Int(step.age))
+    == range_list(0, tally.decided.size).filter(age => tally.decided[age] != 0)
+  claim every step in result.steps { has_counts(step, tally) }
+
   var steps = List<Step>()
   for age, pending in tally.pending {
-    invariant is_staircase(steps)
-    invariant every step in steps { step.age < age }
+    invariant is_staircase(steps) and are_heights_right(steps)
+    invariant every step in steps { step.age < age and has_counts(step, tally) }
+    invariant steps.map(step => Int(step.age))
+      == range_list(0, age).filter(day => tally.decided[day] != 0)
 
     if tally.decided[age] == 0 { continue }
     undecided = pending - tally.decided[age]
@@ -50,21 +51,6 @@ pub fn Curve.of(tally: Tally) -> Curve {
     oldest: if tally.pending.is_empty() { none } else { tally.pending.size - 1 },
     steps,
   }
-}
-
-fn scaled(share: Parts, undecided: Size, pending: Size) -> Parts {
-  require undecided < pending
-
-  claim result <= share
-
-  Int(i128(share) * i128(undecided) / i128(pending))
-}
-
-// The curve's height once it has taken this many steps.
-fn height(steps: [Step], taken: Size) -> Parts {
-  require taken <= steps.size
-
-  if taken == 0 { whole } else { steps[taken - 1].waiting }
 }
 
 fn Curve.steps_taken_by(self, age: Int) -> Size {
@@ -86,10 +72,38 @@ pub fn Curve.share_waiting(self, days: Int) -> F64? {
   F64(height(@steps, @steps_taken_by(days))) / F64(whole)
 }
 
+// The first day by which this percentage of cases are decided, or none if the curve never gets
+// there.
+pub fn Curve.percentile(self, percent: Percent) -> Age? {
+  claim every i, step in @steps {
+    decides(@steps, 0, i + 1, percent) == (result is some(day) and day <= step.age)
+  }
+
+  claim if result is some(day) { @steps.any(step => step.age == day) }
+
+  @steps[try first_to_decide(@steps, 0, percent)].age
+}
+
+// The typical wait: the first day by which half of the cases are decided. Returns none if too few
+// have finished to reach it.
+pub fn Curve.median(self) -> Age? {
+  claim every i, step in @steps {
+    decides(@steps, 0, i + 1, 50) == (result is some(day) and day <= step.age)
+  }
+
+  claim if result is some(day) { @steps.any(step => step.age == day) }
+
+  @percentile(50)
+}
+
 pub proof fn never_rises(curve: Curve, earlier: Int, later: Int) {
   require earlier <= later
 
   claim if curve.share_waiting(later) is some(after) {
     curve.share_waiting(earlier) is some(before) and after <= before
   }
+
+  prove curve.steps_taken_by(earlier) <= curve.steps_taken_by(later)
+  prove height(curve.steps, curve.steps_taken_by(later))
+    <= height(curve.steps, curve.steps_taken_by(earlier))
 }

@@ -53,3 +53,70 @@ test "the curve is the product of each day's share left undecided" (
     expect curve.share_waiting(day) is some(share) and (share - product).abs() < 1e-14
   }
 }
+
+test "the textbook example has its published median" {
+  expect textbook_curve().median() == 23
+  expect textbook_curve().percentile(25) == 13
+  expect textbook_curve().percentile(75) is none
+}
+
+test "there's no median until enough cases have finished" {
+  expect curve_of([]).median() is none
+  expect curve_of([], [5, 6, 7]).median() is none
+  expect curve_of([1, 2], [30, 30, 30]).median() is none
+  expect curve_of([1, 2, 30], [30, 30]).median() == 30
+}
+
+test "a curve that lands exactly on one half has reached its median" {
+  half = each(1..60)
+  ages = List.filled_by(half, i => i + 1)
+  expect curve_of(ages, List.filled(half, 99)).median() == half
+  expect curve_of(ages, List.filled(half + 1, 99)).median() is none
+}
+
+test "a tie is found when cases drop out along the way" {
+  // The curve is 14/15 × 9/12 × 5/7.
+  curve = curve_of([1, 2, 2, 2, 3, 3], [1, 1, 2, 2, 9, 9, 9, 9, 9])
+  expect curve.median() == 3
+  expect curve.percentile(51) is none
+}
+
+// The plain version multiplies out the fractions day by day, for the cases older than `waited`.
+fn plain_percentile(decided: [Int], unfinished: [Int], waited: Int, percent: Int) -> Int? {
+  var numerator: i128 = 1, denominator: i128 = 1
+  for day in waited + 1..12 {
+    pending = decided.count(age => age >= day) + unfinished.count(age => age >= day)
+    if pending == 0 { break }
+    numerator *= i128(pending - decided.count(age => age == day))
+    denominator *= i128(pending)
+    if 100 * numerator <= i128(100 - percent) * denominator { return day }
+  }
+
+  none
+}
+
+test "percentiles match exact fractions" (
+  some_decided: [FewDays],
+  some_unfinished: [FewDays],
+  percent: Percent,
+) {
+  // With 400 cases, twelve days' products still fit in an i128.
+  decided = some_decided.first_items(200).map(age => Int(age))
+  unfinished = some_unfinished.first_items(200).map(age => Int(age))
+  curve = curve_of(decided, unfinished)
+  expect curve.median() == plain_percentile(decided, unfinished, -1, 50)
+  expect curve.percentile(percent) == plain_percentile(decided, unfinished, -1, percent)
+}
+
+test "no median is given that most cases are known to have outlasted" (
+  decided: [FewDays],
+  unfinished: [FewDays],
+) {
+  curve = curve_of(decided.map(age => Int(age)), unfinished.map(age => Int(age)))
+  if curve.median() is some(median) {
+    outlasted = decided.count(age => age > median) + unfinished.count(age => age >= median)
+    expect 2 * outlasted <= decided.size + unfinished.size
+  } else {
+    expect decided.is_empty() or decided.size < unfinished.size
+  }
+}

@@ -1,0 +1,235 @@
+// The steps of a curve, and the question of when they've taken it down by a given share.
+//
+// The true curve is a product of fractions. With an even number of cases it often lands exactly on
+// one half, where any rounding could move the median or lose it. So each step keeps a rounded
+// height, which settles nearly every question at once, and a close call is settled exactly.
+
+import big { Integer }
+import ./wait { Age }
+
+// Heights are whole numbers of parts, so that their rounding is easy to bound.
+pub const whole = 1_000_000_000_000_000_000
+
+pub type Parts = Int where 0 <= it <= whole
+pub type Percent = Int where 1 <= it <= 99
+
+// An age at which cases were decided. The curve is level between its steps.
+pub data Step {
+  age: Age,
+  pending: Size,
+  undecided: Size,
+  waiting: Parts,  // The curve's height after this step, rounded down.
+} where undecided < pending
+
+// The curve's height once it has taken this many steps.
+pub fn height(steps: [Step], taken: Size) -> Parts {
+  require taken <= steps.size
+
+  if taken == 0 { whole } else { steps[taken - 1].waiting }
+}
+
+pub fn scaled(share: Parts, undecided: Size, pending: Size) -> Parts {
+  require undecided < pending
+
+  claim result <= share
+  claim is_rounded_down(result, share, undecided, pending)
+
+  Int(i128(share) * i128(undecided) / i128(pending))
+}
+
+spec fn is_rounded_down(after: Int, before: Int, undecided: Int, pending: Int) -> Bool {
+  after * pending <= before * undecided < (after + 1) * pending
+}
+
+pub spec fn are_heights_right(steps: [Step]) -> Bool {
+  every i, step in steps {
+    is_rounded_down(
+      step.waiting,
+      if i == 0 { whole } else { steps[i - 1].waiting },
+      step.undecided,
+      step.pending,
+    )
+  }
+}
+
+// Of the cases that are waiting before the steps from..to, the share that's waiting after them is
+// undecided_product / pending_product.
+spec fn undecided_product(steps: [Step], from: Int, to: Int) -> Int {
+  claim result >= 0
+
+  if 0 <= from < to <= steps.size {
+    undecided_product(steps, from, to - 1) * steps[to - 1].undecided
+  } else {
+    1
+  }
+}
+
+spec fn pending_product(steps: [Step], from: Int, to: Int) -> Int {
+  claim result >= 1
+
+  if 0 <= from < to <= steps.size {
+    pending_product(steps, from, to - 1) * steps[to - 1].pending
+  } else {
+    1
+  }
+}
+
+// Whether the steps from..to decide at least this percentage of the cases, with no rounding.
+pub spec fn decides(steps: [Step], from: Int, to: Int, percent: Int) -> Bool {
+  100 * undecided_product(steps, from, to) <= (100 - percent) * pending_product(steps, from, to)
+}
+
+// Finds the first step by which this percentage of the cases that came to step `from` are decided.
+pub fn first_to_decide(steps: [Step], from: Size, percent: Percent) -> Size? {
+  proved require from <= steps.size and are_heights_right(steps)
+
+  claim if result is some(found) { from <= found < steps.size }
+  claim every last in from..steps.size {
+    decides(steps, from, last + 1, percent) == (result is some(found) and found <= last)
+  }
+
+  var low = from, high = steps.size
+  while low < high {
+    invariant from <= low <= high <= steps.size
+    invariant every last in from..low { not decides(steps, from, last + 1, percent) }
+    invariant every last in high..steps.size { decides(steps, from, last + 1, percent) }
+    decreases high - low
+
+    middle = low + (high - low) / 2
+    prove every last in from..=middle {
+      if decides(steps, from, last + 1, percent) { decides(steps, from, middle + 1, percent) }
+    } by {
+      stays_decided(steps, from, last + 1, middle + 1, percent)
+    }
+
+    prove every last in middle..steps.size {
+      if decides(steps, from, middle + 1, percent) { decides(steps, from, last + 1, percent) }
+    } by {
+      stays_decided(steps, from, middle + 1, last + 1, percent)
+    }
+
+    if has_decided(steps, from, middle + 1, percent) { high = middle } else { low = middle + 1 }
+  }
+
+  if low < steps.size { low } else { none }
+}
+
+fn has_decided(steps: [Step], from: Size, to: Size, percent: Percent) -> Bool {
+  proved require from <= to <= steps.size and are_heights_right(steps)
+
+  claim result == decides(steps, from, to, percent)
+
+  spec undecided = undecided_product(steps, from, to)
+  spec pending = pending_product(steps, from, to)
+  proof rounding_is_bounded(steps, from, to)
+  proof bounds_settle(
+    undecided,
+    pending,
+    height(steps, from),
+    height(steps, to),
+    to - from,
+    100 - percent,
+  )
+
+  // Each step has rounded away less than one part.
+  goal = i128(100 - percent) * i128(height(steps, from))
+  if 100 * i128(height(steps, to)) > goal { return false }
+  if 100 * i128(height(steps, to) + (to - from)) < goal { return true }
+  has_decided_exactly(steps, from, to, percent)
+}
+
+// Unless unfinished cases drop out between two steps, the cases that the first leaves undecided are
+// those pending at the second, and the two factors cancel. That keeps the numbers short in the
+// usual close call, where none has dropped out.
+fn has_decided_exactly(steps: [Step], from: Size, to: Size, percent: Percent) -> Bool {
+  proved require from <= to <= steps.size
+
+  claim result == decides(steps, from, to, percent)
+
+  var numerator = Integer.from_int(1), denominator = Integer.from_int(1), carried = 1
+  for at in from..to {
+    invariant denominator.value() >= 1
+    invariant numerator.value() * carried * pending_product(steps, from, at)
+      == denominator.value() * undecided_product(steps, from, at)
+
+    if steps[at].pending != carried {
+      numerator = numerator.mul_int(carried)
+      denominator = denominator.mul_int(steps[at].pending)
+    }
+
+    carried = steps[at].undecided
+  }
+
+  proof equal_fractions_compare_alike(
+    numerator.value() * carried,
+    denominator.value(),
+    undecided_product(steps, from, to),
+    pending_product(steps, from, to),
+    100 - percent,
+  )
+  numerator.mul_int(100 * carried).compare(denominator.mul_int(100 - percent)) <= 0
+}
+
+proof fn stays_decided(steps: [Step], from: Int, to: Int, later: Int, percent: Int) {
+  require 0 <= from <= to <= later <= steps.size, percent <= 100
+
+  claim if decides(steps, from, to, percent) { decides(steps, from, later, percent) }
+
+  if to < later { stays_decided(steps, from, to, later - 1, percent) }
+}
+
+proof fn rounding_is_bounded(steps: [Step], from: Size, to: Size) {
+  require from <= to <= steps.size, are_heights_right(steps)
+
+  spec exact = height(steps, from) * undecided_product(steps, from, to)
+  claim height(steps, to) * pending_product(steps, from, to) <= exact
+  claim exact <= (height(steps, to) + to - from) * pending_product(steps, from, to)
+
+  if from < to {
+    step = steps[to - 1]
+    rounding_is_bounded(steps, from, to - 1)
+    error_grows_by_one(
+      height(steps, from) * undecided_product(steps, from, to - 1),
+      pending_product(steps, from, to - 1),
+      height(steps, to - 1),
+      step.waiting,
+      to - 1 - from,
+      step.undecided,
+      step.pending,
+    )
+  }
+}
+
+proof fn error_grows_by_one(
+  top: Int,
+  bottom: Int,
+  before: Int,
+  after: Int,
+  error: Int,
+  undecided: Int,
+  pending: Int,
+) {
+  require bottom >= 1, error >= 0, 0 <= undecided < pending
+  require before * bottom <= top <= (before + error) * bottom
+  require is_rounded_down(after, before, undecided, pending)
+
+  claim after * (bottom * pending) <= top * undecided
+  claim top * undecided <= (after + error + 1) * (bottom * pending)
+
+  prove (before + error) * undecided <= (after + error + 1) * pending
+  prove top * undecided <= (before + error) * undecided * bottom
+}
+
+proof fn bounds_settle(top: Int, bottom: Int, start: Int, end: Int, error: Int, limit: Int) {
+  require bottom >= 1, start >= 0
+  require end * bottom <= start * top <= (end + error) * bottom
+
+  claim if 100 * end > limit * start { 100 * top > limit * bottom }
+  claim if 100 * (end + error) < limit * start { 100 * top <= limit * bottom }
+}
+
+proof fn equal_fractions_compare_alike(a: Int, b: Int, c: Int, d: Int, limit: Int) {
+  require b >= 1, d >= 1, a * d == b * c
+
+  claim (100 * a <= limit * b) == (100 * c <= limit * d)
+}
