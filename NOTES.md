@@ -16,3 +16,5 @@
 ## Other rules
 - Only the part of a hold between the filing and the close (or the report's date) is subtracted. A hold that lies outside them isn't an error.
 - A history whose dates run backward is refused even if those dates are after the report's.
+- Permit types are compared exactly as they're spelled, so "Deck" and "deck" are two types.
+- Applications have no ids, so one that's given twice counts twice.

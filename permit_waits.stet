@@ -1,8 +1,12 @@
 // Estimates how long permits take, counting unfinished applications so that slow cases don't vanish
 // from the figures.
+//
+// Start with `estimate`, or with a Caseload if the applications arrive one at a time. If you
+// already have each case's age, use `Curve.of(Tally.of(waits))`.
 
 pub module
 
+import time { Date }
 import ./src/curve
 import ./src/history
 import ./src/holds
@@ -19,3 +23,70 @@ pub type Wait = wait.Wait
 pub type Tally = tally.Tally
 pub type Curve = curve.Curve
 pub type Percent = steps.Percent
+
+// Says which application was refused, by its position in the list, and why.
+pub data BadHistory { index: Int, problem: Problem }
+
+BadHistory is Shown {
+  fn text(self) -> Text {
+    "the application at index {@index} was refused, since {@problem}"
+  }
+}
+
+// Estimates the waits as they stood at the end of the day `as_of`.
+pub fn estimate(applications: [Application], as_of: Date) -> Report fails BadHistory {
+  var caseload = Caseload.new(as_of)
+  for index, application in applications {
+    caseload.add(application) catch problem { fail BadHistory { index, problem } }
+  }
+
+  caseload.report()
+}
+
+// The waits of each permit type. It keeps four bytes for each application.
+pub type Caseload { as_of: Date, waits: Map<Text, List<Wait>> }
+
+pub fn Caseload.new(as_of: Date) -> Caseload { Caseload { as_of, waits: Map() } }
+
+// Adds an application, whether or not it has finished. One that was filed after the caseload's date
+// didn't exist yet, and is left out.
+pub fn Caseload.add(edit self, application: Application) fails Problem {
+  claim fails == application.runs_backward()
+  claim if fails { identical(self, old self) }
+  claim if succeeds {
+    every permit_type: Text {
+      if permit_type == application.permit_type and application.wait(@as_of) is some(added) {
+        @waits_of(permit_type) == (old self).waits_of(permit_type) + [added]
+      } else {
+        @waits_of(permit_type) == (old self).waits_of(permit_type)
+      }
+    }
+  }
+
+  if application.wait(@as_of) is some(added) {
+    @waits.get_or_insert(application.permit_type, []).push(added)
+  }
+}
+
+spec fn Caseload.waits_of(self, permit_type: Str) -> [Wait] {
+  if @waits.get(permit_type) is some(waits) { waits } else { [] }
+}
+
+// The pending and decided counts behind a permit type's curve, or none if it has no applications.
+pub fn Caseload.tally(self, permit_type: Str) -> Tally? { Tally.of(try @waits.get(permit_type)) }
+
+pub fn Caseload.report(self) -> Report {
+  var curves = Map<Text, Curve>()
+  for permit_type, waits in @waits { curves[permit_type] = Curve.of(Tally.of(waits)) }
+
+  Report { as_of: @as_of, curves }
+}
+
+// A curve for each permit type, in the order in which the types were first seen.
+pub type Report { pub readonly as_of: Date, pub readonly curves: Map<Text, Curve> }
+
+// The median wait for a permit type, in days. Returns none if too few of its cases have finished to
+// reach one, or if it has no cases at all.
+pub fn Report.typical_wait(self, permit_type: Str) -> Age? {
+  (try @curves.get(permit_type)).median()
+}

@@ -1,0 +1,110 @@
+fn day(number: Int) -> Date { Date.from_day_number(20_000 + number) }
+
+fn decided(permit_type: Str, filed: Int, on: Int) -> Application {
+  Application { permit_type, filed: day(filed), outcome: :decided(day(on)) }
+}
+
+fn open(permit_type: Str, filed: Int) -> Application {
+  Application { permit_type, filed: day(filed) }
+}
+
+test "open cases lengthen the typical wait" {
+  finished = [decided("deck", 0, 5), decided("deck", 0, 10), decided("deck", 0, 40)]
+  expect estimate(finished, day(100)).typical_wait("deck") == 10
+
+  var all = copy finished[..]
+  all.extend([open("deck", 0), open("deck", 10)])
+  expect estimate(all, day(100)).typical_wait("deck") == 40
+
+  all.extend([open("deck", 20), open("deck", 30)])
+  expect estimate(all, day(100)).typical_wait("deck") is none
+}
+
+test "each permit type has its own figures" {
+  applications = [decided("sign", 0, 3), open("tower", 0), decided("deck", 0, 20), open("sign", 29)]
+  report = estimate(applications, day(30))
+  expect report.curves.map((name, curve) => "{name} {curve.decided}/{curve.cases}")
+    == ["sign 1/2", "tower 0/1", "deck 1/1"]
+  expect ["sign", "tower", "deck", "Deck"].map(name => report.typical_wait(name))
+    == [3, none, 20, none]
+}
+
+test "a report for an earlier date knows nothing of what came later" {
+  applications = [decided("deck", 0, 50), decided("sign", 40, 41)]
+  report = estimate(applications, day(30))
+  expect report.curves.keys() == ["deck"]
+  expect report.typical_wait("deck") is none
+}
+
+test "no applications give an empty report" { expect estimate([], day(0)).curves.is_empty() }
+
+test "a bad history is named by its position" {
+  expect estimate([open("deck", 0), decided("deck", 9, 8)], day(30)) fails BadHistory {
+    index: 1,
+    problem: :closed_before_filed,
+  }
+}
+
+test "a caseload carries on after it refuses an application" {
+  var caseload = Caseload.new(day(2))
+  expect caseload.add(decided("sign", 1, 0)) fails :closed_before_filed
+  caseload.add(decided("deck", 0, 1))
+  caseload.add(open("deck", 0))
+  expect caseload.tally("sign") is none
+  expect caseload.tally("deck") is some(counts)
+    and counts.pending == [2, 2, 1]
+    and counts.decided == [0, 1, 0]
+}
+
+// A history in small numbers, so that holds overlap and ages tie.
+type FewDays = Int where 0 <= it < 16
+type Ending = open | decided(FewDays) | withdrawn(FewDays)
+type Sketch { is_deck: Bool, filed: FewDays, ending: Ending, holds: List<(FewDays, FewDays?)> }
+
+fn Sketch.application(self) -> Application {
+  Application {
+    permit_type: if @is_deck { "deck" } else { "sign" },
+    filed: day(@filed),
+    outcome: match @ending {
+      :open => :open
+      :decided(after) => :decided(day(@filed + after))
+      :withdrawn(after) => :withdrawn(day(@filed + after))
+    },
+    holds: @holds.map(((from, length)) => Hold {
+      from: day(from),
+      until: length.map(n => day(from + n)),
+    }),
+  }
+}
+
+// The plain version lives through the calendar a day at a time, and counts as it goes.
+fn Sketch.count_plainly(self, as_of: Int, edit pending: [Int], edit decisions: [Int]) {
+  var age = 0
+  for today in @filed..=as_of {
+    if today == @filed { pending[0] += 1 }
+    if @ending is :decided(after) and today == @filed + after { decisions[age] += 1 }
+    if @ending is :decided(after) | :withdrawn(after) and today == @filed + after { return }
+
+    is_held = @holds.any(((from, length)) => from <= today and today < from + (length else 99))
+    if today < as_of and not is_held {
+      age += 1
+      pending[age] += 1
+    }
+  }
+}
+
+test "the counts from whole histories match the plain version" (sketches: [Sketch], back: FewDays) {
+  as_of = 25 - back
+  var caseload = Caseload.new(day(as_of)), pending = [0; 26], decisions = [0; 26]
+  for sketch in sketches {
+    caseload.add(sketch.application())
+    if sketch.is_deck { sketch.count_plainly(as_of, edit pending, edit decisions) }
+  }
+
+  ages = pending.count(count => count > 0)
+  if caseload.tally("deck") is some(counts) {
+    expect counts.pending == pending[..ages] and counts.decided == decisions[..ages]
+  } else {
+    expect ages == 0
+  }
+}
