@@ -18,3 +18,4 @@
 - A history whose dates run backward is refused even if those dates are after the report's.
 - Permit types are compared exactly as they're spelled, so "Deck" and "deck" are two types.
 - Applications have no ids, so one that's given twice counts twice.
+- An open case is taken to have outlasted its present age, so a remaining wait is at least one day, even for a case that's on hold.

@@ -33,6 +33,14 @@ BadHistory is Shown {
   }
 }
 
+// A remaining wait was asked for an application that was closed, or not yet filed, on the report's
+// date.
+pub data NotOpen {}
+
+NotOpen is Shown {
+  fn text(self) -> Text { "the application wasn't open on the report's date" }
+}
+
 // Estimates the waits as they stood at the end of the day `as_of`.
 pub fn estimate(applications: [Application], as_of: Date) -> Report fails BadHistory {
   var caseload = Caseload.new(as_of)
@@ -89,4 +97,14 @@ pub type Report { pub readonly as_of: Date, pub readonly curves: Map<Text, Curve
 // reach one, or if it has no cases at all.
 pub fn Report.typical_wait(self, permit_type: Str) -> Age? {
   (try @curves.get(permit_type)).median()
+}
+
+// The likely further wait of an open application, counted from the report's date: the days within
+// which half of the cases of its type that have waited as long are decided, or another percentage
+// of them. Time on hold comes on top. Returns none if too few such cases have finished to say.
+pub fn Report.remaining_wait(self, application: Application, percent: Percent = 50) -> Int?
+    fails Problem | NotOpen {
+  so_far = application.wait(@as_of) else fail NotOpen {}
+  if not application.is_open_on(@as_of) { fail NotOpen {} }
+  (try @curves.get(application.permit_type)).remaining(so_far.age(), percent)
 }

@@ -56,6 +56,34 @@ test "a caseload carries on after it refuses an application" {
     and counts.decided == [0, 1, 0]
 }
 
+fn deck_report() -> Report {
+  estimate([decided("deck", 0, 5), decided("deck", 0, 30), decided("deck", 0, 80)], day(100))
+}
+
+test "an open case's remaining wait depends on how long the office has had it" {
+  report = deck_report()
+  expect report.remaining_wait(open("deck", 100)) == 30
+  expect report.remaining_wait(open("deck", 60)) == 40
+  expect report.remaining_wait(open("deck", 90), 90) == 70
+
+  on_hold = Application { ..open("deck", 60), holds: [Hold { from: day(70) }] }
+  expect report.remaining_wait(on_hold) == 20
+
+  // It was still open on the report's date.
+  expect report.remaining_wait(decided("deck", 60, 101)) == 40
+}
+
+test "a case unlike any that has finished has no remaining wait" {
+  expect deck_report().remaining_wait(each(open("deck", 0), open("tower", 90))) is none
+}
+
+test "only an open case with a sound history can be asked about" {
+  withdrawn = Application { ..open("deck", 90), outcome: :withdrawn(day(100)) }
+  not_open = each(decided("deck", 90, 100), withdrawn, open("deck", 101))
+  expect deck_report().remaining_wait(not_open) fails NotOpen {}
+  expect deck_report().remaining_wait(decided("deck", 90, 80)) fails Problem.closed_before_filed
+}
+
 // A history in small numbers, so that holds overlap and ages tie.
 type FewDays = Int where 0 <= it < 16
 type Ending = open | decided(FewDays) | withdrawn(FewDays)

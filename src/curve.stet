@@ -96,6 +96,21 @@ pub fn Curve.median(self) -> Age? {
   @percentile(50)
 }
 
+// For a case that's still undecided at this age, the further days within which this percentage of
+// such cases are decided. Returns none if too few of them have finished to say.
+pub fn Curve.remaining(self, age: Age, percent: Percent = 50) -> Int? {
+  spec passed = @steps_taken_by(age)
+
+  claim every i in passed..@steps.size {
+    decides(@steps, passed, i + 1, percent)
+      == (result is some(days) and age + days <= @steps[i].age)
+  }
+
+  claim if result is some(days) { days >= 1 and @steps.any(step => step.age == age + days) }
+
+  @steps[try first_to_decide(@steps, @steps_taken_by(age), percent)].age - age
+}
+
 pub proof fn never_rises(curve: Curve, earlier: Int, later: Int) {
   require earlier <= later
 

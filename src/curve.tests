@@ -120,3 +120,32 @@ test "no median is given that most cases are known to have outlasted" (
     expect decided.is_empty() or decided.size < unfinished.size
   }
 }
+
+test "a case that has outlasted the quick ones is judged by the slow ones" {
+  curve = curve_of([1, 1, 1, 1, 2, 50, 60, 70])
+  expect curve.median() == 1
+  expect curve.remaining(2) == 58
+  expect curve.remaining(2, 90) == 68
+  expect curve.remaining(69) == 1
+}
+
+test "there's no remaining wait unless enough older cases have finished" {
+  expect curve_of([1, 2, 3, 20], [30, 30]).remaining(10) is none
+  expect curve_of([1, 2, 3]).remaining(each(3, 4, 1000)) is none
+  expect curve_of([]).remaining(0) is none
+}
+
+test "remaining waits match exact fractions" (
+  some_decided: [FewDays],
+  some_unfinished: [FewDays],
+  age: FewDays,
+  percent: Percent,
+) {
+  decided = some_decided.first_items(200).map(days => Int(days))
+  unfinished = some_unfinished.first_items(200).map(days => Int(days))
+  curve = curve_of(decided, unfinished)
+  expect curve.remaining(age)
+    == plain_percentile(decided, unfinished, age, 50).map(day => day - age)
+  expect curve.remaining(age, percent)
+    == plain_percentile(decided, unfinished, age, percent).map(day => day - age)
+}

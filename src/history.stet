@@ -53,6 +53,11 @@ pub fn Application.wait(self, as_of: Date) -> Wait? fails Problem {
   if @outcome is :decided(_) and closed == end { Wait.decided(age) } else { Wait.unfinished(age) }
 }
 
+// Whether it had been filed, and neither decided nor withdrawn, by the end of this day.
+pub fn Application.is_open_on(self, day: Date) -> Bool {
+  @filed <= day and not (@closed_on() is some(closed) and closed <= day)
+}
+
 fn Application.closed_on(self) -> Date? {
   match @outcome {
     :open => none
