@@ -1,0 +1,101 @@
+// Reads a permit office's records from two CSV files, and prints the typical wait for each permit
+// type and the outlook for each open case.
+
+import cli
+import csv
+import io
+import permit_waits { Application, Hold, Report }
+import time { Date }
+import unicode
+
+// Estimates permit waiting times, as they stood at the end of DATE.
+data Options { applications: cli.File, holds: cli.File, as_of: Date }
+
+Options is cli.Cli {
+  applications as "APPLICATIONS", holds as "HOLDS", as_of as "DATE"
+}
+
+data ApplicationRow { id: Text, permit_type: Text, filed: Date, decided: Date?, withdrawn: Date? }
+ApplicationRow is csv.Csv
+
+data HoldRow { id: Text, from: Date, until: Date? }
+HoldRow is csv.Csv
+
+data BadRecord { id: Text, reason: Text }
+
+BadRecord is Shown {
+  fn text(self) -> Text { "application {@id}: {@reason}" }
+}
+
+fn main() -> u8 {
+  options = cli.read<Options>("demo") catch e { return cli.report(e) }
+  applications = read_applications(options.applications.path(), options.holds.path())
+
+  var caseload = permit_waits.Caseload.new(options.as_of)
+  for id, application in applications {
+    caseload.add(application) catch problem { fail BadRecord { id, reason: "{problem}" } }
+  }
+
+  report = caseload.report()
+  print_typical_waits(report)
+  print_open_cases(report, applications)
+  0
+}
+
+fn read_applications(applications_file: Path, holds_file: Path) -> Map<Text, Application> {
+  var applications = Map<Text, Application>()
+  for row in csv.decode<ApplicationRow>(io.read_text(applications_file), ',') {
+    if applications.has(row.id) { fail BadRecord { id: row.id, reason: "it's listed twice" } }
+    applications[row.id] = Application {
+      permit_type: row.permit_type,
+      filed: row.filed,
+      outcome: outcome_of(row),
+    }
+  }
+
+  for row in csv.decode<HoldRow>(io.read_text(holds_file), ',') {
+    edit application = applications.get(row.id)
+      else fail BadRecord { id: row.id, reason: "it has a hold, but isn't listed" }
+    application.holds.push(Hold { from: row.from, until: row.until })
+  }
+
+  applications
+}
+
+fn outcome_of(row: ApplicationRow) -> permit_waits.Outcome {
+  match (row.decided, row.withdrawn) {
+    (none, none) => :open
+    (some(date), none) => :decided(date)
+    (none, some(date)) => :withdrawn(date)
+    (some(_), some(_)) => fail BadRecord { id: row.id, reason: "it's both decided and withdrawn" }
+  }
+}
+
+fn print_typical_waits(report: Report) {
+  var rows: List<List<Text>> = [["Permit type", "Cases", "Decided", "Typical wait"]]
+  for permit_type, curve in report.curves {
+    rows.push([permit_type, "{curve.cases}", "{curve.decided}", days_text(curve.median())])
+  }
+
+  Console.print(unicode.format_table(rows, [:left, :right, :right, :right]))
+}
+
+fn print_open_cases(report: Report, applications: Map<Text, Application>) {
+  var rows: List<List<Text>> = [["Open case", "Permit type", "So far", "Likely to go"]]
+  for id, application in applications {
+    if not application.is_open_on(report.as_of) { continue }
+    so_far = application.wait(report.as_of) else panic("an open application has been filed")
+    rows.push([
+      id,
+      application.permit_type,
+      days_text(so_far.age()),
+      days_text(report.remaining_wait(application)),
+    ])
+  }
+
+  Console.print(unicode.format_table(rows, [:left, :left, :right, :right]))
+}
+
+fn days_text(days: Int?) -> Text {
+  if days is some(count) { count.with_noun("day", "days") } else { "too few finished" }
+}
