@@ -1,6 +1,7 @@
 // Turns an application's history into the time that it has waited on the office.
 
 import time { Date }
+import ./days { day_number }
 import ./holds { Hold, count_held, held_days }
 import ./wait { Wait }
 
@@ -41,9 +42,9 @@ pub fn Application.wait(self, as_of: Date) -> Wait? fails Problem {
       and wait.is_decided() == (@outcome is :decided(date) and date.day_number() == last_seen)
   }
 
-  start = @filed.day_number()
-  today = as_of.day_number()
-  closed = @closed_on().map(date => date.day_number())
+  start = day_number(@filed)
+  today = day_number(as_of)
+  closed = @closed_on().map(date => day_number(date))
   if closed is some(day) and day < start { fail :closed_before_filed }
   if @holds.any(ends_before_it_starts) { fail :hold_ends_before_it_starts }
   if start > today { return none }

@@ -1,6 +1,7 @@
 // Counts the days that an application spent waiting on its applicant.
 
 import time { Date, DayNumber }
+import ./days { day_number }
 
 // A time when the office was waiting on the applicant. It covers the day `from` and not the day
 // `until`, which is none while the applicant has yet to answer.
@@ -26,14 +27,14 @@ pub fn held_days(holds: [Hold], start: DayNumber, end: DayNumber) -> Int {
 
   // Most histories are already in order, and so need no copy.
   if is_in_order(holds) { return sweep(holds, start, end) }
-  in_order = holds.sorted_by(hold => hold.from.day_number())
+  in_order = holds.sorted_by(hold => day_number(hold.from))
   prove every day in start..end { is_held(in_order, day) == is_held(holds, day) }
   sweep(in_order, start, end)
 }
 
 fn is_in_order(holds: [Hold]) -> Bool {
   for i in 1..holds.size {
-    if holds[i].from.day_number() < holds[i - 1].from.day_number() { return false }
+    if day_number(holds[i].from) < day_number(holds[i - 1].from) { return false }
   }
 
   true
@@ -56,8 +57,8 @@ fn sweep(holds: [Hold], start: DayNumber, end: DayNumber) -> Int {
       every day in counted_to..end { not holds[i].covers(day) }
     }
 
-    from = max(hold.from.day_number(), counted_to)
-    until = if hold.until is some(date) { min(date.day_number(), end) } else { end }
+    from = max(day_number(hold.from), counted_to)
+    until = if hold.until is some(date) { min(day_number(date), end) } else { end }
     if from < until {
       prove every day in counted_to..from { not is_held(holds, day) }
       prove every day in from..until { hold.covers(day) and is_held(holds, day) }
