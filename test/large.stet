@@ -1,0 +1,68 @@
+// Runs inputs that are too large for the ordinary tests.
+
+import permit_waits { Application, Curve, Hold, Tally, Wait }
+import random
+import time { Date }
+
+const longest_age = 3_652_424
+
+fn check(is_right: Bool, what: Str) {
+  if not is_right { panic("wrong: {what}") }
+}
+
+// Compares a tally with counts that are kept one case at a time.
+fn check_tally(count: Size, ages: Size) {
+  var rng = random.new(1), waits = List<Wait>()
+  var ended = List.filled(ages, 0), decided = List.filled(ages, 0)
+  for _ in 0..count {
+    (age, is_decided) = (rng.below(ages), rng.below(4) > 0)
+    waits.push(if is_decided { Wait.decided(age) } else { Wait.unfinished(age) })
+    ended[age] += 1
+    decided[age] += Int(is_decided)
+  }
+
+  tally = Tally.of(waits)
+  var pending = count
+  for age in 0..ages {
+    if pending == 0 {
+      check(tally.pending.size == age, "where the tally ends")
+      return
+    }
+
+    check(tally.pending[age] == pending, "the pending count at age {age} of {ages}")
+    check(tally.decided[age] == decided[age], "the decided count at age {age} of {ages}")
+    pending -= ended[age]
+  }
+
+  check(tally.pending.size == ages, "where the tally ends")
+}
+
+// A decision on every day that dates allow makes the longest curve, and its median is an exact tie.
+fn check_longest_curve() {
+  var waits = List.filled_by(longest_age, i => Wait.decided(i + 1))
+  check(Curve.of(Tally.of(waits)).median() == longest_age / 2, "the longest curve's median")
+
+  waits.grow_by(longest_age, Wait.unfinished(longest_age))
+  check(Curve.of(Tally.of(waits)).median() == longest_age, "a median on the last day")
+
+  waits.push(Wait.unfinished(longest_age))
+  check(Curve.of(Tally.of(waits)).median() is none, "a median that's one case short")
+}
+
+// Each hold is three days long, and overlaps the next by two. They're given in reverse.
+fn check_many_holds() {
+  holds = List.filled_by(200_000, i => Hold {
+    from: Date.from_day_number(200_000 - i),
+    until: Date.from_day_number(200_003 - i),
+  })
+
+  application = Application { permit_type: "dam", filed: Date.from_day_number(0), holds }
+  check(application.wait(Date.from_day_number(300_000)) == Wait.unfinished(99_998), "many holds")
+}
+
+fn main() {
+  for ages in [1, 30, 3650] { check_tally(2_000_001, ages) }
+  check_tally(1_000_000, longest_age + 1)
+  check_longest_curve()
+  check_many_holds()
+}
