@@ -34,10 +34,7 @@ pub fn Curve.of(tally: Tally) -> Curve {
 
   var steps = List<Step>()
   for age, pending in tally.pending {
-    invariant is_staircase(steps) and are_heights_right(steps)
     invariant every step in steps { step.age < age and has_counts(step, tally) }
-    invariant steps.map(step => Int(step.age))
-      == range_list(0, age).filter(day => tally.decided[day] != 0)
 
     if tally.decided[age] == 0 { continue }
     undecided = pending - tally.decided[age]

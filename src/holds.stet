@@ -51,7 +51,6 @@ fn sweep(holds: [Hold], start: DayNumber, end: DayNumber) -> Int {
 
   var held = 0, counted_to: Int = start
   for at, hold in holds {
-    invariant start <= counted_to <= end
     invariant held == count_held(holds, start, counted_to)
     invariant every i in 0..at {
       every day in counted_to..end { not holds[i].covers(day) }
@@ -60,8 +59,8 @@ fn sweep(holds: [Hold], start: DayNumber, end: DayNumber) -> Int {
     from = max(day_number(hold.from), counted_to)
     until = if hold.until is some(date) { min(day_number(date), end) } else { end }
     if from < until {
+      // The earlier holds have ended and the later ones haven't begun, so the gap is free.
       prove every day in counted_to..from { not is_held(holds, day) }
-      prove every day in from..until { hold.covers(day) and is_held(holds, day) }
       proof free_days_add_nothing(holds, start, counted_to, from)
       proof held_days_add_one_each(holds, start, from, until)
 

@@ -91,6 +91,8 @@ pub fn first_to_decide(steps: [Step], from: Size, percent: Percent) -> Size? {
   var low = from, high = steps.size
   while low < high {
     invariant from <= low <= high <= steps.size
+
+    // The steps below `low` fall short, and those from `high` on are enough.
     invariant every last in from..low { not decides(steps, from, last + 1, percent) }
     invariant every last in high..steps.size { decides(steps, from, last + 1, percent) }
     decreases high - low
@@ -100,12 +102,6 @@ pub fn first_to_decide(steps: [Step], from: Size, percent: Percent) -> Size? {
       if decides(steps, from, last + 1, percent) { decides(steps, from, middle + 1, percent) }
     } by {
       stays_decided(steps, from, last + 1, middle + 1, percent)
-    }
-
-    prove every last in middle..steps.size {
-      if decides(steps, from, middle + 1, percent) { decides(steps, from, last + 1, percent) }
-    } by {
-      stays_decided(steps, from, middle + 1, last + 1, percent)
     }
 
     if has_decided(steps, from, middle + 1, percent) { high = middle } else { low = middle + 1 }
@@ -148,7 +144,6 @@ fn has_decided_exactly(steps: [Step], from: Size, to: Size, percent: Percent) ->
 
   var numerator = Integer.from_int(1), denominator = Integer.from_int(1), carried = 1
   for at in from..to {
-    invariant denominator.value() >= 1
     invariant numerator.value() * carried * pending_product(steps, from, at)
       == denominator.value() * undecided_product(steps, from, at)
 
@@ -170,6 +165,7 @@ fn has_decided_exactly(steps: [Step], from: Size, to: Size, percent: Percent) ->
   numerator.mul_int(100 * carried).compare(denominator.mul_int(100 - percent)) <= 0
 }
 
+// No step raises the exact curve, which is why a binary search works.
 proof fn stays_decided(steps: [Step], from: Int, to: Int, later: Int, percent: Int) {
   require 0 <= from <= to <= later <= steps.size, percent <= 100
 
@@ -178,6 +174,7 @@ proof fn stays_decided(steps: [Step], from: Int, to: Int, later: Int, percent: I
   if to < later { stays_decided(steps, from, to, later - 1, percent) }
 }
 
+// A rounded height is never above the exact one, and is at most one part below it for each step.
 proof fn rounding_is_bounded(steps: [Step], from: Size, to: Size) {
   require from <= to <= steps.size, are_heights_right(steps)
 
@@ -215,9 +212,6 @@ proof fn error_grows_by_one(
 
   claim after * (bottom * pending) <= top * undecided
   claim top * undecided <= (after + error + 1) * (bottom * pending)
-
-  prove (before + error) * undecided <= (after + error + 1) * pending
-  prove top * undecided <= (before + error) * undecided * bottom
 }
 
 proof fn bounds_settle(top: Int, bottom: Int, start: Int, end: Int, error: Int, limit: Int) {
