@@ -1,0 +1,37 @@
+// Times a report on a million applications as of each of 60 month ends, with every type's typical
+// wait and 90th percentile, and every open case's remaining wait. The answers' checksum goes to
+// standard output, so that two builds can be compared, and the times go to standard error.
+
+import permit_waits { Application, Report }
+import ./city
+
+fn mix(edit checksum: Int, days: Int?) { checksum = checksum *% 31 +% (days else -1) }
+
+fn ask(report: Report, applications: [Application], edit checksum: Int) {
+  for permit_type, curve in report.curves {
+    mix(edit checksum, report.typical_wait(permit_type))
+    mix(edit checksum, curve.percentile(90))
+  }
+
+  for application in applications {
+    if application.is_open_on(report.as_of) {
+      mix(edit checksum, report.remaining_wait(application))
+    }
+  }
+}
+
+fn main() {
+  applications = city.applications(1_000_000)
+  var checksum = 0, estimating = 0s, asking = 0s
+  for as_of in city.month_ends(60) {
+    start = Clock.monotonic()
+    report = permit_waits.estimate(applications, as_of)
+    estimated = Clock.monotonic()
+    ask(report, applications, edit checksum)
+    estimating += estimated - start
+    asking += Clock.monotonic() - estimated
+  }
+
+  Console.print("checksum {checksum}")
+  Log.line("{estimating.ms()} ms to estimate, and {asking.ms()} ms to ask")
+}
