@@ -1,3 +1,6 @@
+import sim
+import ./test/plain
+
 fn day(number: Int) -> Date { Date.from_day_number(20_000 + number) }
 
 fn decided(permit_type: Str, filed: Int, on: Int) -> Application {
@@ -135,4 +138,63 @@ test "the counts from whole histories match the plain version" (sketches: [Sketc
   } else {
     expect ages == 0
   }
+}
+
+test "any history has the plain version's wait" (application: Application, as_of: Date) {
+  expect_plain_wait(application, as_of)
+}
+
+fn expect_plain_wait(application: Application, as_of: Date) {
+  expect application.is_open_on(as_of) == plain.is_open_on(application, as_of)
+  expect answer_of(() => application.wait(as_of)) == answer_of(() => plain.wait(application, as_of))
+}
+
+fn answer_of(read_wait: fn() -> Wait? fails Problem) -> (Wait?, Problem?) {
+  found = read_wait() catch problem { return (none, problem) }
+  (found, none)
+}
+
+// Its days run from late in one year to early March, and it has up to 12 holds, which may lie
+// outside its wait.
+fn any_application(permit_type: Str) -> Application {
+  filed = 70 + Sim.below(60)
+  closed = day(filed + Sim.below(40))
+  var holds = List.filled_by(Sim.below(sim.one_of([1, 4, 13])), _ => {
+    from = filed - 5 + Sim.below(50)
+    Hold {
+      from: day(from),
+      until: if Sim.below(12) == 0 { none } else { day(from + Sim.below(9)) },
+    }
+  })
+
+  if Sim.below(2) == 0 { holds.sort_by(hold => hold.from) }
+  outcomes: List<Outcome> = [:open, :decided(closed), :decided(closed), :withdrawn(closed)]
+  Application { permit_type, filed: day(filed), outcome: sim.one_of(outcomes), holds }
+}
+
+test "a likely history has the plain version's wait, or its refusal" (days: u8) {
+  as_of = day(60 + days % 120)
+  var application = any_application("deck")
+  expect_plain_wait(application, as_of)
+
+  backward = Hold { from: day(100), until: day(99) }
+  application.holds.insert(Sim.below(application.holds.size + 1), backward)
+  expect_plain_wait(application, as_of)
+}
+
+// Names of any length, of which many differ in only one letter.
+fn any_name() -> Text {
+  size = sim.one_of([0, 3, 7, 8, 9, 15, 16, 17, 25, 32, 33, 50])
+  before = Sim.below(size + 1)
+  if before == size {
+    "a".repeat(size)
+  } else {
+    "a".repeat(before) + "b" + "a".repeat(size - before - 1)
+  }
+}
+
+test "a report has the plain version's answers" (count: FewDays, days: u8) {
+  names = List.filled_by(1 + Sim.below(8), _ => any_name())
+  applications = List.filled_by(3 * count, _ => any_application(sim.one_of(names)))
+  expect plain.agrees(estimate(applications, day(60 + days % 120)), applications)
 }

@@ -3,6 +3,8 @@
 import permit_waits { Application, Curve, Hold, Tally, Wait }
 import random
 import time { Date }
+import ../bench/city
+import ./plain
 
 const longest_age = 3_652_424
 
@@ -60,9 +62,21 @@ fn check_many_holds() {
   check(application.wait(Date.from_day_number(300_000)) == Wait.unfinished(99_998), "many holds")
 }
 
+// Compares reports on the benchmark's city with the plain version's.
+fn check_city() {
+  applications = city.applications(1_000_000)
+  for as_of in [city.month_ends(60)[0], city.last_day] {
+    check(
+      plain.agrees(permit_waits.estimate(applications, as_of), applications),
+      "the city on {as_of}",
+    )
+  }
+}
+
 fn main() {
   for ages in [1, 30, 3650] { check_tally(2_000_001, ages) }
   check_tally(1_000_000, longest_age + 1)
   check_longest_curve()
   check_many_holds()
+  check_city()
 }
