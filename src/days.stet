@@ -1,20 +1,35 @@
-// Numbers the days. Reading a history is mostly this, and `Date.day_number` takes several times as
-// many instructions, since its divisions allow for negative years.
+// Numbers the days. Reading a history is mostly this, so it's done by two lookups in place of the
+// divisions in `Date.day_number`.
+//
+// Both tables count half days. A leap year has one extra, and so does each month after February, so
+// the two make a leap day only when they come together.
 
 import time { Date, DayNumber }
 
-// The days from March 1 to the first of each month. A year that starts in March has its leap day
-// last.
-const month_starts: [u16; 12] = [306, 337, 0, 31, 61, 92, 122, 153, 184, 214, 245, 275]
+// Later than every date. It stands for the end of a wait or a hold that hasn't ended.
+pub const far_future = 3_000_000
 
-// Counting from March of the year -400 keeps every number positive. This is 1970-01-01's count.
-const epoch = 865_566
+// A date's number, or `far_future`.
+pub type Day = Int where -719_528 <= it <= far_future
+
+// The days from the eve of 0000-01-01 to 1970-01-01.
+const epoch = 719_529
+
+// These ranges are the tables' own, and show that the sum is always a DayNumber.
+type YearStart = i32 where -2 * epoch <= it <= 5_865_062
+type MonthStart = Int where 0 <= it <= 669
+
+const year_starts: [YearStart] = List<YearStart>.filled_by(10_000, year => year_start(year))
+const month_starts: [MonthStart; 12] = [0, 62, 119, 181, 241, 303, 363, 425, 487, 547, 609, 669]
+
+fn year_start(year: Int) -> YearStart {
+  leap_days_before = (year + 3) / 4 - (year + 99) / 100 + (year + 399) / 400
+  is_leap = year % 4 == 0 and (year % 100 != 0 or year % 400 == 0)
+  i32(2 * (365 * year + leap_days_before - epoch) + Int(is_leap))
+}
 
 pub inline fn day_number(date: Date) -> DayNumber {
-  claim result == date.day_number()
+  tested claim result == date.day_number()
 
-  year = u32(date.year + 400 - Int(date.month <= 2))
-  centuries = year / 100
-  year_start = 365 * year + year / 4 - centuries + centuries / 4
-  Int(year_start) + Int(month_starts[date.month - 1]) + date.day - epoch
+  ((Int(year_starts[date.year]) + month_starts[date.month - 1]) >> 1) + date.day
 }

@@ -1,8 +1,8 @@
 // Turns an application's history into the time that it has waited on the office.
 
-import time { Date }
-import ./days { day_number }
-import ./holds { Hold, count_held, held_days }
+import time { Date, DayNumber }
+import ./days { Day, day_number, far_future }
+import ./holds { Hold, count_held, ends_before_it_starts, held_days }
 import ./wait { Wait }
 
 pub type Outcome = open | decided(Date) | withdrawn(Date)
@@ -35,23 +35,36 @@ pub fn Application.wait(self, as_of: Date) -> Wait? fails Problem {
     :decided(date) | :withdrawn(date) => min(date.day_number(), as_of.day_number())
   }
 
-  claim fails == @runs_backward()
-  claim if succeeds { (result is none) == (filed > as_of.day_number()) }
-  claim if succeeds and result is some(wait) {
+  tested claim fails == @runs_backward()
+  tested claim if succeeds { (result is none) == (filed > as_of.day_number()) }
+  tested claim if succeeds and result is some(wait) {
     wait.age() == last_seen - filed - count_held(@holds, filed, last_seen)
       and wait.is_decided() == (@outcome is :decided(date) and date.day_number() == last_seen)
   }
 
-  start = day_number(@filed)
-  today = day_number(as_of)
-  closed = @closed_on().map(date => day_number(date))
-  if closed is some(day) and day < start { fail :closed_before_filed }
-  if @holds.any(ends_before_it_starts) { fail :hold_ends_before_it_starts }
-  if start > today { return none }
+  wait_by(self, day_number(as_of))
+}
 
-  end = min(closed else today, today)
-  age = end - start - held_days(@holds, start, end)
-  if @outcome is :decided(_) and closed == end { Wait.decided(age) } else { Wait.unfinished(age) }
+// The same for a day's number, which a loop over many applications works out once.
+pub inline fn wait_by(application: Application, today: DayNumber) -> Wait? fails Problem {
+  start = day_number(application.filed)
+  closed = closing_day(application.outcome)
+  if closed < start { fail :closed_before_filed }
+  if start > today {
+    if application.holds.any(ends_before_it_starts) { fail :hold_ends_before_it_starts }
+    return none
+  }
+
+  end = min(closed, today)
+  held = held_days(application.holds, start, end) else fail :hold_ends_before_it_starts
+  Wait.of(end - start - held, (application.outcome is :decided(_)) & (closed <= today))
+}
+
+inline fn closing_day(outcome: Outcome) -> Day {
+  match outcome {
+    :open => far_future
+    :decided(date) | :withdrawn(date) => day_number(date)
+  }
 }
 
 // Whether it had been filed, and neither decided nor withdrawn, by the end of this day.
@@ -65,8 +78,6 @@ fn Application.closed_on(self) -> Date? {
     :decided(date) | :withdrawn(date) => date
   }
 }
-
-fn ends_before_it_starts(hold: Hold) -> Bool { hold.until is some(until) and until < hold.from }
 
 pub spec fn Application.runs_backward(self) -> Bool {
   is_closed_early = match @outcome {

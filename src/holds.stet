@@ -1,7 +1,8 @@
 // Counts the days that an application spent waiting on its applicant.
 
+import hint
 import time { Date, DayNumber }
-import ./days { day_number }
+import ./days { Day, day_number, far_future }
 
 // A time when the office was waiting on the applicant. It covers the day `from` and not the day
 // `until`, which is none while the applicant has yet to answer.
@@ -19,68 +20,88 @@ pub spec fn count_held(holds: [Hold], start: Int, end: Int) -> Int {
   range_list(start, end).count(day => is_held(holds, day))
 }
 
+inline fn Hold.days(self) -> (Day, Day) {
+  (day_number(@from), if @until is some(until) { day_number(until) } else { far_future })
+}
+
+pub inline fn ends_before_it_starts(hold: Hold) -> Bool {
+  (from, until) = hold.days()
+  until < from
+}
+
 // Counts the days in start..end that a hold covers. The holds may overlap, and be in any order.
-pub fn held_days(holds: [Hold], start: DayNumber, end: DayNumber) -> Int {
+// Returns none if one of them ends before it starts.
+pub inline fn held_days(holds: [Hold], start: DayNumber, end: DayNumber) -> Int? {
   require start <= end
 
-  claim result == count_held(holds, start, end)
+  tested claim (result is none)
+    == holds.any(hold => hold.until is some(until) and until < hold.from)
+  tested claim if result is some(days) { days == count_held(holds, start, end) }
 
-  // Most histories are already in order, and so need no copy.
-  if is_in_order(holds) { return sweep(holds, start, end) }
-  in_order = holds.sorted_by(hold => day_number(hold.from))
-  prove every day in start..end { is_held(in_order, day) == is_held(holds, day) }
-  sweep(in_order, start, end)
-}
-
-fn is_in_order(holds: [Hold]) -> Bool {
-  for i in 1..holds.size {
-    if day_number(holds[i].from) < day_number(holds[i - 1].from) { return false }
+  // Most histories are already in order, and so are checked and counted in one pass.
+  var sweep = Sweep { counted_to: start }, latest = Int.min_value()
+  for hold in holds {
+    (from, until) = hold.days()
+    if until < from { return none }
+    if from < latest { return held_days_in_any_order(holds, start, end) }
+    latest = from
+    sweep.add(from, until, end)
   }
 
-  true
+  sweep.held
 }
 
-// Each hold adds only the days that lie beyond those already counted.
-fn sweep(holds: [Hold], start: DayNumber, end: DayNumber) -> Int {
-  proved require start <= end
-  proved require every j in 0..holds.size {
-    every i in 0..j { holds[i].from.day_number() <= holds[j].from.day_number() }
-  }
+// Counts held days, given the holds in order of their first days.
+type Sweep { counted_to: Day, held: Int = 0 }
 
-  claim result == count_held(holds, start, end)
+// Each hold adds only the days that lie beyond those already counted, and before `end`.
+inline fn Sweep.add(edit self, from: Day, until: Day, end: DayNumber) {
+  reached = max(min(until, end), @counted_to)
+  @held += max(reached - max(from, @counted_to), 0)
+  @counted_to = reached
+}
 
-  var held = 0, counted_to: Int = start
+const lanes = 8
+
+type Lane = i32 where -719_528 <= it <= far_future
+
+// Sorting a few holds would mostly be mispredicted branches. So each takes a lane of a vector, and
+// finds how far the holds that would sort before it reach. A spare lane has an empty hold.
+simd fn held_days_in_any_order(holds: [Hold], start: DayNumber, end: DayNumber) -> Int? {
+  hint.no_inline()
+  if holds.size > lanes { return held_days_by_sorting(holds, start, end) }
+
+  var froms: [Lane; lanes] = [far_future; lanes], untils: [Lane; lanes] = [far_future; lanes]
   for at, hold in holds {
-    invariant held == count_held(holds, start, counted_to)
-    invariant every i in 0..at {
-      every day in counted_to..end { not holds[i].covers(day) }
-    }
+    (from, until) = hold.days()
+    if until < from { return none }
+    (froms[at], untils[at]) = (i32(from), i32(until))
+  }
 
-    from = max(day_number(hold.from), counted_to)
-    until = if hold.until is some(date) { min(day_number(date), end) } else { end }
-    if from < until {
-      // The earlier holds have ended and the later ones haven't begun, so the gap is free.
-      prove every day in counted_to..from { not is_held(holds, day) }
-      proof free_days_add_nothing(holds, start, counted_to, from)
-      proof held_days_add_one_each(holds, start, from, until)
+  // The lane's number breaks a tie between two holds that start together.
+  var order = [i32(0); lanes]
+  for lane in 0..lanes { order[lane] = froms[lane] * lanes + i32(lane) }
 
-      held += until - from
-      counted_to = until
+  var firsts: [Lane; lanes] = [0; lanes]
+  for lane in 0..lanes { firsts[lane] = max(froms[lane], i32(start)) }
+  for other in 0..lanes {
+    for lane in 0..lanes {
+      reach = if order[other] < order[lane] { untils[other] } else { i32(start) }
+      firsts[lane] = max(firsts[lane], reach)
     }
   }
 
-  proof free_days_add_nothing(holds, start, counted_to, end)
+  var held = i32(0)
+  for lane in 0..lanes { held += max(min(untils[lane], i32(end)) - firsts[lane], 0) }
   held
 }
 
-proof fn free_days_add_nothing(holds: [Hold], start: Int, from: Int, until: Int) {
-  require start <= from <= until, every day in from..until { not is_held(holds, day) }
+fn held_days_by_sorting(holds: [Hold], start: DayNumber, end: DayNumber) -> Int? {
+  if holds.any(ends_before_it_starts) { return none }
 
-  claim count_held(holds, start, until) == count_held(holds, start, from)
-}
+  var spans = holds.map(hold => hold.days()), sweep = Sweep { counted_to: start }
+  spans.sort_by(((from, _)) => from)
+  for (from, until) in spans { sweep.add(from, until, end) }
 
-proof fn held_days_add_one_each(holds: [Hold], start: Int, from: Int, until: Int) {
-  require start <= from <= until, every day in from..until { is_held(holds, day) }
-
-  claim count_held(holds, start, until) == count_held(holds, start, from) + until - from
+  sweep.held
 }

@@ -25,15 +25,38 @@ test "only the days between the start and the end count" {
   expect held_days([hold(15, none), hold(16, 18)], 10, 20) == 5
 }
 
-type Day = u8 where it < 40
+test "a hold that ends before it starts is found wherever it is" {
+  count = each(0, 1, lanes - 1, lanes, lanes + 1)
+  is_in_order = each(true, false)
+  var holds = List.filled_by(count, i => hold(u8(if is_in_order { i } else { 20 - i }), 25))
+  holds.insert(each(0..=count), hold(10, 9))
+  expect held_days(holds, 0, 30) is none
+}
 
-test "held days match days crossed off a calendar" (spans: [(Day, Day?)], a: Day, b: Day) {
+test "holds out of order are counted once, whether or not they fit in a vector" {
+  count = each(2..=lanes + 2)
+  holds = List.filled_by(count, i => hold(u8(20 - i), u8(23 - i)))
+  expect held_days(holds, 0, 30) == count + 2
+  expect held_days(holds + [hold(20, 25)], 0, 30) == count + 4
+}
+
+type EarlyDay = u8 where it < 40
+
+test "held days match days crossed off a calendar" (
+  spans: [(EarlyDay, EarlyDay?)],
+  a: EarlyDay,
+  b: EarlyDay,
+) {
   var calendar = [false; 40]
   for (from, until) in spans {
     for day in Int(from)..Int(until else 39) { calendar[day] = true }
   }
 
   (start, end) = (Int(min(a, b)), Int(max(a, b)))
+  crossed = calendar[start..end].count(is_crossed => is_crossed)
   holds = spans.map(((from, until)) => hold(from, until.map(day => u8(day))))
-  expect held_days(holds, start, end) == calendar[start..end].count(is_crossed => is_crossed)
+  sound = holds.filter(drawn => (drawn.until else drawn.from) >= drawn.from)
+  expect held_days(sound, start, end) == crossed
+  expect held_days(sound.sorted_by(drawn => drawn.from), start, end) == crossed
+  expect (held_days(holds, start, end) is none) == (sound.size < holds.size)
 }

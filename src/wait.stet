@@ -28,6 +28,12 @@ pub fn Wait.unfinished(age: Age) -> Wait {
   Wait { rank: u32(2 * age) }
 }
 
+internal fn Wait.of(age: Age, is_decided: Bool) -> Wait {
+  claim result.age() == age and result.is_decided() == is_decided
+
+  Wait { rank: u32(2 * age + Int(is_decided)) }
+}
+
 pub fn Wait.age(self) -> Age { Int(@rank) / 2 }
 
 pub fn Wait.is_decided(self) -> Bool { @rank % 2 == 1 }

@@ -62,6 +62,16 @@ fn check_many_holds() {
   check(application.wait(Date.from_day_number(300_000)) == Wait.unfinished(99_998), "many holds")
 }
 
+// Every date that there is has to get the library's number.
+fn check_every_day() {
+  first = Date.of(0, 1, 1) else panic("that's a date")
+  application = Application { permit_type: "dam", filed: first }
+  for age in 0..=longest_age {
+    as_of = Date.from_day_number(first.day_number() + age)
+    check(application.wait(as_of) == Wait.unfinished(age), "a day's number")
+  }
+}
+
 // Compares reports on the benchmark's city with the plain version's.
 fn check_city() {
   applications = city.applications(1_000_000)
@@ -78,5 +88,6 @@ fn main() {
   check_tally(1_000_000, longest_age + 1)
   check_longest_curve()
   check_many_holds()
+  check_every_day()
   check_city()
 }
