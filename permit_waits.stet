@@ -6,8 +6,10 @@
 
 pub module
 
+import parallel
 import time { Date }
 import ./src/curve
+import ./src/days
 import ./src/history
 import ./src/holds
 import ./src/steps
@@ -41,14 +43,34 @@ NotOpen is Shown {
   fn text(self) -> Text { "the application wasn't open on the report's date" }
 }
 
-// Estimates the waits as they stood at the end of the day `as_of`.
+// Estimates the waits as they stood at the end of the day `as_of`. A long list is read on several
+// cores.
 pub fn estimate(applications: [Application], as_of: Date) -> Report fails BadHistory {
-  var caseload = Caseload.new(as_of)
-  for index, application in applications {
-    caseload.add(application) catch problem { fail BadHistory { index, problem } }
+  estimate_in_parts(applications, as_of, 32_768)
+}
+
+fn estimate_in_parts(applications: [Application], as_of: Date, part_size: Size) -> Report
+    fails BadHistory {
+  require part_size > 0
+
+  if applications.size <= part_size { return Caseload.of(applications, 0, as_of).report() }
+
+  parts = parallel.filled_by(
+    applications.size.ceil_div(part_size),
+    part => Caseload.of(applications.chunk_up_to(part, part_size), part * part_size, as_of),
+  )
+
+  // Each type's waits are tallied where they lie, and aren't copied into one list.
+  var lists = Map<Str, List<[Wait]>>()
+  for part in parts {
+    for permit_type, waits in part.waits { lists.get_or_insert(permit_type, []).push(waits) }
   }
 
-  caseload.report()
+  var curves = Map<Text, Curve>()
+  built = parallel.filled_by(lists.size, at => Curve.of(tally.of_lists(lists.value_at(at))))
+  for at, curve in take built { curves[lists.key_at(at)] = curve }
+
+  Report { as_of, curves }
 }
 
 // The waits of each permit type. It keeps four bytes for each application.
@@ -56,12 +78,29 @@ pub type Caseload { as_of: Date, waits: Map<Text, List<Wait>> }
 
 pub fn Caseload.new(as_of: Date) -> Caseload { Caseload { as_of, waits: Map() } }
 
+// Reads part of a list, which starts at `first_index` in the whole.
+fn Caseload.of(applications: [Application], first_index: Int, as_of: Date) -> Caseload
+    fails BadHistory {
+  today = days.day_number(as_of)
+  var caseload = Caseload.new(as_of)
+  for at, application in applications {
+    history.prefetch_after(applications, at)
+    found = history.wait_by(application, today) catch problem {
+      fail BadHistory { index: first_index + at, problem }
+    }
+
+    if found is some(added) { caseload.push(application.permit_type, added) }
+  }
+
+  caseload
+}
+
 // Adds an application, whether or not it has finished. One that was filed after the caseload's date
 // didn't exist yet, and is left out.
 pub fn Caseload.add(edit self, application: Application) fails Problem {
-  claim fails == application.runs_backward()
-  claim if fails { identical(self, old self) }
-  claim if succeeds {
+  tested claim fails == application.runs_backward()
+  tested claim if fails { identical(self, old self) }
+  tested claim if succeeds {
     every permit_type: Text {
       if permit_type == application.permit_type and application.wait(@as_of) is some(added) {
         @waits_of(permit_type) == (old self).waits_of(permit_type) + [added]
@@ -71,9 +110,11 @@ pub fn Caseload.add(edit self, application: Application) fails Problem {
     }
   }
 
-  if application.wait(@as_of) is some(added) {
-    @waits.get_or_insert(application.permit_type, []).push(added)
-  }
+  if application.wait(@as_of) is some(added) { @push(application.permit_type, added) }
+}
+
+inline fn Caseload.push(edit self, permit_type: Str, added: Wait) {
+  @waits.get_or_insert(permit_type, []).push(added)
 }
 
 spec fn Caseload.waits_of(self, permit_type: Str) -> [Wait] {

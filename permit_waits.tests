@@ -48,6 +48,23 @@ test "a bad history is named by its position" {
   }
 }
 
+test "the first bad history is the one that's named, whichever part it's in" {
+  var applications = List.filled(9, open("deck", 0))
+  first = each(0..8)
+  applications[first] = Application {
+    ..open("deck", 50),
+    holds: [Hold { from: day(2), until: day(1) }],
+  }
+
+  applications[8] = decided("deck", 9, 8)
+  _ = estimate_in_parts(applications, day(30), each(1..=9)) catch refusal {
+    expect refusal == BadHistory { index: first, problem: :hold_ends_before_it_starts }
+    return
+  }
+
+  panic("it should have been refused")
+}
+
 test "a caseload carries on after it refuses an application" {
   var caseload = Caseload.new(day(2))
   expect caseload.add(decided("sign", 1, 0)) fails :closed_before_filed
@@ -196,5 +213,7 @@ fn any_name() -> Text {
 test "a report has the plain version's answers" (count: FewDays, days: u8) {
   names = List.filled_by(1 + Sim.below(8), _ => any_name())
   applications = List.filled_by(3 * count, _ => any_application(sim.one_of(names)))
-  expect plain.agrees(estimate(applications, day(60 + days % 120)), applications)
+  as_of = day(60 + days % 120)
+  expect plain.agrees(estimate(applications, as_of), applications)
+  expect plain.agrees(estimate_in_parts(applications, as_of, 1 + Sim.below(20)), applications)
 }

@@ -67,6 +67,18 @@ inline fn closing_day(outcome: Outcome) -> Day {
   }
 }
 
+// Starts loading what a loop over the applications will need soon. A record has to arrive before
+// its name and its holds can be found, so it's asked for further ahead.
+pub inline fn prefetch_after(applications: [Application], at: Size) {
+  applications.prefetch(at + 48)
+  if applications.get(at + 16) is some(later) {
+    later.permit_type.bytes.prefetch(0)
+    later.holds.prefetch(0)
+    later.holds.prefetch(2)
+    later.holds.prefetch(later.holds.size - 1)
+  }
+}
+
 // Whether it had been filed, and neither decided nor withdrawn, by the end of this day.
 pub fn Application.is_open_on(self, day: Date) -> Bool {
   @filed <= day and not (@closed_on() is some(closed) and closed <= day)

@@ -47,10 +47,18 @@ pub fn Tally.of(waits: [Wait]) -> Tally {
       and result.decided[age] == waits.count(wait => wait.age() == age and wait.is_decided())
   }
 
-  ages = if waits.is_empty() { 0 } else { Int(highest_rank(waits)) / 2 + 1 }
+  of_lists([waits])
+}
+
+// The tally of several lists' waits together.
+pub fn of_lists(lists: [[Wait]]) -> Tally {
+  var ages = 0
+  for waits in lists {
+    if not waits.is_empty() { ages = max(ages, Int(highest_rank(waits)) / 2 + 1) }
+  }
 
   // There's one threshold more than there are ranks, for the last age's subtraction.
-  at_least = count_at_least(waits, 2 * ages + 1)
+  at_least = count_at_least(lists, 2 * ages + 1)
   Tally {
     pending: List.filled_by(ages, age => at_least[2 * age]),
     decided: List.filled_by(ages, age => at_least[2 * age + 1] - at_least[2 * age + 2]),
@@ -66,14 +74,25 @@ simd fn highest_rank(waits: [Wait]) -> u32 {
 
 // Counts the waits whose rank is at least 0, at least 1 and so on. The result is padded to a whole
 // number of blocks. Every rank has to be less than `thresholds`.
-fn count_at_least(waits: [Wait], thresholds: Size) -> List<Int> {
+fn count_at_least(lists: [[Wait]], thresholds: Size) -> List<Int> {
   var blocks = List.filled(thresholds.ceil_div(lanes), empty_block)
   var at_least = List.filled(blocks.size * lanes, 0)
-  for batch in waits.chunks(batch_size) {
-    count_batch(batch, edit blocks)
-    drain(edit blocks, edit at_least)
+  var room = batch_size
+  for waits in lists {
+    for batch in waits.chunks(batch_size) {
+      if batch.size > room {
+        drain(edit blocks, edit at_least)
+        room = batch_size
+      }
+
+      count_batch(batch, edit blocks)
+
+      // The first bank gets an odd batch's extra wait, so that uses up as much room as a pair.
+      room -= batch.size.round_up(banks)
+    }
   }
 
+  drain(edit blocks, edit at_least)
   at_least
 }
 
@@ -92,13 +111,13 @@ inline fn count_one(wait: Wait, edit blocks: [Block], bank: Int) {
   edit row = blocks[wait.rank / lanes][bank]
   reached = thresholds_reached[wait.rank % lanes]
 
-  // This never wraps, since a batch gives each bank at most 0xffff waits.
+  // This never wraps, since a bank is drained before it has more than 0xffff waits.
   var sum: Row = [0; lanes]
   for lane in 0..lanes { sum[lane] = row[lane] +% reached[lane] }
   row = sum
 }
 
-// Adds a batch's counts to the totals, and empties the blocks for the next batch.
+// Adds the blocks' counts to the totals, and empties the blocks.
 simd fn drain(edit blocks: [Block], edit at_least: [Int]) {
   require at_least.size == blocks.size * lanes
 

@@ -41,3 +41,14 @@ test "a lane doesn't overflow, however many waits are equal" {
   expect tally.pending == [count, count]
   expect tally.decided == [0, count]
 }
+
+test "several lists are tallied as one" (drawn: [List<(u8, Bool)>]) {
+  lists = drawn.map(cases => cases.map(((age, is_decided)) => Wait.of(age, is_decided)))
+  expect of_lists(lists.map(waits => waits[..]))
+    == plain_tally(drawn.flatten().map(((age, is_decided)) => (Int(age), is_decided)))
+}
+
+test "a lane doesn't overflow when many lists each favor the first bank" {
+  waits = List.filled(each(1, 3), Wait.decided(0))
+  expect of_lists(List.filled(70_000, waits[..])).decided == [70_000 * waits.size]
+}
