@@ -6,12 +6,14 @@
 
 pub module
 
+import hint
 import parallel
 import time { Date }
 import ./src/curve
 import ./src/days
 import ./src/history
 import ./src/holds
+import ./src/names { Shortcuts }
 import ./src/steps
 import ./src/tally
 import ./src/wait
@@ -70,13 +72,15 @@ fn estimate_in_parts(applications: [Application], as_of: Date, part_size: Size) 
   built = parallel.filled_by(lists.size, at => Curve.of(tally.of_lists(lists.value_at(at))))
   for at, curve in take built { curves[lists.key_at(at)] = curve }
 
-  Report { as_of, curves }
+  Report.new(as_of, curves)
 }
 
 // The waits of each permit type. It keeps four bytes for each application.
-pub type Caseload { as_of: Date, waits: Map<Text, List<Wait>> }
+pub type Caseload { as_of: Date, waits: Map<Text, List<Wait>>, shortcuts: Shortcuts }
 
-pub fn Caseload.new(as_of: Date) -> Caseload { Caseload { as_of, waits: Map() } }
+pub fn Caseload.new(as_of: Date) -> Caseload {
+  Caseload { as_of, waits: Map(), shortcuts: Shortcuts.new() }
+}
 
 // Reads part of a list, which starts at `first_index` in the whole.
 fn Caseload.of(applications: [Application], first_index: Int, as_of: Date) -> Caseload
@@ -114,7 +118,16 @@ pub fn Caseload.add(edit self, application: Application) fails Problem {
 }
 
 inline fn Caseload.push(edit self, permit_type: Str, added: Wait) {
-  @waits.get_or_insert(permit_type, []).push(added)
+  position = @shortcuts.find(@waits, permit_type) else @look_up(permit_type)
+  @waits.value_at(position).push(added)
+}
+
+// Finds or adds a type the slow way, and leaves a shortcut for next time.
+fn Caseload.look_up(edit self, permit_type: Str) -> Int {
+  hint.no_inline()
+  position = @waits.position_or_insert(permit_type, [])
+  @shortcuts.remember(permit_type, position)
+  position
 }
 
 spec fn Caseload.waits_of(self, permit_type: Str) -> [Wait] {
@@ -128,11 +141,22 @@ pub fn Caseload.report(self) -> Report {
   var curves = Map<Text, Curve>()
   for permit_type, waits in @waits { curves[permit_type] = Curve.of(Tally.of(waits)) }
 
-  Report { as_of: @as_of, curves }
+  Report.new(@as_of, curves)
 }
 
 // A curve for each permit type, in the order in which the types were first seen.
-pub type Report { pub readonly as_of: Date, pub readonly curves: Map<Text, Curve> }
+pub type Report {
+  pub readonly as_of: Date,
+  pub readonly curves: Map<Text, Curve>,
+  shortcuts: Shortcuts,
+}
+
+fn Report.new(as_of: Date, take curves: Map<Text, Curve>) -> Report {
+  var shortcuts = Shortcuts.new()
+  for position in 0..curves.size { shortcuts.remember(curves.key_at(position), position) }
+
+  Report { as_of, curves, shortcuts }
+}
 
 // The median wait for a permit type, in days. Returns none if too few of its cases have finished to
 // reach one, or if it has no cases at all.
@@ -147,5 +171,7 @@ pub fn Report.remaining_wait(self, application: Application, percent: Percent = 
     fails Problem | NotOpen {
   so_far = application.wait(@as_of) else fail NotOpen {}
   if not application.is_open_on(@as_of) { fail NotOpen {} }
-  (try @curves.get(application.permit_type)).remaining(so_far.age(), percent)
+  permit_type = application.permit_type
+  position = try (@shortcuts.find(@curves, permit_type) else @curves.position(permit_type))
+  @curves.value_at(position).remaining(so_far.age(), percent)
 }
