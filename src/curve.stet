@@ -1,6 +1,9 @@
 // The Kaplan-Meier curve: the estimated share of cases that are still waiting after each day.
 
-import ./steps { Percent, Step, are_heights_right, decides, first_to_decide, height, scaled, whole }
+import ./steps {
+  Percent, Step, are_heights_right, decides, first_to_decide, halfway_ages, height, scaled,
+  unsettled, whole,
+}
 import ./tally { Tally }
 import ./wait { Age }
 
@@ -9,8 +12,10 @@ pub type Curve {
   pub readonly decided: Int,
   pub readonly oldest: Age?,  // This is none if there are no cases.
   steps: List<Step>,
+  halfway_ages: List<u32>,  // These answer most calls of `remaining` with no search.
 }
   claim is_staircase(@steps) and are_heights_right(@steps)
+  tested claim @halfway_ages == halfway_ages(@steps)
 
 spec fn is_staircase(steps: [Step]) -> Bool {
   every j in 0..steps.size {
@@ -46,6 +51,7 @@ pub fn Curve.of(tally: Tally) -> Curve {
     cases: tally.pending.first() else 0,
     decided: tally.decided.sum(),
     oldest: if tally.pending.is_empty() { none } else { tally.pending.size - 1 },
+    halfway_ages: halfway_ages(steps),
     steps,
   }
 }
@@ -95,7 +101,17 @@ pub fn Curve.median(self) -> Age? {
 
 // For a case that's still undecided at this age, the further days within which this percentage of
 // such cases are decided. Returns none if too few of them have finished to say.
-pub fn Curve.remaining(self, age: Age, percent: Percent = 50) -> Int? {
+pub inline fn Curve.remaining(self, age: Age, percent: Percent = 50) -> Int? {
+  tested claim same as Curve.search_for_remaining
+
+  if percent == 50 and @halfway_ages.get(age) is some(halfway) and halfway != unsettled {
+    return Int(halfway) - age
+  }
+
+  @search_for_remaining(age, percent)
+}
+
+fn Curve.search_for_remaining(self, age: Age, percent: Percent) -> Int? {
   spec passed = @steps_taken_by(age)
 
   claim every i in passed..@steps.size {

@@ -149,3 +149,22 @@ test "remaining waits match exact fractions" (
   expect curve.remaining(age, percent)
     == plain_percentile(decided, unfinished, age, percent).map(day => day - age)
 }
+
+test "the listed remaining waits are those that a search finds" (decided: [u8], unfinished: [u8]) {
+  curve = curve_of(decided.map(age => Int(age)), unfinished.map(age => Int(age)))
+  for age in 0..=256 {
+    expect curve.remaining(age) == curve.search_for_remaining(age, 50)
+  }
+}
+
+test "a remaining wait is right when every other age is an exact tie" {
+  curve = curve_of(List.filled_by(40, i => i + 1))
+  for age in 0..40 { expect curve.remaining(age) == (40 - age).ceil_div(2) }
+}
+
+test "a curve with few steps lists few remaining waits, and still gives the others" {
+  curve = curve_of([3000, 3001, 3002])
+  expect curve.halfway_ages.size <= 12
+  age = each(0, 11, 12, 2999)
+  expect curve.remaining(age) == 3001 - age
+}

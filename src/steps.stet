@@ -110,6 +110,33 @@ pub fn first_to_decide(steps: [Step], from: Size, percent: Percent) -> Size? {
   if low < steps.size { low } else { none }
 }
 
+// For each age from 0, the age by which half of the cases that have outlasted it are decided. That
+// age never falls, so one pass finds them all.
+//
+// A close call is marked `unsettled` and left for `first_to_decide`, since settling every one could
+// take a pass each. The list has at most a few ages for each step, so that a curve with few steps
+// stays small however far apart they are.
+pub fn halfway_ages(steps: [Step]) -> List<u32> {
+  size = min(4 * steps.size, steps.last()?.age else 0)
+  var ages = List<u32>(), last = 0
+  ages.reserve_exact(size)
+  for from, step in steps {
+    start = height(steps, from)
+    last = max(last, from)
+    while last < steps.size and 2 * steps[last].waiting > start { last += 1 }
+    if last == steps.size or ages.size == size { break }
+
+    // Each step has rounded away less than one part.
+    is_settled = 2 * (steps[last].waiting + (last + 1 - from)) < start
+    ages.grow_to(min(step.age, size), if is_settled { u32(steps[last].age) } else { unsettled })
+  }
+
+  ages
+}
+
+// No case that has outlasted an age is decided at age 0.
+pub const unsettled = 0
+
 fn has_decided(steps: [Step], from: Size, to: Size, percent: Percent) -> Bool {
   proved require from <= to <= steps.size and are_heights_right(steps)
 
