@@ -80,7 +80,11 @@ pub inline fn prefetch_after(applications: [Application], at: Size) {
 }
 
 // Whether it had been filed, and neither decided nor withdrawn, by the end of this day.
-pub fn Application.is_open_on(self, day: Date) -> Bool {
+pub inline fn Application.is_open_on(self, day: Date) -> Bool {
+  // In years of records, the year alone rules out most cases.
+  if @filed.year > day.year { return false }
+  if @outcome is :decided(date) and date.year < day.year { return false }
+
   @filed <= day and not (@closed_on() is some(closed) and closed <= day)
 }
 
