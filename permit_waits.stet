@@ -68,8 +68,9 @@ fn estimate_in_parts(applications: [Application], as_of: Date, part_size: Size) 
     for permit_type, waits in part.waits { lists.get_or_insert(permit_type, []).push(waits) }
   }
 
-  var curves = Map<Text, Curve>()
   built = parallel.filled_by(lists.size, at => Curve.of(tally.of_lists(lists.value_at(at))))
+  var curves = Map<Text, Curve>()
+  curves.reserve(built.size)
   for at, curve in take built { curves[lists.key_at(at)] = curve }
 
   Report.new(as_of, curves)

@@ -38,6 +38,7 @@ pub fn Curve.of(tally: Tally) -> Curve {
   claim every step in result.steps { has_counts(step, tally) }
 
   var steps = List<Step>()
+  steps.reserve_exact(tally.decided.count(count => count != 0))
   for age, pending in tally.pending {
     invariant every step in steps { step.age < age and has_counts(step, tally) }
 

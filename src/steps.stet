@@ -128,7 +128,8 @@ pub fn halfway_ages(steps: [Step]) -> List<u32> {
 
     // Each step has rounded away less than one part.
     is_settled = 2 * (steps[last].waiting + (last + 1 - from)) < start
-    ages.grow_to(min(step.age, size), if is_settled { u32(steps[last].age) } else { unsettled })
+    halfway = if is_settled { u32(steps[last].age) } else { unsettled }
+    while ages.size < min(step.age, size) { ages.push(halfway) }
   }
 
   ages

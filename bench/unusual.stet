@@ -1,0 +1,65 @@
+// Times inputs that are unlike the city's, to show whether tuning for it has slowed them.
+
+import permit_waits { Application, Caseload, Curve, Hold, Tally, Wait }
+import random
+import time { Date }
+import extra/timing
+import ./city
+
+fn renamed(applications: [Application], name: fn(Int, Str) -> Text) -> List<Application> {
+  List.filled_by(applications.size, at => Application {
+    ..applications[at],
+    permit_type: name(at, applications[at].permit_type),
+  })
+}
+
+fn with_many_holds(application: Application) -> Application {
+  filed = application.filed.day_number()
+  holds = List.filled_by(20, i => Hold {
+    from: Date.from_day_number(filed + i * 7 % 20),
+    until: Date.from_day_number(filed + i * 7 % 20 + 2),
+  })
+
+  Application { ..application, holds }
+}
+
+fn add_one_by_one(applications: [Application]) -> Size {
+  var caseload = Caseload.new(city.last_day)
+  for application in applications { caseload.add(application) }
+
+  caseload.report().curves.size
+}
+
+fn main() {
+  usual = city.applications(100_000)
+  var shuffled = copy usual[..], rng = random.new(2)
+  rng.shuffle(edit shuffled)
+
+  cases: List<(Text, List<Application>)> = [
+    ("no applications", []),
+    ("5 applications", copy usual[usual.size - 5..]),
+    ("1,000 applications", copy usual[..1000]),
+    ("100,000 as usual", copy usual[..]),
+    ("shuffled", shuffled),
+    ("short names", renamed(usual, (_, name) => name.last_bytes(5))),
+    (
+      "long names, alike at both ends",
+      renamed(usual, (_, name) => "Permit under the code for {name} within the city limits"),
+    ),
+    ("a type for each", renamed(usual, (at, name) => "{name} {at}")),
+    ("20 holds each, out of order", usual.map(with_many_holds)),
+  ]
+
+  inputs = cases.map(((name, applications)) => (name, timing.inputs([applications])))
+  ties = timing.inputs([List.filled_by(100_000, age => Wait.decided(age))])
+  times = timing.run(timing.Options { rounds: 9 }, (edit bench) => {
+    for (name, input) in inputs {
+      bench.time(name, input, all => permit_waits.estimate(all, city.last_day).curves.size)
+    }
+
+    bench.time("Caseload.add", inputs[3].1, all => add_one_by_one(all))
+    bench.time("a curve of ties", ties, waits => Curve.of(Tally.of(waits)).remaining(1))
+  })
+
+  Console.print(times.text())
+}
