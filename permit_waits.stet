@@ -48,8 +48,11 @@ NotOpen is Shown {
 // Estimates the waits as they stood at the end of the day `as_of`. A long list is read on several
 // cores.
 pub fn estimate(applications: [Application], as_of: Date) -> Report fails BadHistory {
-  estimate_in_parts(applications, as_of, 32_768)
+  estimate_in_parts(applications, as_of, usual_part_size)
 }
+
+// The applications that a core reads at a time. They take about a millisecond.
+const usual_part_size = 32_768
 
 fn estimate_in_parts(applications: [Application], as_of: Date, part_size: Size) -> Report
     fails BadHistory {
@@ -172,7 +175,45 @@ pub fn Report.remaining_wait(self, application: Application, percent: Percent = 
     fails Problem | NotOpen {
   so_far = application.wait(@as_of) else fail NotOpen {}
   if not application.is_open_on(@as_of) { fail NotOpen {} }
-  permit_type = application.permit_type
+  @remaining(application.permit_type, so_far.age(), percent)
+}
+
+// An application that was open on a report's date, by its position in the list.
+pub data OpenCase { index: Int, remaining: Int? }
+
+// The `remaining_wait` of every application that was open on the report's date, in the list's
+// order. A long list is searched on several cores. Only the open applications' histories are
+// checked.
+pub fn Report.remaining_waits(
+  self,
+  applications: [Application],
+  percent: Percent = 50,
+) -> List<OpenCase> fails BadHistory {
+  @remaining_waits_in_parts(applications, percent, usual_part_size)
+}
+
+fn Report.remaining_waits_in_parts(
+  self,
+  applications: [Application],
+  percent: Percent,
+  part_size: Size,
+) -> List<OpenCase> fails BadHistory {
+  require part_size > 0
+
+  found = parallel.filled_by(applications.size.ceil_div(part_size), part => {
+    chunk = applications.chunk_up_to(part, part_size)
+    history.find_open(chunk, @as_of).map(at => {
+      index = part * part_size + at
+      so_far = chunk[at].wait(@as_of) catch problem { fail BadHistory { index, problem } }
+      age = (so_far else panic("an open application has been filed")).age()
+      OpenCase { index, remaining: @remaining(chunk[at].permit_type, age, percent) }
+    })
+  })
+
+  found.flatten()
+}
+
+inline fn Report.remaining(self, permit_type: Str, age: Age, percent: Percent) -> Int? {
   position = try (@shortcuts.find(@curves, permit_type) else @curves.position(permit_type))
-  @curves.value_at(position).remaining(so_far.age(), percent)
+  @curves.value_at(position).remaining(age, percent)
 }

@@ -104,6 +104,22 @@ test "only an open case with a sound history can be asked about" {
   expect deck_report().remaining_wait(decided("deck", 90, 80)) fails Problem.closed_before_filed
 }
 
+test "every open case can be asked about at once" {
+  applications = [open("deck", 100), decided("deck", 0, 5), open("tower", 90), open("deck", 101)]
+  expect deck_report().remaining_waits(applications)
+    == [OpenCase { index: 0, remaining: 30 }, OpenCase { index: 2, remaining: none }]
+  expect deck_report().remaining_waits([]).is_empty()
+}
+
+test "the first open case with a bad history is named by its position" {
+  bad = Application { ..open("deck", 90), holds: [Hold { from: day(95), until: day(94) }] }
+  applications = [open("deck", 90), decided("deck", 9, 8), open("deck", 90), bad, bad]
+  expect deck_report().remaining_waits_in_parts(applications, 50, each(1..=5)) fails BadHistory {
+    index: 3,
+    problem: :hold_ends_before_it_starts,
+  }
+}
+
 // A history in small numbers, so that holds overlap and ages tie.
 type FewDays = Int where 0 <= it < 16
 type Ending = open | decided(FewDays) | withdrawn(FewDays)
@@ -216,4 +232,16 @@ test "a report has the plain version's answers" (count: FewDays, days: u8) {
   as_of = day(60 + days % 120)
   expect plain.agrees(estimate(applications, as_of), applications)
   expect plain.agrees(estimate_in_parts(applications, as_of, 1 + Sim.below(20)), applications)
+}
+
+test "asking about every open case is the same as asking about each" (days: u8, percent: Percent) {
+  applications = List.filled_by(30, _ => any_application(sim.one_of(["deck", "new building"])))
+  report = estimate(applications, day(60 + days % 120))
+  var expected = List<OpenCase>()
+  for index, application in applications {
+    if not plain.is_open_on(application, report.as_of) { continue }
+    expected.push(OpenCase { index, remaining: report.remaining_wait(application, percent) })
+  }
+
+  expect report.remaining_waits_in_parts(applications, percent, 1 + Sim.below(40)) == expected
 }

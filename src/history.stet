@@ -71,12 +71,28 @@ inline fn closing_day(outcome: Outcome) -> Day {
 // its name and its holds can be found, so it's asked for further ahead.
 pub inline fn prefetch_after(applications: [Application], at: Size) {
   applications.prefetch(at + 48)
-  if applications.get(at + 16) is some(later) {
-    later.permit_type.bytes.prefetch(0)
-    later.holds.prefetch(0)
-    later.holds.prefetch(2)
-    later.holds.prefetch(later.holds.size - 1)
+  if applications.get(at + 16) is some(later) { later.prefetch_name_and_holds() }
+}
+
+inline fn Application.prefetch_name_and_holds(self) {
+  @permit_type.bytes.prefetch(0)
+  @holds.prefetch(0)
+  @holds.prefetch(2)
+  @holds.prefetch(@holds.size - 1)
+}
+
+// The positions of the applications that are open on this day. It starts loading their histories.
+pub fn find_open(applications: [Application], day: Date) -> List<Int> {
+  var found = List<Int>()
+  for at, application in applications {
+    applications.prefetch(at + 48)
+    if application.is_open_on(day) {
+      application.prefetch_name_and_holds()
+      found.push(at)
+    }
   }
+
+  found
 }
 
 // Whether it had been filed, and neither decided nor withdrawn, by the end of this day.

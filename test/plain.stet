@@ -1,7 +1,7 @@
 // The plain version of reading histories, for the tests and scripts to compare with. It takes one
 // application at a time, on one core, with the library's day numbers and an ordinary Map.
 
-import permit_waits { Application, BadHistory, Curve, Problem, Report, Tally, Wait }
+import permit_waits { Application, BadHistory, Curve, OpenCase, Problem, Report, Tally, Wait }
 import time { Date }
 
 pub fn wait(application: Application, as_of: Date) -> Wait? fails Problem {
@@ -59,16 +59,18 @@ pub fn agrees(report: Report, applications: [Application]) -> Bool {
     if report.typical_wait(permit_type) != curve.median() { return false }
   }
 
-  for application in applications {
+  var open_cases = List<OpenCase>()
+  for index, application in applications {
     is_open = is_open_on(application, report.as_of)
     if application.is_open_on(report.as_of) != is_open { return false }
     if is_open and wait(application, report.as_of) is some(so_far) {
       remaining = expected[application.permit_type].remaining(so_far.age())
       if report.remaining_wait(application) != remaining { return false }
+      open_cases.push(OpenCase { index, remaining })
     }
   }
 
-  true
+  report.remaining_waits(applications) == open_cases
 }
 
 fn is_same_curve(a: Curve, b: Curve) -> Bool {
