@@ -107,7 +107,7 @@ fn Caseload.of(applications: [Application], first_index: Int, as_of: Date) -> Ca
 // didn't exist yet, and is left out.
 pub fn Caseload.add(edit self, application: Application) fails Problem {
   tested claim fails == application.runs_backward()
-  tested claim if fails { identical(self, old self) }
+  claim if fails { identical(self, old self) }
   tested claim if succeeds {
     every permit_type: Text {
       if permit_type == application.permit_type and application.wait(@as_of) is some(added) {

@@ -15,7 +15,7 @@ pub type Curve {
   halfway_ages: List<u32>,  // These answer most calls of `remaining` with no search.
 }
   claim is_staircase(@steps) and are_heights_right(@steps)
-  tested claim @halfway_ages == halfway_ages(@steps)
+  claim @halfway_ages == halfway_ages(@steps)
 
 spec fn is_staircase(steps: [Step]) -> Bool {
   every j in 0..steps.size {
