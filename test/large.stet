@@ -76,11 +76,29 @@ fn check_every_day() {
 fn check_city() {
   applications = city.applications(1_000_000)
   for as_of in [city.month_ends(60)[0], city.last_day] {
-    check(
-      plain.agrees(permit_waits.estimate(applications, as_of), applications),
-      "the city on {as_of}",
-    )
+    report = permit_waits.estimate(applications, as_of)
+    check(plain.agrees(report, applications), "the city on {as_of}")
+    for _, curve in report.curves { check_remaining_waits(curve) }
   }
+}
+
+// A remaining wait has to end on the day that the curve halves. The shares are floats, so a tie may
+// seem to miss by a little.
+fn check_remaining_waits(curve: Curve) {
+  oldest = curve.oldest else 0
+  for age in 0..=oldest {
+    half = share(curve, age) / 2.0
+    if curve.remaining(age) is some(days) {
+      check(share(curve, age + days) <= half + 1e-15, "a remaining wait that's too short")
+      check(share(curve, age + days - 1) > half - 1e-15, "a remaining wait that's too long")
+    } else {
+      check(share(curve, oldest) > half - 1e-15, "a missing remaining wait")
+    }
+  }
+}
+
+fn share(curve: Curve, days: Int) -> F64 {
+  curve.share_waiting(days) else panic("it's within the curve")
 }
 
 fn main() {
