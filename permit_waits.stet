@@ -6,7 +6,6 @@
 
 pub module
 
-import hint
 import parallel
 import time { Date }
 import ./src/curve
@@ -128,7 +127,6 @@ inline fn Caseload.push(edit self, permit_type: Str, added: Wait) {
 
 // Finds or adds a type the slow way, and leaves a shortcut for next time.
 fn Caseload.look_up(edit self, permit_type: Str) -> Int {
-  hint.no_inline()
   position = @waits.position_or_insert(permit_type, [])
   @shortcuts.remember(permit_type, position)
   position

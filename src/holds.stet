@@ -1,6 +1,5 @@
 // Counts the days that an application spent waiting on its applicant.
 
-import hint
 import time { Date, DayNumber }
 import ./days { Day, day_number, far_future }
 
@@ -68,7 +67,6 @@ type Lane = i32 where -719_528 <= it <= far_future
 // Sorting a few holds would mostly be mispredicted branches. So each takes a lane of a vector, and
 // finds how far the holds that would sort before it reach. A spare lane has an empty hold.
 simd fn held_days_in_any_order(holds: [Hold], start: DayNumber, end: DayNumber) -> Int? {
-  hint.no_inline()
   if holds.size > lanes { return held_days_by_sorting(holds, start, end) }
 
   var froms: [Lane; lanes] = [far_future; lanes], untils: [Lane; lanes] = [far_future; lanes]
