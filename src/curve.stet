@@ -103,7 +103,7 @@ pub fn Curve.median(self) -> Age? {
 // For a case that's still undecided at this age, the further days within which this percentage of
 // such cases are decided. Returns none if too few of them have finished to say.
 pub inline fn Curve.remaining(self, age: Age, percent: Percent = 50) -> Int? {
-  tested claim same as Curve.search_for_remaining
+  tested claim result == @search_for_remaining(age, percent)
 
   if percent == 50 and @halfway_ages.get(age) is some(halfway) and halfway != unsettled {
     return Int(halfway) - age
