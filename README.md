@@ -43,6 +43,7 @@ Yours has 20 to go.
 | `caseload.tally(permit_type)` | The lists `pending` and `decided`, indexed by age. |
 | `report.typical_wait(permit_type)` | The median wait. |
 | `report.remaining_wait(application, percent = 50)` | The further days within which that share of the cases that have waited as long are decided. It fails if the application wasn't open on the report's date. |
+| `report.remaining_waits(applications, percent = 50)` | The `index` and `remaining` wait of every open application in a list, found on several cores. It fails with the position of the first open one whose dates run backward. |
 | `report.curves` | A Curve for each type, with `cases`, `decided`, `oldest`, `share_waiting(days)`, `median()`, `percentile(percent)` and `remaining(age, percent)`. |
 | `application.wait(as_of)` | One case's `age()` and `is_decided()`. |
 | `Curve.of(Tally.of(waits))` | A curve from ages that you work out yourself, given as `Wait.decided(age)` or `Wait.unfinished(age)`. |
@@ -68,26 +69,37 @@ remodel          20       11          123 days
 ```
 
 ## Speed
-Each wait is compared with eight thresholds by one vector addition, so a tally's time grows with cases plus days, and not with their product. These times are from bench/main.stet, for a million applications on one core of a Xeon server.
+bench/month_ends.stet estimates a city's million applications afresh as of 60 month ends. It asks each report for every type's median and 90th percentile, and every open case's remaining wait. These times are for all 60, on a Xeon server, and the records alone take 241 MB.
+
+| Open cases are asked about | Cores | To estimate | To ask | Peak memory |
+|-|-:|-:|-:|-:|
+| One at a time, by `remaining_wait` | 1 | 2.7 s | 1.0 s | 251 MB |
+| One at a time, by `remaining_wait` | 4 | 0.78 s | 1.0 s | 255 MB |
+| Together, by `remaining_waits` | 4 | 0.78 s | 0.32 s | 262 MB |
+
+Most of that is reading the records. `estimate` and `remaining_waits` use several cores for a list of more than 32,768 applications, and their answers are the same on any number. bench/unusual.stet times tiny and odd inputs.
+
+Each wait is compared with eight thresholds by one vector addition, so a tally's time grows with cases plus days, and not with their product. These are the best times from bench/main.stet, for a million waits on one core.
 
 | Job | Time |
 |-|-:|
-| `estimate`, from histories to medians | 70 ms |
-| `Tally.of` alone | 1.3 ms |
-| The same counts, taking each case through each day | 38 ms |
-| The same counts, by a histogram with no vectors | 1.2 ms |
-| `remaining_wait` for the 43,000 open cases | 12 ms |
+| `Tally.of` | 1.2 ms |
+| The same counts, taking each case through each day | 35 ms |
+| The same counts, by a histogram with no vectors | 1.1 ms |
 
 ## What's proved, and what's only tested
 Proved, for every call that returns:
-- A case's age is the days since its filing, up to its close or the report's date, less each day that any hold covers. Overlapping holds are subtracted once, in whatever order they come.
-- A history is refused exactly when it closes before it's filed, or has a hold that ends before it starts. `Caseload.add` puts every other case that had been filed under its own type, finished or not, and changes nothing else.
 - A curve has a step for each age at which its tally has decisions, with that age's counts. The share waiting is between 0 and 1, and never rises.
-- A curve's median is the first day on which the exact product of its fractions is at most one half, and there's none if it never is. Rounding can't change that. The same goes for its percentiles, and for its remaining waits, which use only the steps beyond the case's age.
+- A curve's median is the first day on which the exact product of its fractions is at most one half, and there's none if it never is. Rounding can't change that. The same goes for its percentiles.
+- The search for a remaining wait is exact in the same way, and uses only the steps beyond the case's age. But most remaining waits come from a list in place of that search, and the list is only tested.
+- When `Caseload.add` refuses an application, it changes nothing.
 
 Only tested:
+- **A case's age:** the days since its filing, up to its close or the report's date, less each day that any hold covers, with overlapping holds subtracted once in whatever order they come. It's compared with a plain version (test/plain.stet) and with days crossed off a calendar. The numbering of days is checked for every date.
+- **Which histories are refused:** those that close before they're filed, or have a hold that ends before it starts.
 - **The vector tally's counts.** They're compared exactly with plain versions, on generated cases and histories, around the limit of a 16-bit lane, and on two million cases.
+- That `Curve.remaining` gives what the proved search does.
 - The values that `share_waiting` returns, against a plain product and a textbook example.
-- That `estimate` adds every application, and that a Report answers from the right type's curve, at the right age, and only for an open case.
+- That `estimate` and `Caseload.add` put every case that had been filed under its own type, and that a Report answers from the right type's curve, at the right age, and only for an open case. Whole reports are compared with the plain version's, on generated histories and on the benchmark's million.
 
-Some indexes and sums, mostly in the tally, are checked at run time.
+Some indexes and sums are checked at run time.
