@@ -28,8 +28,17 @@ fn year_start(year: Int) -> YearStart {
   i32(2 * (365 * year + leap_days_before - epoch) + Int(is_leap))
 }
 
-pub inline fn day_number(date: Date) -> DayNumber {
-  tested claim result == date.day_number()
+// A proof can't read so long a table, so the build checks it.
+const is_table_right: Bool = has_year_starts(year_starts)
 
+fn has_year_starts(starts: [YearStart]) -> Bool {
+  starts.size == 10_000 and every year in 0..10_000 { starts[year] == year_start(year) }
+}
+
+pub inline fn day_number(date: Date) -> DayNumber {
+  claim result == date.day_number()
+
+  prove is_table_right
+  prove year_starts[date.year] == year_start(date.year)
   ((Int(year_starts[date.year]) + month_starts[date.month - 1]) >> 1) + date.day
 }
