@@ -1,5 +1,7 @@
 // Counts the days that an application spent waiting on its applicant.
 
+part proofs/holds
+
 import time { Date, DayNumber }
 import ./days { Day, day_number, far_future }
 
@@ -19,11 +21,23 @@ pub spec fn count_held(holds: [Hold], start: Int, end: Int) -> Int {
   range_list(start, end).count(day => is_held(holds, day))
 }
 
-inline fn Hold.days(self) -> (Day, Day) {
+pub spec fn has_backward_hold(holds: [Hold]) -> Bool {
+  any hold in holds { hold.until is some(until) and until < hold.from }
+}
+
+// The numbers of a hold's `from` and `until`.
+type Span = (Day, Day)
+
+inline fn Hold.days(self) -> Span {
+  claim result == @span()
+
   (day_number(@from), if @until is some(until) { day_number(until) } else { far_future })
 }
 
 pub inline fn ends_before_it_starts(hold: Hold) -> Bool {
+  claim result == (hold.until is some(until) and until < hold.from)
+
+  proof spans_keep_order(hold)
   (from, until) = hold.days()
   until < from
 }
@@ -33,16 +47,22 @@ pub inline fn ends_before_it_starts(hold: Hold) -> Bool {
 pub inline fn held_days(holds: [Hold], start: DayNumber, end: DayNumber) -> Int? {
   require start <= end
 
-  tested claim (result is none)
-    == holds.any(hold => hold.until is some(until) and until < hold.from)
-  tested claim if result is some(days) { days == count_held(holds, start, end) }
+  claim (result is none) == has_backward_hold(holds)
+  claim if result is some(days) { days == count_held(holds, start, end) }
+
+  spec spans = spans_of(holds)
+  proof spans_stand_for_holds(holds, start, end)
 
   // Most histories are already in order, and so are checked and counted in one pass.
   var sweep = Sweep { counted_to: start }, latest = Int.min_value()
-  for hold in holds {
+  for at, hold in holds {
+    invariant sweep.has_counted(spans[..at], start, end, latest)
+    invariant every i in 0..at { spans[i].0 <= spans[i].1 }
+
     (from, until) = hold.days()
     if until < from { return none }
     if from < latest { return held_days_in_any_order(holds, start, end) }
+    proof sweep_goes_on(sweep, spans, at, start, end, latest)
     latest = from
     sweep.add(from, until, end)
   }
@@ -63,14 +83,26 @@ inline fn Sweep.add(edit self, from: Day, until: Day, end: DayNumber) {
 const lanes = 8
 
 type Lane = i32 where -719_528 <= it <= far_future
+type Lanes = [Lane; lanes]
 
 // Sorting a few holds would mostly be mispredicted branches. So each takes a lane of a vector, and
 // finds how far the holds that would sort before it reach. A spare lane has an empty hold.
 simd fn held_days_in_any_order(holds: [Hold], start: DayNumber, end: DayNumber) -> Int? {
+  proved require start <= end
+
+  claim (result is none) == has_backward_hold(holds)
+  claim if result is some(days) { days == count_held(holds, start, end) }
+
   if holds.size > lanes { return held_days_by_sorting(holds, start, end) }
 
-  var froms: [Lane; lanes] = [far_future; lanes], untils: [Lane; lanes] = [far_future; lanes]
+  spec spans = spans_of(holds)
+  proof spans_stand_for_holds(holds, start, end)
+
+  var froms: Lanes = [far_future; lanes], untils: Lanes = [far_future; lanes]
   for at, hold in holds {
+    invariant every i in 0..at { spans[i].0 == froms[i] <= untils[i] == spans[i].1 }
+    invariant every i in at..lanes { froms[i] == far_future }
+
     (from, until) = hold.days()
     if until < from { return none }
     (froms[at], untils[at]) = (i32(from), i32(until))
@@ -80,26 +112,45 @@ simd fn held_days_in_any_order(holds: [Hold], start: DayNumber, end: DayNumber) 
   var order = [i32(0); lanes]
   for lane in 0..lanes { order[lane] = froms[lane] * lanes + i32(lane) }
 
-  var firsts: [Lane; lanes] = [0; lanes]
+  var firsts: Lanes = [0; lanes]
   for lane in 0..lanes { firsts[lane] = max(froms[lane], i32(start)) }
   for other in 0..lanes {
+    invariant every lane in 0..lanes {
+      firsts[lane] == first_new_day(froms, untils, start, lane, other)
+    }
+
     for lane in 0..lanes {
       reach = if order[other] < order[lane] { untils[other] } else { i32(start) }
       firsts[lane] = max(firsts[lane], reach)
     }
   }
 
+  proof lanes_count_once(spans, froms, untils, firsts, start, end)
   var held = i32(0)
   for lane in 0..lanes { held += max(min(untils[lane], i32(end)) - firsts[lane], 0) }
   held
 }
 
 fn held_days_by_sorting(holds: [Hold], start: DayNumber, end: DayNumber) -> Int? {
+  proved require start <= end
+
+  claim (result is none) == has_backward_hold(holds)
+  claim if result is some(days) { days == count_held(holds, start, end) }
+
   if holds.any(ends_before_it_starts) { return none }
 
   var spans = holds.map(hold => hold.days()), sweep = Sweep { counted_to: start }
   spans.sort_by(((from, _)) => from)
-  for (from, until) in spans { sweep.add(from, until, end) }
+  proof spans_stand_for_holds(holds, start, end)
+  proof order_is_ignored(spans, spans_of(holds), start, end)
+  for at, (from, until) in spans {
+    spec latest = if at == 0 { Int.min_value() } else { spans[at - 1].0 }
+
+    invariant sweep.has_counted(spans[..at], start, end, latest)
+
+    proof sweep_goes_on(sweep, spans, at, start, end, latest)
+    sweep.add(from, until, end)
+  }
 
   sweep.held
 }
