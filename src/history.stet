@@ -2,7 +2,7 @@
 
 import time { Date, DayNumber }
 import ./days { Day, day_number, far_future }
-import ./holds { Hold, count_held, ends_before_it_starts, held_days }
+import ./holds { Hold, count_held, ends_before_it_starts, has_backward_hold, held_days }
 import ./wait { Wait }
 
 pub type Outcome = open | decided(Date) | withdrawn(Date)
@@ -29,24 +29,21 @@ Problem is Shown {
 // Returns the wait as it stood at the end of the day `as_of`, so a later decision isn't known yet.
 // Returns none if the application was filed after that day.
 pub fn Application.wait(self, as_of: Date) -> Wait? fails Problem {
-  spec filed = @filed.day_number()
-  spec last_seen = match @outcome {
-    :open => as_of.day_number()
-    :decided(date) | :withdrawn(date) => min(date.day_number(), as_of.day_number())
-  }
-
-  tested claim fails == @runs_backward()
-  tested claim if succeeds { (result is none) == (filed > as_of.day_number()) }
-  tested claim if succeeds and result is some(wait) {
-    wait.age() == last_seen - filed - count_held(@holds, filed, last_seen)
-      and wait.is_decided() == (@outcome is :decided(date) and date.day_number() == last_seen)
-  }
+  claim fails == @runs_backward()
+  claim if fails :closed_before_filed { @is_closed_early() }
+  claim if fails :hold_ends_before_it_starts { has_backward_hold(@holds) }
+  claim if succeeds { result == @wait_on(as_of.day_number()) }
 
   wait_by(self, day_number(as_of))
 }
 
 // The same for a day's number, which a loop over many applications works out once.
 pub inline fn wait_by(application: Application, today: DayNumber) -> Wait? fails Problem {
+  claim fails == application.runs_backward()
+  claim if fails :closed_before_filed { application.is_closed_early() }
+  claim if fails :hold_ends_before_it_starts { has_backward_hold(application.holds) }
+  claim if succeeds { result == application.wait_on(today) }
+
   start = day_number(application.filed)
   closed = closing_day(application.outcome)
   if closed < start { fail :closed_before_filed }
@@ -83,6 +80,9 @@ inline fn Application.prefetch_name_and_holds(self) {
 
 // The positions of the applications that are open on this day. It starts loading their histories.
 pub fn find_open(applications: [Application], day: Date) -> List<Int> {
+  claim result
+    == range_list(0, applications.size).filter(at => applications[at].is_open_at(day.day_number()))
+
   var found = List<Int>()
   for at, application in applications {
     applications.prefetch(at + 48)
@@ -97,6 +97,8 @@ pub fn find_open(applications: [Application], day: Date) -> List<Int> {
 
 // Whether it had been filed, and neither decided nor withdrawn, by the end of this day.
 pub inline fn Application.is_open_on(self, day: Date) -> Bool {
+  claim result == @is_open_at(day.day_number())
+
   // In years of records, the year alone rules out most cases.
   if @filed.year > day.year { return false }
   if @outcome is :decided(date) and date.year < day.year { return false }
@@ -111,11 +113,44 @@ fn Application.closed_on(self) -> Date? {
   }
 }
 
+// The rules, for claims. They use the library's day numbers, and none of the code above.
+
 pub spec fn Application.runs_backward(self) -> Bool {
-  is_closed_early = match @outcome {
+  @is_closed_early() or has_backward_hold(@holds)
+}
+
+pub spec fn Application.is_closed_early(self) -> Bool { @is_closed_by(@filed.day_number() - 1) }
+
+spec fn Application.is_closed_by(self, day: Int) -> Bool {
+  match @outcome {
     :open => false
-    :decided(date) | :withdrawn(date) => date.day_number() < @filed.day_number()
+    :decided(date) | :withdrawn(date) => date.day_number() <= day
+  }
+}
+
+pub spec fn Application.is_open_at(self, day: Int) -> Bool {
+  @filed.day_number() <= day and not @is_closed_by(day)
+}
+
+// The days from its filing to its close or to `today`, whichever is first, that no hold covers.
+pub spec fn Application.age_on(self, today: DayNumber) -> Int {
+  filed = @filed.day_number()
+  last_seen = match @outcome {
+    :open => today
+    :decided(date) | :withdrawn(date) => min(date.day_number(), today)
   }
 
-  is_closed_early or any hold in @holds { hold.until is some(until) and until < hold.from }
+  last_seen - filed - count_held(@holds, filed, last_seen)
+}
+
+// Its wait, or none if it hadn't been filed or has no sound history.
+pub spec fn Application.wait_on(self, today: DayNumber) -> Wait? {
+  claim (result is none) == (@filed.day_number() > today or @runs_backward())
+  claim if result is some(wait) {
+    wait.age() == @age_on(today)
+      and wait.is_decided() == (@outcome is :decided(date) and date.day_number() <= today)
+  }
+
+  if @filed.day_number() > today or @runs_backward() { return none }
+  Wait.of(@age_on(today), @outcome is :decided(date) and date.day_number() <= today)
 }
