@@ -105,9 +105,9 @@ fn Caseload.of(applications: [Application], first_index: Int, as_of: Date) -> Ca
 // Adds an application, whether or not it has finished. One that was filed after the caseload's date
 // didn't exist yet, and is left out.
 pub fn Caseload.add(edit self, application: Application) fails Problem {
-  tested claim fails == application.runs_backward()
+  claim fails == application.runs_backward()
   claim if fails { identical(self, old self) }
-  tested claim if succeeds {
+  claim if succeeds {
     every permit_type: Text {
       if permit_type == application.permit_type and application.wait(@as_of) is some(added) {
         @waits_of(permit_type) == (old self).waits_of(permit_type) + [added]
