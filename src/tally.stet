@@ -5,6 +5,8 @@
 // are grouped in blocks, each the size of a vector. A wait answers all the questions of its own
 // block with one vector addition, and a running total answers those of the lower blocks at the end.
 
+part proofs/tally
+
 import ./wait { Wait }
 
 // Both lists are indexed by age, and end at the oldest case's. A case is pending at every age that
@@ -40,25 +42,51 @@ const thresholds_reached: [Row; lanes] = [
   [1, 1, 1, 1, 1, 1, 1, 1],
 ]
 
+pub spec fn pending_at(waits: [Wait], age: Int) -> Int { waits.count(wait => wait.age() >= age) }
+
+pub spec fn decided_at(waits: [Wait], age: Int) -> Int {
+  waits.count(wait => wait.age() == age and wait.is_decided())
+}
+
+// Whether it ends at the oldest case's age, and has the counts that counting case by case gives.
+pub spec fn Tally.counts(self, waits: [Wait]) -> Bool {
+  (every wait in waits { wait.age() < @pending.size })
+    and (@pending.is_empty() or any wait in waits { wait.age() == @pending.size - 1 })
+    and every age in 0..@pending.size {
+      @pending[age] == pending_at(waits, age) and @decided[age] == decided_at(waits, age)
+    }
+}
+
+pub spec fn joined(lists: [[Wait]]) -> [Wait] { lists.flat_map(waits => waits) }
+
 pub fn Tally.of(waits: [Wait]) -> Tally {
-  tested claim waits.all(wait => wait.age() < result.pending.size)
-  tested claim every age in 0..result.pending.size {
-    result.pending[age] == waits.count(wait => wait.age() >= age)
-      and result.decided[age] == waits.count(wait => wait.age() == age and wait.is_decided())
-  }
+  claim result.counts(waits)
 
   of_lists([waits])
 }
 
 // The tally of several lists' waits together.
 pub fn of_lists(lists: [[Wait]]) -> Tally {
+  claim result.counts(joined(lists))
+
   var ages = 0
-  for waits in lists {
+  for at, waits in lists {
+    invariant every wait in joined(lists[..at]) { wait.age() < ages }
+    invariant ages == 0 or any wait in joined(lists[..at]) { wait.age() == ages - 1 }
+
     if not waits.is_empty() { ages = max(ages, Int(highest_rank(waits)) / 2 + 1) }
   }
 
   // There's one threshold more than there are ranks, for the last age's subtraction.
   at_least = count_at_least(lists, 2 * ages + 1)
+  spec all = joined(lists)
+  prove every age in 0..ages {
+    at_least[2 * age] == pending_at(all, age)
+      and at_least[2 * age + 1] - at_least[2 * age + 2] == decided_at(all, age)
+  } by {
+    ranks_give_counts(all, age)
+  }
+
   Tally {
     pending: List.filled_by(ages, age => at_least[2 * age]),
     decided: List.filled_by(ages, age => at_least[2 * age + 1] - at_least[2 * age + 2]),
@@ -66,8 +94,19 @@ pub fn of_lists(lists: [[Wait]]) -> Tally {
 }
 
 simd fn highest_rank(waits: [Wait]) -> u32 {
+  claim every wait in waits { wait.rank <= result }
+  claim waits.is_empty() or any wait in waits { wait.rank == result }
+
   var highest: u32 = 0
-  for wait in waits { highest = max(highest, wait.rank) }
+  for at, wait in waits {
+    invariant if at == 0 {
+      highest == 0
+    } else {
+      any i in 0..at { waits[i].rank == highest }
+    }
+
+    highest = max(highest, wait.rank)
+  }
 
   highest
 }
@@ -75,17 +114,31 @@ simd fn highest_rank(waits: [Wait]) -> u32 {
 // Counts the waits whose rank is at least 0, at least 1 and so on. The result is padded to a whole
 // number of blocks. Every rank has to be less than `thresholds`.
 fn count_at_least(lists: [[Wait]], thresholds: Size) -> List<Int> {
+  claim result.size >= thresholds
+  claim every threshold, total in result { total == count_from(joined(lists), threshold) }
+
   var blocks = List.filled(thresholds.ceil_div(lanes), empty_block)
   var at_least = List.filled(blocks.size * lanes, 0)
   var room = batch_size
-  for waits in lists {
+  proof empty_blocks_hold_nothing(blocks)
+  for at, waits in lists {
+    invariant at_least.size >= thresholds and has_room(blocks, room, 0)
+    invariant have_counted(blocks, at_least, joined(lists[..at]))
+
+    spec var counted: [Wait] = joined(lists[..at])
     for batch in waits.chunks(batch_size) {
+      invariant counted + _rest.remaining().flat_map(later => later) == joined(lists[..at]) + waits
+      invariant at_least.size >= thresholds and has_room(blocks, room, 0)
+      invariant have_counted(blocks, at_least, counted)
+
       if batch.size > room {
         drain(edit blocks, edit at_least)
+        proof empty_blocks_hold_nothing(blocks)
         room = batch_size
       }
 
-      count_batch(batch, edit blocks)
+      count_batch(batch, edit blocks, proof_only(room))
+      spec counted = counted + batch
 
       // The first bank gets an odd batch's extra wait, so that uses up as much room as a pair.
       room -= batch.size.round_up(banks)
@@ -96,38 +149,89 @@ fn count_at_least(lists: [[Wait]], thresholds: Size) -> List<Int> {
   at_least
 }
 
-simd fn count_batch(batch: [Wait], edit blocks: [Block]) {
+simd fn count_batch(batch: [Wait], edit blocks: [Block], room: ProofOnly<Int>) {
   require batch.size <= batch_size
+  proved require has_room(blocks, room, 0) and batch.size <= room
+
+  claim have_gained(blocks, old blocks, batch)
+  claim has_room(blocks, room - batch.size - batch.size % banks, 0)
 
   paired = batch.size - batch.size % banks
   for at in 0..paired by banks {
-    for bank in 0..banks { count_one(batch[at + bank], edit blocks, bank) }
+    invariant have_gained(blocks, old blocks, batch[..at]) and has_room(blocks, room - at, 0)
+
+    for bank in 0..banks {
+      invariant have_gained(blocks, old blocks, batch[..at + bank])
+      invariant has_room(blocks, room - at, bank)
+
+      count_one(batch[at + bank], edit blocks, bank)
+    }
   }
 
-  for bank, wait in batch[paired..] { count_one(wait, edit blocks, bank) }
+  for bank, wait in batch[paired..] {
+    invariant have_gained(blocks, old blocks, batch[..paired + bank])
+    invariant has_room(blocks, room - paired, bank)
+
+    count_one(wait, edit blocks, bank)
+  }
 }
 
 inline fn count_one(wait: Wait, edit blocks: [Block], bank: Int) {
+  proved require 0 <= bank < banks and is_at_most(blocks, bank, 0xffff - 1)
+
+  claim have_gained(blocks, old blocks, [wait])
+  claim every index in 0..blocks.size {
+    every each in 0..banks {
+      every lane in 0..lanes {
+        blocks[index][each][lane] <= (old blocks)[index][each][lane] + Int(each == bank)
+      }
+    }
+  }
+
   edit row = blocks[wait.rank / lanes][bank]
   reached = thresholds_reached[wait.rank % lanes]
 
   // This never wraps, since a bank is drained before it has more than 0xffff waits.
   var sum: Row = [0; lanes]
   for lane in 0..lanes { sum[lane] = row[lane] +% reached[lane] }
+  prove every lane in 0..lanes { sum[lane] == row[lane] + Int(lane <= wait.rank % lanes) }
   row = sum
+  prove every threshold in 0..blocks.size * lanes {
+    count_in(blocks, threshold) == count_in(old blocks, threshold) + Int(wait.rank >= threshold)
+  } by {
+    one_more(old blocks, blocks, Int(wait.rank), threshold)
+  }
 }
 
 // Adds the blocks' counts to the totals, and empties the blocks.
 simd fn drain(edit blocks: [Block], edit at_least: [Int]) {
   require at_least.size == blocks.size * lanes
 
+  claim every threshold, total in at_least {
+    total == (old at_least)[threshold] + count_in(old blocks, threshold)
+  }
+
+  claim every block in blocks { block == empty_block }
+
   var in_higher_blocks = 0
   for index in reverse 0..blocks.size {
+    invariant in_higher_blocks == count_in(old blocks, index * lanes)
+    invariant every i, block in blocks {
+      block == if i < index { (old blocks)[i] } else { empty_block }
+    }
+
+    invariant every threshold, total in at_least {
+      total
+        == (old at_least)[threshold]
+          + if threshold < index * lanes { 0 } else { count_in(old blocks, threshold) }
+    }
+
     var counts = [in_higher_blocks; lanes]
     for row in blocks[index] {
       for lane in 0..lanes { counts[lane] += row[lane] }
     }
 
+    prove every lane in 0..lanes { counts[lane] == count_in(old blocks, index * lanes + lane) }
     for lane in 0..lanes { at_least[index * lanes + lane] += counts[lane] }
 
     // All the waits in a block reach its first threshold.
