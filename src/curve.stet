@@ -1,8 +1,8 @@
 // The Kaplan-Meier curve: the estimated share of cases that are still waiting after each day.
 
 import ./steps {
-  Percent, Step, are_heights_right, decides, first_to_decide, halfway_ages, height, scaled,
-  unsettled, whole,
+  Percent, Step, are_halfway, are_heights_right, decides, first_to_decide, halfway_ages, height,
+  is_remaining, is_staircase, scaled, taken_by, unsettled, whole,
 }
 import ./tally { Tally }
 import ./wait { Age }
@@ -15,15 +15,7 @@ pub type Curve {
   halfway_ages: List<u32>,  // These answer most calls of `remaining` with no search.
 }
   claim is_staircase(@steps) and are_heights_right(@steps)
-  claim @halfway_ages == halfway_ages(@steps)
-
-spec fn is_staircase(steps: [Step]) -> Bool {
-  every j in 0..steps.size {
-    every i in 0..j {
-      steps[i].age < steps[j].age and steps[i].waiting >= steps[j].waiting
-    }
-  }
-}
+  claim are_halfway(@steps, @halfway_ages)
 
 spec fn has_counts(step: Step, tally: Tally) -> Bool {
   step.age < tally.pending.size
@@ -58,8 +50,7 @@ pub fn Curve.of(tally: Tally) -> Curve {
 }
 
 fn Curve.steps_taken_by(self, age: Int) -> Size {
-  claim result <= @steps.size
-  claim every i, step in @steps { (i < result) == (step.age <= age) }
+  claim result == taken_by(@steps, age)
 
   @steps.partition_point(step => step.age <= age)
 }
@@ -103,7 +94,7 @@ pub fn Curve.median(self) -> Age? {
 // For a case that's still undecided at this age, the further days within which this percentage of
 // such cases are decided. Returns none if too few of them have finished to say.
 pub inline fn Curve.remaining(self, age: Age, percent: Percent = 50) -> Int? {
-  tested claim result == @search_for_remaining(age, percent)
+  claim is_remaining(@steps, age, percent, result)
 
   if percent == 50 and @halfway_ages.get(age) is some(halfway) and halfway != unsettled {
     return Int(halfway) - age
@@ -113,14 +104,7 @@ pub inline fn Curve.remaining(self, age: Age, percent: Percent = 50) -> Int? {
 }
 
 fn Curve.search_for_remaining(self, age: Age, percent: Percent) -> Int? {
-  spec passed = @steps_taken_by(age)
-
-  claim every i in passed..@steps.size {
-    decides(@steps, passed, i + 1, percent)
-      == (result is some(days) and age + days <= @steps[i].age)
-  }
-
-  claim if result is some(days) { days >= 1 and @steps.any(step => step.age == age + days) }
+  claim is_remaining(@steps, age, percent, result)
 
   @steps[try first_to_decide(@steps, @steps_taken_by(age), percent)].age - age
 }

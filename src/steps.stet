@@ -52,6 +52,24 @@ pub spec fn are_heights_right(steps: [Step]) -> Bool {
   }
 }
 
+pub spec fn is_staircase(steps: [Step]) -> Bool {
+  every j in 0..steps.size {
+    every i in 0..j {
+      steps[i].age < steps[j].age and steps[i].waiting >= steps[j].waiting
+    }
+  }
+}
+
+// How many steps the curve has taken by the end of this day.
+pub spec fn taken_by(steps: [Step], day: Int) -> Int {
+  claim 0 <= result <= steps.size
+  claim if is_staircase(steps) {
+    every i, step in steps { (i < result) == (step.age <= day) }
+  }
+
+  steps.find_where(step => step.age > day) else steps.size
+}
+
 // Of the cases that are waiting before the steps from..to, the share that's waiting after them is
 // undecided_product / pending_product.
 spec fn undecided_product(steps: [Step], from: Int, to: Int) -> Int {
@@ -77,6 +95,20 @@ spec fn pending_product(steps: [Step], from: Int, to: Int) -> Int {
 // Whether the steps from..to decide at least this percentage of the cases, with no rounding.
 pub spec fn decides(steps: [Step], from: Int, to: Int, percent: Int) -> Bool {
   100 * undecided_product(steps, from, to) <= (100 - percent) * pending_product(steps, from, to)
+}
+
+// Whether `remaining` is the fewest further days within which this percentage of the cases that
+// outlast `age` are decided, or none if they never are.
+pub spec fn is_remaining(steps: [Step], age: Int, percent: Int, remaining: Int?) -> Bool {
+  passed = taken_by(steps, age)
+  if remaining is some(days) and not (days >= 1 and steps.any(step => step.age == age + days)) {
+    return false
+  }
+
+  every i in passed..steps.size {
+    decides(steps, passed, i + 1, percent)
+      == (remaining is some(days) and age + days <= steps[i].age)
+  }
 }
 
 // Finds the first step by which this percentage of the cases that came to step `from` are decided.
@@ -117,19 +149,45 @@ pub fn first_to_decide(steps: [Step], from: Size, percent: Percent) -> Size? {
 // take a pass each. The list has at most a few ages for each step, so that a curve with few steps
 // stays small however far apart they are.
 pub fn halfway_ages(steps: [Step]) -> List<u32> {
+  proved require is_staircase(steps) and are_heights_right(steps)
+
+  claim are_halfway(steps, result)
+
   size = min(4 * steps.size, steps.last()?.age else 0)
   var ages = List<u32>(), last = 0
   ages.reserve_exact(size)
   for from, step in steps {
+    invariant are_halfway(steps, ages) and 0 <= last <= steps.size
+    invariant ages.size == if from == 0 { 0 } else { min(steps[from - 1].age, size) }
+    invariant every i in from..last { 2 * steps[i].waiting > height(steps, from) }
+
     start = height(steps, from)
     last = max(last, from)
-    while last < steps.size and 2 * steps[last].waiting > start { last += 1 }
+    while last < steps.size and 2 * steps[last].waiting > start {
+      invariant from <= last <= steps.size
+        and every i in from..last { 2 * steps[i].waiting > start }
+
+      last += 1
+    }
+
     if last == steps.size or ages.size == size { break }
 
     // Each step has rounded away less than one part.
     is_settled = 2 * (steps[last].waiting + (last + 1 - from)) < start
     halfway = if is_settled { u32(steps[last].age) } else { unsettled }
-    while ages.size < min(step.age, size) { ages.push(halfway) }
+    prove every age in ages.size..step.age {
+      if is_settled { is_remaining(steps, age, 50, steps[last].age - age) }
+    } by {
+      prove taken_by(steps, age) == from
+      halves_at(steps, from, last)
+    }
+
+    spec listed = ages.size
+    while ages.size < min(step.age, size) {
+      invariant are_halfway(steps, ages) and listed <= ages.size <= min(step.age, size)
+
+      ages.push(halfway)
+    }
   }
 
   ages
@@ -137,6 +195,12 @@ pub fn halfway_ages(steps: [Step]) -> List<u32> {
 
 // No case that has outlasted an age is decided at age 0.
 pub const unsettled = 0
+
+pub spec fn are_halfway(steps: [Step], ages: [u32]) -> Bool {
+  every age, halfway in ages {
+    halfway == unsettled or is_remaining(steps, age, 50, halfway - age)
+  }
+}
 
 fn has_decided(steps: [Step], from: Size, to: Size, percent: Percent) -> Bool {
   proved require from <= to <= steps.size and are_heights_right(steps)
@@ -191,6 +255,31 @@ fn has_decided_exactly(steps: [Step], from: Size, to: Size, percent: Percent) ->
     100 - percent,
   )
   numerator.mul_int(100 * carried).compare(denominator.mul_int(100 - percent)) <= 0
+}
+
+// Rounded heights that are clearly on either side of one half show where the exact curve halves.
+proof fn halves_at(steps: [Step], from: Size, last: Size) {
+  require from <= last < steps.size, are_heights_right(steps)
+  require every i in from..last { 2 * steps[i].waiting > height(steps, from) }
+  require 2 * (steps[last].waiting + (last + 1 - from)) < height(steps, from)
+
+  claim every i in from..steps.size { decides(steps, from, i + 1, 50) == (last <= i) }
+
+  prove every i in from..=last { decides(steps, from, i + 1, 50) == (i == last) } by {
+    rounding_is_bounded(steps, from, i + 1)
+    bounds_settle(
+      undecided_product(steps, from, i + 1),
+      pending_product(steps, from, i + 1),
+      height(steps, from),
+      height(steps, i + 1),
+      i + 1 - from,
+      50,
+    )
+  }
+
+  prove every i in last..steps.size { decides(steps, from, i + 1, 50) } by {
+    stays_decided(steps, from, last + 1, i + 1, 50)
+  }
 }
 
 // No step raises the exact curve, which is why a binary search works.
