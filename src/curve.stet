@@ -1,11 +1,13 @@
 // The Kaplan-Meier curve: the estimated share of cases that are still waiting after each day.
 
+part proofs/curve
+
 import ./steps {
   Percent, Step, are_halfway, are_heights_right, decides, first_to_decide, halfway_ages, height,
   is_remaining, is_staircase, scaled, taken_by, unsettled, whole,
 }
-import ./tally { Tally }
-import ./wait { Age }
+import ./tally { Tally, decided_at, pending_at }
+import ./wait { Age, Wait }
 
 pub type Curve {
   pub readonly cases: Int,
@@ -23,11 +25,38 @@ spec fn has_counts(step: Step, tally: Tally) -> Bool {
     and step.undecided == step.pending - tally.decided[step.age]
 }
 
+// Whether it has the tally's totals, and a step for each age that has decisions, with that age's
+// counts, and no other.
+pub spec fn Curve.follows(self, tally: Tally) -> Bool {
+  @steps.map(step => Int(step.age))
+      == range_list(0, tally.decided.size).filter(age => tally.decided[age] != 0)
+    and (every step in @steps { has_counts(step, tally) })
+    and @cases == (tally.pending.first() else 0)
+    and @decided == tally.decided.sum()
+    and (@oldest else -1) == tally.pending.size - 1
+}
+
+// Whether it's the curve of these cases.
+pub spec fn Curve.describes(self, waits: [Wait]) -> Bool {
+  @cases == waits.size
+    and @decided == waits.count(wait => wait.is_decided())
+    and (every wait in waits { @oldest is some(oldest) and wait.age() <= oldest })
+    and (@oldest is none or any wait in waits { wait.age() == @oldest })
+    and are_steps_of(@steps, waits)
+}
+
+spec fn are_steps_of(steps: [Step], waits: [Wait]) -> Bool {
+  (every step in steps {
+    step.pending == pending_at(waits, step.age)
+      and step.undecided == step.pending - decided_at(waits, step.age)
+  })
+    and every wait in waits {
+      not wait.is_decided() or any step in steps { step.age == wait.age() }
+    }
+}
+
 pub fn Curve.of(tally: Tally) -> Curve {
-  // There's a step for each age that has decisions, with that age's counts, and no other.
-  claim result.steps.map(step => Int(step.age))
-    == range_list(0, tally.decided.size).filter(age => tally.decided[age] != 0)
-  claim every step in result.steps { has_counts(step, tally) }
+  claim result.follows(tally)
 
   var steps = List<Step>()
   steps.reserve_exact(tally.decided.count(count => count != 0))
