@@ -2,9 +2,11 @@
 
 part proofs/curve
 
+import ./kaplan_meier { are_decided, denominator, is_percentile, is_remaining_wait, numerator }
 import ./steps {
   Percent, Step, are_halfway, are_heights_right, decides, first_to_decide, halfway_ages, height,
-  is_remaining, is_staircase, scaled, taken_by, unsettled, whole,
+  is_remaining, is_staircase, pending_product, undecided_product, scaled, taken_by, unsettled,
+  whole,
 }
 import ./tally { Tally, decided_at, pending_at }
 import ./wait { Age, Wait }
@@ -148,4 +150,42 @@ pub proof fn never_rises(curve: Curve, earlier: Int, later: Int) {
   prove curve.steps_taken_by(earlier) <= curve.steps_taken_by(later)
   prove height(curve.steps, curve.steps_taken_by(later))
     <= height(curve.steps, curve.steps_taken_by(earlier))
+}
+
+// The answers of a curve are those of the Kaplan-Meier product over its cases.
+pub proof fn percentiles_are_exact(curve: Curve, waits: [Wait], percent: Percent) {
+  require curve.describes(waits)
+
+  claim is_percentile(waits, percent, curve.percentile(percent))
+
+  answer = curve.percentile(percent)
+  prove every day: Int {
+    are_decided(waits, -1, day, percent) == (answer is some(first) and first <= day)
+  } by {
+    days_match_steps(curve.steps, waits, -1, day)
+    prove taken_by(curve.steps, -1) == 0
+    taken = taken_by(curve.steps, day)
+    if taken > 0 {
+      prove decides(curve.steps, 0, taken, percent)
+        == (answer is some(first) and first <= curve.steps[taken - 1].age)
+    }
+  }
+}
+
+pub proof fn remaining_waits_are_exact(curve: Curve, waits: [Wait], age: Age, percent: Percent) {
+  require curve.describes(waits)
+
+  claim is_remaining_wait(waits, age, percent, curve.remaining(age, percent))
+
+  answer = curve.remaining(age, percent)
+  prove every day: Int {
+    are_decided(waits, age, day, percent) == (answer is some(days) and age + days <= day)
+  } by {
+    days_match_steps(curve.steps, waits, age, day)
+    (passed, taken) = (taken_by(curve.steps, age), taken_by(curve.steps, day))
+    if taken > passed {
+      prove decides(curve.steps, passed, taken, percent)
+        == (answer is some(days) and age + days <= curve.steps[taken - 1].age)
+    }
+  }
 }

@@ -72,7 +72,7 @@ pub spec fn taken_by(steps: [Step], day: Int) -> Int {
 
 // Of the cases that are waiting before the steps from..to, the share that's waiting after them is
 // undecided_product / pending_product.
-spec fn undecided_product(steps: [Step], from: Int, to: Int) -> Int {
+pub spec fn undecided_product(steps: [Step], from: Int, to: Int) -> Int {
   claim result >= 0
 
   if 0 <= from < to <= steps.size {
@@ -82,7 +82,7 @@ spec fn undecided_product(steps: [Step], from: Int, to: Int) -> Int {
   }
 }
 
-spec fn pending_product(steps: [Step], from: Int, to: Int) -> Int {
+pub spec fn pending_product(steps: [Step], from: Int, to: Int) -> Int {
   claim result >= 1
 
   if 0 <= from < to <= steps.size {

@@ -33,3 +33,46 @@ proof fn one_more_age(waits: [Wait], age: Int) {
   claim waits.count(wait => wait.is_decided() and wait.age() < age + 1)
     == waits.count(wait => wait.is_decided() and wait.age() < age) + decided_at(waits, age)
 }
+
+// A product over days is the product over their steps, since the other days have no decisions.
+proof fn days_match_steps(steps: [Step], waits: [Wait], after: Int, through: Int) {
+  require is_staircase(steps), are_steps_of(steps, waits)
+  decreases max(through - after, 0)
+
+  spec from = taken_by(steps, after)
+  spec to = taken_by(steps, through)
+  claim numerator(waits, after, through) == undecided_product(steps, from, to)
+  claim denominator(waits, after, through) == pending_product(steps, from, to)
+
+  if after < through {
+    days_match_steps(steps, waits, after, through - 1)
+    taken_by_grows(steps, after, through - 1)
+    day_has_step_or_no_decisions(steps, waits, through)
+  } else {
+    taken_by_grows(steps, through, after)
+  }
+}
+
+proof fn taken_by_grows(steps: [Step], earlier: Int, later: Int) {
+  require earlier <= later
+
+  claim taken_by(steps, earlier) <= taken_by(steps, later)
+}
+
+proof fn day_has_step_or_no_decisions(steps: [Step], waits: [Wait], day: Int) {
+  require is_staircase(steps), are_steps_of(steps, waits)
+
+  spec before = taken_by(steps, day - 1)
+  claim if decided_at(waits, day) == 0 {
+    taken_by(steps, day) == before
+  } else {
+    taken_by(steps, day) == before + 1 and steps[before].age == day
+  }
+
+  taken_by_grows(steps, day - 1, day)
+  if before < steps.size and steps[before].age == day {
+    if before + 1 < steps.size { prove steps[before + 1].age > day }
+  } else {
+    prove every step in steps { step.age != day }
+  }
+}
