@@ -10,7 +10,7 @@ import parallel
 import time { Date }
 import ./src/curve
 import ./src/days
-import ./src/history
+import ./src/history { waits_in }
 import ./src/holds
 import ./src/names { Shortcuts }
 import ./src/steps
@@ -34,6 +34,12 @@ BadHistory is Shown {
   fn text(self) -> Text {
     "the application at index {@index} was refused, since {@problem}"
   }
+}
+
+spec fn is_first_bad(applications: [Application], index: Int, problem: Problem) -> Bool {
+  0 <= index < applications.size
+    and applications[index].has_problem(problem)
+    and every i in 0..index { not applications[i].runs_backward() }
 }
 
 // A remaining wait was asked for an application that was closed, or not yet filed, on the report's
@@ -80,17 +86,31 @@ fn estimate_in_parts(applications: [Application], as_of: Date, part_size: Size) 
 
 // The waits of each permit type. It keeps four bytes for each application.
 pub type Caseload { as_of: Date, waits: Map<Text, List<Wait>>, shortcuts: Shortcuts }
+  claim every _, waits in @waits { not waits.is_empty() }
 
 pub fn Caseload.new(as_of: Date) -> Caseload {
+  claim result.as_of == as_of
+    and every permit_type: Text { result.waits_of(permit_type).is_empty() }
+
   Caseload { as_of, waits: Map(), shortcuts: Shortcuts.new() }
 }
 
 // Reads part of a list, which starts at `first_index` in the whole.
 fn Caseload.of(applications: [Application], first_index: Int, as_of: Date) -> Caseload
     fails BadHistory {
+  claim fails == applications.any(application => application.runs_backward())
+  claim if fails bad {
+    is_first_bad(applications, bad.index - first_index, bad.problem)
+  }
+
+  claim if succeeds { result.as_of == as_of and result.holds(applications) }
+
   today = days.day_number(as_of)
   var caseload = Caseload.new(as_of)
   for at, application in applications {
+    invariant caseload.as_of == as_of and caseload.holds(applications[..at])
+    invariant every i in 0..at { not applications[i].runs_backward() }
+
     history.prefetch_after(applications, at)
     found = history.wait_by(application, today) catch problem {
       fail BadHistory { index: first_index + at, problem }
@@ -106,14 +126,15 @@ fn Caseload.of(applications: [Application], first_index: Int, as_of: Date) -> Ca
 // didn't exist yet, and is left out.
 pub fn Caseload.add(edit self, application: Application) fails Problem {
   claim fails == application.runs_backward()
-  claim if fails { identical(self, old self) }
+  claim if fails problem {
+    application.has_problem(problem) and identical(self, old self)
+  }
+
+  claim @as_of == old @as_of
   claim if succeeds {
     every permit_type: Text {
-      if permit_type == application.permit_type and application.wait(@as_of) is some(added) {
-        @waits_of(permit_type) == (old self).waits_of(permit_type) + [added]
-      } else {
-        @waits_of(permit_type) == (old self).waits_of(permit_type)
-      }
+      @waits_of(permit_type)
+        == (old self).waits_of(permit_type) + waits_in([application], permit_type, @as_of)
     }
   }
 
@@ -121,27 +142,54 @@ pub fn Caseload.add(edit self, application: Application) fails Problem {
 }
 
 inline fn Caseload.push(edit self, permit_type: Str, added: Wait) {
-  position = @shortcuts.find(@waits, permit_type) else @look_up(permit_type)
+  claim every other: Text {
+    @waits_of(other) == (old self).waits_of(other) + if other == permit_type { [added] } else { [] }
+  }
+
+  position =
+    @shortcuts.find(@waits, permit_type) else look_up(edit @waits, edit @shortcuts, permit_type)
   @waits.value_at(position).push(added)
 }
 
 // Finds or adds a type the slow way, and leaves a shortcut for next time.
-fn Caseload.look_up(edit self, permit_type: Str) -> Int {
-  position = @waits.position_or_insert(permit_type, [])
-  @shortcuts.remember(permit_type, position)
+fn look_up(edit waits: Map<Text, List<Wait>>, edit shortcuts: Shortcuts, permit_type: Str) -> Int {
+  position = waits.position_or_insert(permit_type, [])
+  shortcuts.remember(permit_type, position)
   position
 }
 
-spec fn Caseload.waits_of(self, permit_type: Str) -> [Wait] {
+// Whether it has the wait of each of these applications under its own type, and no other.
+pub spec fn Caseload.holds(self, applications: [Application]) -> Bool {
+  every permit_type: Text {
+    @waits_of(permit_type) == waits_in(applications, permit_type, @as_of)
+  }
+}
+
+pub spec fn Caseload.waits_of(self, permit_type: Str) -> [Wait] {
   if @waits.get(permit_type) is some(waits) { waits } else { [] }
 }
 
 // The pending and decided counts behind a permit type's curve, or none if it has no applications.
-pub fn Caseload.tally(self, permit_type: Str) -> Tally? { Tally.of(try @waits.get(permit_type)) }
+pub fn Caseload.tally(self, permit_type: Str) -> Tally? {
+  claim (result is none) == @waits_of(permit_type).is_empty()
+  claim if result is some(counted) { counted.counts(@waits_of(permit_type)) }
+
+  Tally.of(try @waits.get(permit_type))
+}
 
 pub fn Caseload.report(self) -> Report {
+  claim result.as_of == @as_of
+  claim every permit_type: Text { result.has_curve_of(permit_type, @waits_of(permit_type)) }
+
   var curves = Map<Text, Curve>()
-  for permit_type, waits in @waits { curves[permit_type] = Curve.of(Tally.of(waits)) }
+  for permit_type, waits in @waits {
+    invariant every done: Text {
+      curves.has(done) == (@waits.has(done) and not _rest.has(done))
+        and if curves.get(done) is some(curve) { curve.describes(@waits_of(done)) } else { true }
+    }
+
+    curves[permit_type] = Curve.of(Tally.of(waits))
+  }
 
   Report.new(@as_of, curves)
 }
@@ -151,6 +199,15 @@ pub type Report {
   pub readonly as_of: Date,
   pub readonly curves: Map<Text, Curve>,
   shortcuts: Shortcuts,
+}
+
+// Whether a type has the curve of these waits, or no curve if there are none.
+pub spec fn Report.has_curve_of(self, permit_type: Str, waits: [Wait]) -> Bool {
+  if @curves.get(permit_type) is some(curve) {
+    not waits.is_empty() and curve.describes(waits)
+  } else {
+    waits.is_empty()
+  }
 }
 
 fn Report.new(as_of: Date, take curves: Map<Text, Curve>) -> Report {

@@ -2,14 +2,16 @@
 
 part proofs/curve
 
-import ./kaplan_meier { are_decided, denominator, is_percentile, is_remaining_wait, numerator }
-import ./steps {
-  Percent, Step, are_halfway, are_heights_right, decides, first_to_decide, halfway_ages, height,
-  is_remaining, is_staircase, pending_product, undecided_product, scaled, taken_by, unsettled,
-  whole,
+import ./kaplan_meier {
+  are_decided, denominator, is_close, is_percentile, is_share, is_remaining_wait, numerator,
 }
-import ./tally { Tally, decided_at, pending_at }
-import ./wait { Age, Wait }
+import ./steps {
+  Parts, Percent, Step, are_halfway, are_heights_right, decides, first_to_decide, halfway_ages,
+  height, is_remaining, is_staircase, pending_product, undecided_product, rounding_is_bounded,
+  scaled, taken_by, unsettled, whole,
+}
+import ./tally { Tally, decided_at, decided_cases_leave, pending_at }
+import ./wait { Age, Wait, max_age }
 
 pub type Curve {
   pub readonly cases: Int,
@@ -91,6 +93,9 @@ fn Curve.steps_taken_by(self, age: Int) -> Size {
 pub fn Curve.share_waiting(self, days: Int) -> F64? {
   claim if @oldest is some(oldest) and days <= oldest { result is not none }
   claim if result is some(share) { 0.0 <= share <= 1.0 }
+  claim if result is some(share) {
+    share == F64(height(@steps, taken_by(@steps, days))) / F64(whole)
+  }
 
   oldest = try @oldest
   has_ended = @steps.last() is some(last) and last.undecided == 0
@@ -147,9 +152,9 @@ pub proof fn never_rises(curve: Curve, earlier: Int, later: Int) {
     curve.share_waiting(earlier) is some(before) and after <= before
   }
 
-  prove curve.steps_taken_by(earlier) <= curve.steps_taken_by(later)
-  prove height(curve.steps, curve.steps_taken_by(later))
-    <= height(curve.steps, curve.steps_taken_by(earlier))
+  (first, second) = (taken_by(curve.steps, earlier), taken_by(curve.steps, later))
+  taken_by_grows(curve.steps, earlier, later)
+  floats_keep_order(height(curve.steps, second), height(curve.steps, first))
 }
 
 // The answers of a curve are those of the Kaplan-Meier product over its cases.
@@ -187,5 +192,22 @@ pub proof fn remaining_waits_are_exact(curve: Curve, waits: [Wait], age: Age, pe
       prove decides(curve.steps, passed, taken, percent)
         == (answer is some(days) and age + days <= curve.steps[taken - 1].age)
     }
+  }
+}
+
+pub proof fn shares_are_right(curve: Curve, waits: [Wait], day: Int) {
+  require curve.describes(waits)
+
+  claim is_share(waits, day, curve.share_waiting(day))
+
+  taken = taken_by(curve.steps, day)
+  height_is_close(curve.steps, waits, day)
+  days_match_steps(curve.steps, waits, -1, day)
+  prove taken_by(curve.steps, -1) == 0
+  prove (pending_at(waits, day) > 0) == (curve.oldest is some(oldest) and day <= oldest)
+  if pending_at(waits, day) == 0 {
+    prove every step in curve.steps { step.age <= day } by { prove pending_at(waits, step.age) > 0 }
+    prove taken == curve.steps.size
+    only_last_step_ends(curve.steps, waits, taken)
   }
 }

@@ -30,8 +30,7 @@ Problem is Shown {
 // Returns none if the application was filed after that day.
 pub fn Application.wait(self, as_of: Date) -> Wait? fails Problem {
   claim fails == @runs_backward()
-  claim if fails :closed_before_filed { @is_closed_early() }
-  claim if fails :hold_ends_before_it_starts { has_backward_hold(@holds) }
+  claim if fails problem { @has_problem(problem) }
   claim if succeeds { result == @wait_on(as_of.day_number()) }
 
   wait_by(self, day_number(as_of))
@@ -40,8 +39,7 @@ pub fn Application.wait(self, as_of: Date) -> Wait? fails Problem {
 // The same for a day's number, which a loop over many applications works out once.
 pub inline fn wait_by(application: Application, today: DayNumber) -> Wait? fails Problem {
   claim fails == application.runs_backward()
-  claim if fails :closed_before_filed { application.is_closed_early() }
-  claim if fails :hold_ends_before_it_starts { has_backward_hold(application.holds) }
+  claim if fails problem { application.has_problem(problem) }
   claim if succeeds { result == application.wait_on(today) }
 
   start = day_number(application.filed)
@@ -119,7 +117,14 @@ pub spec fn Application.runs_backward(self) -> Bool {
   @is_closed_early() or has_backward_hold(@holds)
 }
 
-pub spec fn Application.is_closed_early(self) -> Bool { @is_closed_by(@filed.day_number() - 1) }
+pub spec fn Application.has_problem(self, problem: Problem) -> Bool {
+  match problem {
+    :closed_before_filed => @is_closed_early()
+    :hold_ends_before_it_starts => has_backward_hold(@holds)
+  }
+}
+
+spec fn Application.is_closed_early(self) -> Bool { @is_closed_by(@filed.day_number() - 1) }
 
 spec fn Application.is_closed_by(self, day: Int) -> Bool {
   match @outcome {
@@ -153,4 +158,16 @@ pub spec fn Application.wait_on(self, today: DayNumber) -> Wait? {
 
   if @filed.day_number() > today or @runs_backward() { return none }
   Wait.of(@age_on(today), @outcome is :decided(date) and date.day_number() <= today)
+}
+
+// The waits of the applications of one type that had been filed by the end of this day.
+pub spec fn waits_in(applications: [Application], permit_type: Str, as_of: Date) -> [Wait] {
+  applications.flat_map(application => {
+    if application.permit_type == permit_type
+        and application.wait_on(as_of.day_number()) is some(wait) {
+      [wait]
+    } else {
+      []
+    }
+  })
 }

@@ -1,8 +1,9 @@
 // What the answers mean, worked out from the cases alone with no tally, curve or rounding. Only
 // claims use this.
 
+import ./steps { whole }
 import ./tally { decided_at, pending_at }
-import ./wait { Wait }
+import ./wait { Wait, max_age }
 
 // Of the cases that are waiting after the day `after`, the share that's waiting after the day
 // `through` is numerator / denominator. Each day with decisions multiplies it by the share of its
@@ -41,4 +42,23 @@ pub spec fn is_remaining_wait(waits: [Wait], age: Int, percent: Int, answer: Int
   every day: Int {
     are_decided(waits, age, day, percent) == (answer is some(days) and age + days <= day)
   }
+}
+
+// Whether `answer` is the share that's waiting after this day. That's known up to the oldest case,
+// and for good once it's 0.
+pub spec fn is_share(waits: [Wait], day: Int, answer: F64?) -> Bool {
+  match answer {
+    none => pending_at(waits, day) == 0 and numerator(waits, -1, day) != 0
+    some(share) => (pending_at(waits, day) > 0 or numerator(waits, -1, day) == 0)
+      and any parts in 0..=whole {
+        share == F64(parts) / F64(whole) and is_close(waits, day, parts)
+      }
+  }
+}
+
+// Whether parts / whole is at most the exact share, and short of it by less than 4 in 10^12.
+pub spec fn is_close(waits: [Wait], day: Int, parts: Int) -> Bool {
+  parts * denominator(waits, -1, day)
+    <= whole * numerator(waits, -1, day)
+    <= (parts + max_age + 1) * denominator(waits, -1, day)
 }

@@ -292,7 +292,7 @@ proof fn stays_decided(steps: [Step], from: Int, to: Int, later: Int, percent: I
 }
 
 // A rounded height is never above the exact one, and is at most one part below it for each step.
-proof fn rounding_is_bounded(steps: [Step], from: Size, to: Size) {
+pub proof fn rounding_is_bounded(steps: [Step], from: Size, to: Size) {
   require from <= to <= steps.size, are_heights_right(steps)
 
   spec exact = height(steps, from) * undecided_product(steps, from, to)

@@ -48,6 +48,12 @@ pub spec fn decided_at(waits: [Wait], age: Int) -> Int {
   waits.count(wait => wait.age() == age and wait.is_decided())
 }
 
+pub proof fn decided_cases_leave(waits: [Wait], age: Int, later: Int) {
+  require age < later
+
+  claim pending_at(waits, later) <= pending_at(waits, age) - decided_at(waits, age)
+}
+
 // Whether it ends at the oldest case's age, and has the counts that counting case by case gives.
 pub spec fn Tally.counts(self, waits: [Wait]) -> Bool {
   (every wait in waits { wait.age() < @pending.size })

@@ -5,6 +5,8 @@ part of curve
 pub proof fn describes_what_was_tallied(curve: Curve, tally: Tally, waits: [Wait]) {
   require curve.follows(tally), tally.counts(waits)
 
+  about curve.follows(tally), tally.counts(waits)
+
   claim curve.describes(waits)
 
   decisions_add_up(waits, tally.decided)
@@ -75,4 +77,42 @@ proof fn day_has_step_or_no_decisions(steps: [Step], waits: [Wait], day: Int) {
   } else {
     prove every step in steps { step.age != day }
   }
+}
+
+proof fn height_is_close(steps: [Step], waits: [Wait], day: Int) {
+  require is_staircase(steps), are_heights_right(steps), are_steps_of(steps, waits)
+  require steps.size <= 1 << 48
+
+  claim is_close(waits, day, height(steps, taken_by(steps, day)))
+
+  taken = taken_by(steps, day)
+  days_match_steps(steps, waits, -1, day)
+  prove taken_by(steps, -1) == 0
+  rounding_is_bounded(steps, 0, taken)
+  prove every i in 0..steps.size { i <= steps[i].age }
+  prove taken <= max_age + 1
+  scaling_keeps_order(
+    height(steps, taken) + taken,
+    height(steps, taken) + max_age + 1,
+    pending_product(steps, 0, taken),
+  )
+}
+
+// A step that leaves nobody waiting has no other after it.
+proof fn only_last_step_ends(steps: [Step], waits: [Wait], taken: Int) {
+  require is_staircase(steps), are_steps_of(steps, waits), 0 <= taken <= steps.size
+
+  claim (undecided_product(steps, 0, taken) == 0) == (taken > 0 and steps[taken - 1].undecided == 0)
+
+  if taken > 1 {
+    only_last_step_ends(steps, waits, taken - 1)
+    decided_cases_leave(waits, steps[taken - 2].age, steps[taken - 1].age)
+    prove steps[taken - 2].undecided > 0
+  }
+}
+
+proof fn floats_keep_order(low: Parts, high: Parts) {
+  require low <= high
+
+  claim F64(low) / F64(whole) <= F64(high) / F64(whole)
 }
