@@ -53,6 +53,10 @@ NotOpen is Shown {
 // Estimates the waits as they stood at the end of the day `as_of`. A long list is read on several
 // cores.
 pub fn estimate(applications: [Application], as_of: Date) -> Report fails BadHistory {
+  claim fails == applications.any(application => application.runs_backward())
+  claim if fails bad { is_first_bad(applications, bad.index, bad.problem) }
+  claim if succeeds { result.as_of == as_of and result.describes(applications) }
+
   estimate_in_parts(applications, as_of, usual_part_size)
 }
 
@@ -63,25 +67,76 @@ fn estimate_in_parts(applications: [Application], as_of: Date, part_size: Size) 
     fails BadHistory {
   require part_size > 0
 
+  claim fails == applications.any(application => application.runs_backward())
+  claim if fails bad { is_first_bad(applications, bad.index, bad.problem) }
+  claim if succeeds { result.as_of == as_of and result.describes(applications) }
+
   if applications.size <= part_size { return Caseload.of(applications, 0, as_of).report() }
 
-  parts = parallel.filled_by(
-    applications.size.ceil_div(part_size),
-    part => Caseload.of(applications.chunk_up_to(part, part_size), part * part_size, as_of),
-  )
+  parts = read_parts(applications, as_of, part_size)
 
   // Each type's waits are tallied where they lie, and aren't copied into one list.
   var lists = Map<Str, List<[Wait]>>()
-  for part in parts {
-    for permit_type, waits in part.waits { lists.get_or_insert(permit_type, []).push(waits) }
+  for at, part in parts {
+    spec done = applications[..min(at * part_size, applications.size)]
+
+    invariant every name: Text { joined_for(lists, name) == waits_in(done, name, as_of) }
+    invariant every _, pieces in lists { not tally.joined(pieces).is_empty() }
+
+    spec before = lists
+    for permit_type, waits in part.waits {
+      invariant every name: Text {
+        joined_for(lists, name)
+          == joined_for(before, name) + if _rest.has(name) { [] } else { part.waits_of(name) }
+      }
+
+      invariant every _, pieces in lists { not tally.joined(pieces).is_empty() }
+
+      lists.get_or_insert(permit_type, []).push(waits)
+    }
+
+    prove applications[..min((at + 1) * part_size, applications.size)]
+      == done + applications.chunk_up_to(at, part_size)
   }
 
+  prove parts.size * part_size >= applications.size
   built = parallel.filled_by(lists.size, at => Curve.of(tally.of_lists(lists.value_at(at))))
+  prove every at, curve in built { curve.describes(tally.joined(lists.value_at(at))) }
   var curves = Map<Text, Curve>()
   curves.reserve(built.size)
-  for at, curve in take built { curves[lists.key_at(at)] = curve }
+  for at, curve in take built {
+    invariant every name: Text {
+      curves.has(name) == (lists.position(name) is some(position) and position < at)
+    }
+
+    invariant every name, made in curves { made.describes(joined_for(lists, name)) }
+
+    curves[lists.key_at(at)] = curve
+  }
 
   Report.new(as_of, curves)
+}
+
+spec fn joined_for(lists: Map<Str, List<[Wait]>>, permit_type: Str) -> [Wait] {
+  if lists.get(permit_type) is some(pieces) { tally.joined(pieces) } else { [] }
+}
+
+fn read_parts(applications: [Application], as_of: Date, part_size: Size) -> List<Caseload>
+    fails BadHistory {
+  require part_size > 0
+
+  claim fails == applications.any(application => application.runs_backward())
+  claim if fails bad { is_first_bad(applications, bad.index, bad.problem) }
+  claim if succeeds {
+    result.size == applications.size.ceil_div(part_size) and every at, part in result {
+      part.as_of == as_of and part.holds(applications.chunk_up_to(at, part_size))
+    }
+  }
+
+  parallel.filled_by(
+    applications.size.ceil_div(part_size),
+    part => Caseload.of(applications.chunk_up_to(part, part_size), part * part_size, as_of),
+  )
 }
 
 // The waits of each permit type. It keeps four bytes for each application.
@@ -199,6 +254,13 @@ pub type Report {
   pub readonly as_of: Date,
   pub readonly curves: Map<Text, Curve>,
   shortcuts: Shortcuts,
+}
+
+// Whether each type's curve is that of its own applications, and there are no others.
+pub spec fn Report.describes(self, applications: [Application]) -> Bool {
+  every permit_type: Text {
+    @has_curve_of(permit_type, waits_in(applications, permit_type, @as_of))
+  }
 }
 
 // Whether a type has the curve of these waits, or no curve if there are none.
