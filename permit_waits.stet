@@ -12,6 +12,7 @@ import ./src/curve
 import ./src/days
 import ./src/history { waits_in }
 import ./src/holds
+import ./src/kaplan_meier { is_percentile, is_remaining_wait, no_cases_give_no_answer }
 import ./src/names { Shortcuts }
 import ./src/steps
 import ./src/tally
@@ -282,6 +283,20 @@ fn Report.new(as_of: Date, take curves: Map<Text, Curve>) -> Report {
 // The median wait for a permit type, in days. Returns none if too few of its cases have finished to
 // reach one, or if it has no cases at all.
 pub fn Report.typical_wait(self, permit_type: Str) -> Age? {
+  claim every applications: List<Application> {
+    if @describes(applications) {
+      is_percentile(waits_in(applications, permit_type, @as_of), 50, result)
+    }
+  } by {
+    waits = waits_in(applications, permit_type, @as_of)
+    prove @has_curve_of(permit_type, waits)
+    if @curves.get(permit_type) is some(found) {
+      curve.percentiles_are_exact(found, waits, 50)
+    } else {
+      no_cases_give_no_answer(waits, 0, 50)
+    }
+  }
+
   (try @curves.get(permit_type)).median()
 }
 
@@ -290,9 +305,34 @@ pub fn Report.typical_wait(self, permit_type: Str) -> Age? {
 // of them. Time on hold comes on top. Returns none if too few such cases have finished to say.
 pub fn Report.remaining_wait(self, application: Application, percent: Percent = 50) -> Int?
     fails Problem | NotOpen {
+  spec today = @as_of.day_number()
+
+  claim fails == (application.runs_backward() or not application.is_open_at(today))
+  claim (fails NotOpen) == (not application.runs_backward() and not application.is_open_at(today))
+  claim if fails Problem(problem) { application.has_problem(problem) }
+  claim if succeeds {
+    @is_outlook(application.permit_type, application.age_on(today), percent, result)
+  }
+
   so_far = application.wait(@as_of) else fail NotOpen {}
   if not application.is_open_on(@as_of) { fail NotOpen {} }
   @remaining(application.permit_type, so_far.age(), percent)
+}
+
+// Whether `answer` is the remaining wait at this age, by the applications that the report
+// describes.
+pub spec fn Report.is_outlook(
+  self,
+  permit_type: Str,
+  age: Int,
+  percent: Int,
+  answer: Int?,
+) -> Bool {
+  every applications: List<Application> {
+    if @describes(applications) {
+      is_remaining_wait(waits_in(applications, permit_type, @as_of), age, percent, answer)
+    }
+  }
 }
 
 // An application that was open on a report's date, by its position in the list.
@@ -331,6 +371,22 @@ fn Report.remaining_waits_in_parts(
 }
 
 inline fn Report.remaining(self, permit_type: Str, age: Age, percent: Percent) -> Int? {
+  claim @is_outlook(permit_type, age, percent, result) by {
+    prove every applications: List<Application> {
+      if @describes(applications) {
+        is_remaining_wait(waits_in(applications, permit_type, @as_of), age, percent, result)
+      }
+    } by {
+      waits = waits_in(applications, permit_type, @as_of)
+      prove @has_curve_of(permit_type, waits)
+      if @curves.get(permit_type) is some(found) {
+        curve.remaining_waits_are_exact(found, waits, age, percent, result)
+      } else {
+        no_cases_give_no_answer(waits, age, percent)
+      }
+    }
+  }
+
   position = try (@shortcuts.find(@curves, permit_type) else @curves.position(permit_type))
   @curves.value_at(position).remaining(age, percent)
 }

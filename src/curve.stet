@@ -127,10 +127,14 @@ pub fn Curve.median(self) -> Age? {
   @percentile(50)
 }
 
+pub spec fn Curve.has_remaining(self, age: Int, percent: Int, answer: Int?) -> Bool {
+  is_remaining(@steps, age, percent, answer)
+}
+
 // For a case that's still undecided at this age, the further days within which this percentage of
 // such cases are decided. Returns none if too few of them have finished to say.
 pub inline fn Curve.remaining(self, age: Age, percent: Percent = 50) -> Int? {
-  claim is_remaining(@steps, age, percent, result)
+  claim @has_remaining(age, percent, result)
 
   if percent == 50 and @halfway_ages.get(age) is some(halfway) and halfway != unsettled {
     return Int(halfway) - age
@@ -177,12 +181,17 @@ pub proof fn percentiles_are_exact(curve: Curve, waits: [Wait], percent: Percent
   }
 }
 
-pub proof fn remaining_waits_are_exact(curve: Curve, waits: [Wait], age: Age, percent: Percent) {
-  require curve.describes(waits)
+pub proof fn remaining_waits_are_exact(
+  curve: Curve,
+  waits: [Wait],
+  age: Int,
+  percent: Percent,
+  answer: Int?,
+) {
+  require curve.describes(waits), curve.has_remaining(age, percent, answer)
 
-  claim is_remaining_wait(waits, age, percent, curve.remaining(age, percent))
+  claim is_remaining_wait(waits, age, percent, answer)
 
-  answer = curve.remaining(age, percent)
   prove every day: Int {
     are_decided(waits, age, day, percent) == (answer is some(days) and age + days <= day)
   } by {
