@@ -6,6 +6,8 @@
 
 pub module
 
+part src/proofs/permit_waits
+
 import parallel
 import time { Date }
 import ./src/curve
@@ -346,6 +348,10 @@ pub fn Report.remaining_waits(
   applications: [Application],
   percent: Percent = 50,
 ) -> List<OpenCase> fails BadHistory {
+  claim fails == applications.any(application => @refuses(application))
+  claim if fails bad { @refuses_first(applications, bad.index, bad.problem) }
+  claim if succeeds { @lists_open_cases(applications, 0, percent, result) }
+
   @remaining_waits_in_parts(applications, percent, usual_part_size)
 }
 
@@ -357,17 +363,98 @@ fn Report.remaining_waits_in_parts(
 ) -> List<OpenCase> fails BadHistory {
   require part_size > 0
 
+  claim fails == applications.any(application => @refuses(application))
+  claim if fails bad { @refuses_first(applications, bad.index, bad.problem) }
+  claim if succeeds { @lists_open_cases(applications, 0, percent, result) }
+
   found = parallel.filled_by(applications.size.ceil_div(part_size), part => {
-    chunk = applications.chunk_up_to(part, part_size)
-    history.find_open(chunk, @as_of).map(at => {
-      index = part * part_size + at
-      so_far = chunk[at].wait(@as_of) catch problem { fail BadHistory { index, problem } }
-      age = (so_far else panic("an open application has been filed")).age()
-      OpenCase { index, remaining: @remaining(chunk[at].permit_type, age, percent) }
-    })
+    @open_cases_in(applications.chunk_up_to(part, part_size), part * part_size, percent)
   })
 
+  proof parts_join(self, applications, percent, part_size, found, found.size)
   found.flatten()
+}
+
+// Searches part of a list, which starts at `first_index` in the whole.
+inline fn Report.open_cases_in(
+  self,
+  applications: [Application],
+  first_index: Int,
+  percent: Percent,
+) -> List<OpenCase> fails BadHistory {
+  claim fails == applications.any(application => @refuses(application))
+  claim if fails bad {
+    @refuses_first(applications, bad.index - first_index, bad.problem)
+  }
+
+  claim if succeeds {
+    @lists_open_cases(applications, first_index, percent, result)
+  }
+
+  positions = history.find_open(applications, @as_of)
+  var found = List<OpenCase>()
+  found.reserve_exact(positions.size)
+  for done, at in positions {
+    invariant found.size == done and every i in 0..done {
+      application = applications[positions[i]]
+      found[i].index == first_index + positions[i]
+        and not application.runs_backward()
+        and @is_outlook(
+          application.permit_type,
+          application.age_on(@as_of.day_number()),
+          percent,
+          found[i].remaining,
+        )
+    }
+
+    index = first_index + at
+    so_far = applications[at].wait(@as_of) catch problem { fail BadHistory { index, problem } }
+    age = (so_far else panic("an open application has been filed")).age()
+    found.push(OpenCase {
+      index,
+      remaining: @remaining(applications[at].permit_type, age, percent),
+    })
+  }
+
+  found
+}
+
+spec fn Report.refuses(self, application: Application) -> Bool {
+  application.is_open_at(@as_of.day_number()) and application.runs_backward()
+}
+
+spec fn Report.refuses_first(
+  self,
+  applications: [Application],
+  index: Int,
+  problem: Problem,
+) -> Bool {
+  0 <= index < applications.size
+    and @refuses(applications[index])
+    and applications[index].has_problem(problem)
+    and every i in 0..index { not @refuses(applications[i]) }
+}
+
+// Whether `found` has each open application once, in order, with its remaining wait, and no other.
+spec fn Report.lists_open_cases(
+  self,
+  applications: [Application],
+  first_index: Int,
+  percent: Int,
+  found: [OpenCase],
+) -> Bool {
+  today = @as_of.day_number()
+  (every j in 0..found.size {
+    every i in 0..j { found[i].index < found[j].index }
+  })
+    and (every at, application in applications {
+      not application.is_open_at(today) or any each in found { each.index == first_index + at }
+    })
+    and every each in found {
+      applications.get(each.index - first_index) is some(application)
+        and application.is_open_at(today)
+        and @is_outlook(application.permit_type, application.age_on(today), percent, each.remaining)
+    }
 }
 
 inline fn Report.remaining(self, permit_type: Str, age: Age, percent: Percent) -> Int? {
