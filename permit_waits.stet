@@ -223,6 +223,8 @@ pub spec fn Caseload.holds(self, applications: [Application]) -> Bool {
   }
 }
 
+pub spec fn Caseload.date(self) -> Date { @as_of }
+
 pub spec fn Caseload.waits_of(self, permit_type: Str) -> [Wait] {
   if @waits.get(permit_type) is some(waits) { waits } else { [] }
 }
