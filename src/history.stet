@@ -137,14 +137,16 @@ pub spec fn Application.is_open_at(self, day: Int) -> Bool {
   @filed.day_number() <= day and not @is_closed_by(day)
 }
 
-// The days from its filing to its close or to `today`, whichever is first, that no hold covers.
-pub spec fn Application.age_on(self, today: DayNumber) -> Int {
-  filed = @filed.day_number()
-  last_seen = match @outcome {
+pub spec fn Application.last_seen(self, today: Int) -> Int {
+  match @outcome {
     :open => today
     :decided(date) | :withdrawn(date) => min(date.day_number(), today)
   }
+}
 
+// The days from its filing to its close or to `today`, whichever is first, that no hold covers.
+pub spec fn Application.age_on(self, today: DayNumber) -> Int {
+  (filed, last_seen) = (@filed.day_number(), @last_seen(today))
   last_seen - filed - count_held(@holds, filed, last_seen)
 }
 

@@ -1,6 +1,8 @@
 // What the answers mean, worked out from the cases alone with no tally, curve or rounding. Only
 // claims use this.
 
+part proofs/kaplan_meier
+
 import ./steps { whole }
 import ./tally { decided_at, pending_at }
 import ./wait { Wait, max_age }
@@ -61,26 +63,4 @@ pub spec fn is_close(waits: [Wait], day: Int, parts: Int) -> Bool {
   parts * denominator(waits, -1, day)
     <= whole * numerator(waits, -1, day)
     <= (parts + max_age + 1) * denominator(waits, -1, day)
-}
-
-pub proof fn no_cases_give_no_answer(waits: [Wait], age: Int, percent: Int) {
-  require waits.is_empty(), percent > 0
-
-  claim is_percentile(waits, percent, none) and is_remaining_wait(waits, age, percent, none)
-
-  prove every day: Int {
-    not are_decided(waits, -1, day, percent) and not are_decided(waits, age, day, percent)
-  } by {
-    stays_level(waits, -1, day)
-    stays_level(waits, age, day)
-  }
-}
-
-proof fn stays_level(waits: [Wait], after: Int, through: Int) {
-  require every wait in waits { not wait.is_decided() }
-  decreases max(through - after, 0)
-
-  claim numerator(waits, after, through) == 1 and denominator(waits, after, through) == 1
-
-  if after < through { stays_level(waits, after, through - 1) }
 }

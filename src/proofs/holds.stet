@@ -36,6 +36,14 @@ proof fn spans_stand_for_holds(holds: [Hold], start: DayNumber, end: DayNumber) 
   prove every day in start..end { is_held(holds, day) == is_spanned(spans, day) }
 }
 
+pub proof fn same_holds_count_alike(a: [Hold], b: [Hold], start: Int, end: Int) {
+  require every hold in a { b.has(hold) }, every hold in b { a.has(hold) }
+
+  claim count_held(a, start, end) == count_held(b, start, end)
+
+  prove every day in start..end { is_held(a, day) == is_held(b, day) }
+}
+
 proof fn order_is_ignored(a: [Span], b: [Span], start: Int, end: Int) {
   require is_permutation(a, b)
 
