@@ -6,6 +6,9 @@
 
 pub module
 
+// Most claims cover only the calls that return, so this proves that no input makes one panic.
+must not panic
+
 part src/proofs/permit_waits
 
 import parallel
@@ -103,6 +106,13 @@ fn estimate_in_parts(applications: [Application], as_of: Date, part_size: Size) 
   }
 
   prove parts.size * part_size >= applications.size
+  prove every at in 0..lists.size {
+    tally.joined(lists.value_at(at)).size <= applications.size
+  } by {
+    prove tally.joined(lists.value_at(at)) == joined_for(lists, lists.key_at(at))
+    history.one_wait_each_at_most(applications, lists.key_at(at), as_of)
+  }
+
   built = parallel.filled_by(lists.size, at => Curve.of(tally.of_lists(lists.value_at(at))))
   prove every at, curve in built { curve.describes(tally.joined(lists.value_at(at))) }
   var curves = Map<Text, Curve>()
@@ -154,7 +164,7 @@ pub fn Caseload.new(as_of: Date) -> Caseload {
 }
 
 // Reads part of a list, which starts at `first_index` in the whole.
-fn Caseload.of(applications: [Application], first_index: Int, as_of: Date) -> Caseload
+fn Caseload.of(applications: [Application], first_index: Size, as_of: Date) -> Caseload
     fails BadHistory {
   claim fails == applications.any(application => application.runs_backward())
   claim if fails bad {
@@ -211,6 +221,8 @@ inline fn Caseload.push(edit self, permit_type: Str, added: Wait) {
 
 // Finds or adds a type the slow way, and leaves a shortcut for next time.
 fn look_up(edit waits: Map<Text, List<Wait>>, edit shortcuts: Shortcuts, permit_type: Str) -> Int {
+  claim 0 <= result < waits.size
+
   position = waits.position_or_insert(permit_type, [])
   shortcuts.remember(permit_type, position)
   position
@@ -381,7 +393,7 @@ fn Report.remaining_waits_in_parts(
 inline fn Report.open_cases_in(
   self,
   applications: [Application],
-  first_index: Int,
+  first_index: Size,
   percent: Percent,
 ) -> List<OpenCase> fails BadHistory {
   claim fails == applications.any(application => @refuses(application))
@@ -411,7 +423,7 @@ inline fn Report.open_cases_in(
 
     index = first_index + at
     so_far = applications[at].wait(@as_of) catch problem { fail BadHistory { index, problem } }
-    age = (so_far else panic("an open application has been filed")).age()
+    age = (so_far else never).age()
     found.push(OpenCase {
       index,
       remaining: @remaining(applications[at].permit_type, age, percent),

@@ -10,7 +10,7 @@ import ./steps {
   height, is_remaining, is_staircase, pending_product, undecided_product, rounding_is_bounded,
   scaled, taken_by, unsettled, whole,
 }
-import ./tally { Tally, decided_at, decided_cases_leave, pending_at }
+import ./tally { Tally, decided_at, decided_cases_leave, decisions_add_up, pending_at }
 import ./wait { Age, Wait, max_age }
 
 pub type Curve {
@@ -62,12 +62,15 @@ spec fn are_steps_of(steps: [Step], waits: [Wait]) -> Bool {
 pub fn Curve.of(tally: Tally) -> Curve {
   claim result.follows(tally)
 
-  var steps = List<Step>()
+  var steps = List<Step>(), decided = 0
   steps.reserve_exact(tally.decided.count(count => count != 0))
   for age, pending in tally.pending {
     invariant every step in steps { step.age < age and has_counts(step, tally) }
+    invariant 0 <= decided == tally.decided[..age].sum()
 
     if tally.decided[age] == 0 { continue }
+    prove tally.decided[..age + 1].sum() <= tally.decided.sum()
+    decided += tally.decided[age]
     undecided = pending - tally.decided[age]
     waiting = scaled(height(steps, steps.size), undecided, pending)
     steps.push(Step { age, pending, undecided, waiting })
@@ -75,7 +78,7 @@ pub fn Curve.of(tally: Tally) -> Curve {
 
   Curve {
     cases: tally.pending.first() else 0,
-    decided: tally.decided.sum(),
+    decided,
     oldest: if tally.pending.is_empty() { none } else { tally.pending.size - 1 },
     halfway_ages: halfway_ages(steps),
     steps,
@@ -83,6 +86,8 @@ pub fn Curve.of(tally: Tally) -> Curve {
 }
 
 fn Curve.steps_taken_by(self, age: Int) -> Size {
+  claim result <= @steps.size
+
   claim result == taken_by(@steps, age)
 
   @steps.partition_point(step => step.age <= age)

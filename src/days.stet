@@ -4,7 +4,7 @@
 // Both tables count half days. A leap year has one extra, and so does each month after February, so
 // the two make a leap day only when they come together.
 
-import time { Date, DayNumber }
+import time { Date, DayNumber, Year }
 
 // Later than every date. It stands for the end of a wait or a hold that hasn't ended.
 pub const far_future = 3_000_000
@@ -22,7 +22,7 @@ type MonthStart = Int where 0 <= it <= 669
 const year_starts: [YearStart] = List<YearStart>.filled_by(10_000, year => year_start(year))
 const month_starts: [MonthStart; 12] = [0, 62, 119, 181, 241, 303, 363, 425, 487, 547, 609, 669]
 
-fn year_start(year: Int) -> YearStart {
+fn year_start(year: Year) -> YearStart {
   leap_days_before = (year + 3) / 4 - (year + 99) / 100 + (year + 399) / 400
   is_leap = year % 4 == 0 and (year % 100 != 0 or year % 400 == 0)
   i32(2 * (365 * year + leap_days_before - epoch) + Int(is_leap))

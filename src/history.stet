@@ -173,3 +173,11 @@ pub spec fn waits_in(applications: [Application], permit_type: Str, as_of: Date)
     }
   })
 }
+
+pub proof fn one_wait_each_at_most(applications: [Application], permit_type: Str, as_of: Date) {
+  claim waits_in(applications, permit_type, as_of).size <= applications.size
+
+  if applications.size > 0 {
+    one_wait_each_at_most(applications[..applications.size - 1], permit_type, as_of)
+  }
+}

@@ -7,12 +7,14 @@
 
 part proofs/tally
 
-import ./wait { Wait }
+import ./wait { Wait, max_age }
 
 // Both lists are indexed by age, and end at the oldest case's. A case is pending at every age that
 // it reached, including the one at which it was decided.
 pub type Tally { pub readonly pending: List<Int>, pub readonly decided: List<Int> }
   where pending.size == decided.size
+  claim @pending.size <= max_age + 1 and @decided.sum() <= Size.largest()
+  claim every age, count in @pending { 0 <= @decided[age] <= count <= Size.largest() }
 
 Tally is Equal
 
@@ -48,12 +50,6 @@ pub spec fn decided_at(waits: [Wait], age: Int) -> Int {
   waits.count(wait => wait.age() == age and wait.is_decided())
 }
 
-pub proof fn decided_cases_leave(waits: [Wait], age: Int, later: Int) {
-  require age < later
-
-  claim pending_at(waits, later) <= pending_at(waits, age) - decided_at(waits, age)
-}
-
 // Whether it ends at the oldest case's age, and has the counts that counting case by case gives.
 pub spec fn Tally.counts(self, waits: [Wait]) -> Bool {
   (every wait in waits { wait.age() < @pending.size })
@@ -73,6 +69,8 @@ pub fn Tally.of(waits: [Wait]) -> Tally {
 
 // The tally of several lists' waits together.
 pub fn of_lists(lists: [[Wait]]) -> Tally {
+  proved require joined(lists).size <= Size.largest()
+
   claim result.counts(joined(lists))
 
   var ages = 0
@@ -93,10 +91,13 @@ pub fn of_lists(lists: [[Wait]]) -> Tally {
     ranks_give_counts(all, age)
   }
 
-  Tally {
-    pending: List.filled_by(ages, age => at_least[2 * age]),
-    decided: List.filled_by(ages, age => at_least[2 * age + 1] - at_least[2 * age + 2]),
+  decided = List.filled_by(ages, age => at_least[2 * age + 1] - at_least[2 * age + 2])
+  proof decisions_add_up(all, decided)
+  prove every age in 0..ages { decided_at(all, age) <= pending_at(all, age) } by {
+    decided_cases_leave(all, age, age + 1)
   }
+
+  Tally { pending: List.filled_by(ages, age => at_least[2 * age]), decided }
 }
 
 simd fn highest_rank(waits: [Wait]) -> u32 {
@@ -118,8 +119,10 @@ simd fn highest_rank(waits: [Wait]) -> u32 {
 }
 
 // Counts the waits whose rank is at least 0, at least 1 and so on. The result is padded to a whole
-// number of blocks. Every rank has to be less than `thresholds`.
+// number of blocks.
 fn count_at_least(lists: [[Wait]], thresholds: Size) -> List<Int> {
+  proved require joined(lists).size <= Size.largest() and are_below(joined(lists), thresholds)
+
   claim result.size >= thresholds
   claim every threshold, total in result { total == count_from(joined(lists), threshold) }
 
@@ -131,12 +134,14 @@ fn count_at_least(lists: [[Wait]], thresholds: Size) -> List<Int> {
     invariant at_least.size >= thresholds and has_room(blocks, room, 0)
     invariant have_counted(blocks, at_least, joined(lists[..at]))
 
+    prove joined(lists) == joined(lists[..at]) + waits + joined(lists[at + 1..])
     spec var counted: [Wait] = joined(lists[..at])
     for batch in waits.chunks(batch_size) {
       invariant counted + _rest.remaining().flat_map(later => later) == joined(lists[..at]) + waits
       invariant at_least.size >= thresholds and has_room(blocks, room, 0)
       invariant have_counted(blocks, at_least, counted)
 
+      prove counted.size <= Size.largest() and are_below(batch, thresholds)
       if batch.size > room {
         drain(edit blocks, edit at_least)
         proof empty_blocks_hold_nothing(blocks)
@@ -158,6 +163,7 @@ fn count_at_least(lists: [[Wait]], thresholds: Size) -> List<Int> {
 simd fn count_batch(batch: [Wait], edit blocks: [Block], room: ProofOnly<Int>) {
   require batch.size <= batch_size
   proved require has_room(blocks, room, 0) and batch.size <= room
+  proved require are_below(batch, blocks.size * lanes)
 
   claim have_gained(blocks, old blocks, batch)
   claim has_room(blocks, room - batch.size - batch.size % banks, 0)
@@ -184,6 +190,7 @@ simd fn count_batch(batch: [Wait], edit blocks: [Block], room: ProofOnly<Int>) {
 
 inline fn count_one(wait: Wait, edit blocks: [Block], bank: Int) {
   proved require 0 <= bank < banks and is_at_most(blocks, bank, 0xffff - 1)
+  proved require wait.rank < blocks.size * lanes
 
   claim have_gained(blocks, old blocks, [wait])
   claim every index in 0..blocks.size {
@@ -212,6 +219,9 @@ inline fn count_one(wait: Wait, edit blocks: [Block], bank: Int) {
 // Adds the blocks' counts to the totals, and empties the blocks.
 simd fn drain(edit blocks: [Block], edit at_least: [Int]) {
   require at_least.size == blocks.size * lanes
+  proved require every threshold, total in at_least {
+    0 <= total + count_in(blocks, threshold) <= Size.largest()
+  }
 
   claim every threshold, total in at_least {
     total == (old at_least)[threshold] + count_in(old blocks, threshold)

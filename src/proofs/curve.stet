@@ -20,22 +20,6 @@ pub proof fn describes_what_was_tallied(curve: Curve, tally: Tally, waits: [Wait
   }
 }
 
-proof fn decisions_add_up(waits: [Wait], decided: [Int]) {
-  require every age, count in decided { count == decided_at(waits, age) }
-
-  claim decided.sum() == waits.count(wait => wait.is_decided() and wait.age() < decided.size)
-
-  if decided.size > 0 {
-    decisions_add_up(waits, decided[..decided.size - 1])
-    one_more_age(waits, decided.size - 1)
-  }
-}
-
-proof fn one_more_age(waits: [Wait], age: Int) {
-  claim waits.count(wait => wait.is_decided() and wait.age() < age + 1)
-    == waits.count(wait => wait.is_decided() and wait.age() < age) + decided_at(waits, age)
-}
-
 // A product over days is the product over their steps, since the other days have no decisions.
 proof fn days_match_steps(steps: [Step], waits: [Wait], after: Int, through: Int) {
   require is_staircase(steps), are_steps_of(steps, waits)

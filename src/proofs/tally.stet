@@ -11,6 +11,32 @@ proof fn ranks_give_counts(waits: [Wait], age: Int) {
   claim decided_at(waits, age) == count_from(waits, 2 * age + 1) - count_from(waits, 2 * age + 2)
 }
 
+pub proof fn decided_cases_leave(waits: [Wait], age: Int, later: Int) {
+  require age < later
+
+  claim pending_at(waits, later) <= pending_at(waits, age) - decided_at(waits, age)
+}
+
+pub proof fn decisions_add_up(waits: [Wait], decided: [Int]) {
+  require every age, count in decided { count == decided_at(waits, age) }
+
+  claim decided.sum() == waits.count(wait => wait.is_decided() and wait.age() < decided.size)
+
+  if decided.size > 0 {
+    decisions_add_up(waits, decided[..decided.size - 1])
+    one_more_age(waits, decided.size - 1)
+  }
+}
+
+proof fn one_more_age(waits: [Wait], age: Int) {
+  claim waits.count(wait => wait.is_decided() and wait.age() < age + 1)
+    == waits.count(wait => wait.is_decided() and wait.age() < age) + decided_at(waits, age)
+}
+
+spec fn are_below(waits: [Wait], threshold: Int) -> Bool {
+  every wait in waits { wait.rank < threshold }
+}
+
 // How many of the waits in the blocks reach a threshold: its own lane, and every higher block.
 spec fn count_in(blocks: [Block], threshold: Int) -> Int {
   decreases max(blocks.size * lanes - threshold, 0)
