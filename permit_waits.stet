@@ -305,7 +305,6 @@ pub fn Report.typical_wait(self, permit_type: Str) -> Age? {
     }
   } by {
     waits = waits_in(applications, permit_type, @as_of)
-    prove @has_curve_of(permit_type, waits)
     if @curves.get(permit_type) is some(found) {
       curve.percentiles_are_exact(found, waits, 50)
     } else {
@@ -479,7 +478,6 @@ inline fn Report.remaining(self, permit_type: Str, age: Age, percent: Percent) -
       }
     } by {
       waits = waits_in(applications, permit_type, @as_of)
-      prove @has_curve_of(permit_type, waits)
       if @curves.get(permit_type) is some(found) {
         curve.remaining_waits_are_exact(found, waits, age, percent, result)
       } else {

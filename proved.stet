@@ -72,7 +72,6 @@ pub proof fn curve_gives_exact_answers(
   claim is_share(waits, day, made.share_waiting(day))
 
   curve.percentiles_are_exact(made, waits, 50)
-  curve.percentiles_are_exact(made, waits, percent)
   curve.remaining_waits_are_exact(made, waits, age, percent, made.remaining(age, percent))
   curve.shares_are_right(made, waits, day)
 }
@@ -97,7 +96,6 @@ pub proof fn no_slow_case_vanishes(
   claim pending_at(waits, age)
     == filed.count(application => application.age_on(report.as_of.day_number()) >= age)
 
-  prove report.has_curve_of(permit_type, waits)
   each_case_has_a_wait(applications, permit_type, report.as_of, age)
 }
 
@@ -133,7 +131,6 @@ pub proof fn most_cases_never_outlast_the_median(made: Curve, waits: [Wait]) {
 
   curve.percentiles_are_exact(made, waits, 50)
   if made.median() is some(median) {
-    prove are_decided(waits, -1, median, 50)
     kaplan_meier.halving_lies_between_known_shares(waits, median)
   }
 }

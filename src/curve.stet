@@ -66,10 +66,8 @@ pub fn Curve.of(tally: Tally) -> Curve {
   steps.reserve_exact(tally.decided.count(count => count != 0))
   for age, pending in tally.pending {
     invariant every step in steps { step.age < age and has_counts(step, tally) }
-    invariant 0 <= decided == tally.decided[..age].sum()
 
     if tally.decided[age] == 0 { continue }
-    prove tally.decided[..age + 1].sum() <= tally.decided.sum()
     decided += tally.decided[age]
     undecided = pending - tally.decided[age]
     waiting = scaled(height(steps, steps.size), undecided, pending)
@@ -162,7 +160,6 @@ pub proof fn never_rises(curve: Curve, earlier: Int, later: Int) {
   }
 
   (first, second) = (taken_by(curve.steps, earlier), taken_by(curve.steps, later))
-  taken_by_grows(curve.steps, earlier, later)
   floats_keep_order(height(curve.steps, second), height(curve.steps, first))
 }
 
@@ -177,12 +174,6 @@ pub proof fn percentiles_are_exact(curve: Curve, waits: [Wait], percent: Percent
     are_decided(waits, -1, day, percent) == (answer is some(first) and first <= day)
   } by {
     days_match_steps(curve.steps, waits, -1, day)
-    prove taken_by(curve.steps, -1) == 0
-    taken = taken_by(curve.steps, day)
-    if taken > 0 {
-      prove decides(curve.steps, 0, taken, percent)
-        == (answer is some(first) and first <= curve.steps[taken - 1].age)
-    }
   }
 }
 
@@ -201,11 +192,6 @@ pub proof fn remaining_waits_are_exact(
     are_decided(waits, age, day, percent) == (answer is some(days) and age + days <= day)
   } by {
     days_match_steps(curve.steps, waits, age, day)
-    (passed, taken) = (taken_by(curve.steps, age), taken_by(curve.steps, day))
-    if taken > passed {
-      prove decides(curve.steps, passed, taken, percent)
-        == (answer is some(days) and age + days <= curve.steps[taken - 1].age)
-    }
   }
 }
 
@@ -217,11 +203,9 @@ pub proof fn shares_are_right(curve: Curve, waits: [Wait], day: Int) {
   taken = taken_by(curve.steps, day)
   height_is_close(curve.steps, waits, day)
   days_match_steps(curve.steps, waits, -1, day)
-  prove taken_by(curve.steps, -1) == 0
   prove (pending_at(waits, day) > 0) == (curve.oldest is some(oldest) and day <= oldest)
   if pending_at(waits, day) == 0 {
     prove every step in curve.steps { step.age <= day } by { prove pending_at(waits, step.age) > 0 }
-    prove taken == curve.steps.size
     only_last_step_ends(curve.steps, waits, taken)
   }
 }

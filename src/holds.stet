@@ -37,7 +37,6 @@ inline fn Hold.days(self) -> Span {
 pub inline fn ends_before_it_starts(hold: Hold) -> Bool {
   claim result == (hold.until is some(until) and until < hold.from)
 
-  proof spans_keep_order(hold)
   (from, until) = hold.days()
   until < from
 }
@@ -57,7 +56,6 @@ pub inline fn held_days(holds: [Hold], start: DayNumber, end: DayNumber) -> Int?
   var sweep = Sweep { counted_to: start }, latest = Int.min_value()
   for at, hold in holds {
     invariant sweep.has_counted(spans[..at], start, end, latest)
-    invariant every i in 0..at { spans[i].0 <= spans[i].1 }
 
     (from, until) = hold.days()
     if until < from { return none }
@@ -101,7 +99,6 @@ simd fn held_days_in_any_order(holds: [Hold], start: DayNumber, end: DayNumber) 
   var froms: Lanes = [far_future; lanes], untils: Lanes = [far_future; lanes]
   for at, hold in holds {
     invariant every i in 0..at { spans[i].0 == froms[i] <= untils[i] == spans[i].1 }
-    invariant every i in at..lanes { froms[i] == far_future }
 
     (from, until) = hold.days()
     if until < from { return none }
@@ -146,6 +143,7 @@ fn held_days_by_sorting(holds: [Hold], start: DayNumber, end: DayNumber) -> Int?
   for at, (from, until) in spans {
     spec latest = if at == 0 { Int.min_value() } else { spans[at - 1].0 }
 
+    // Once they're sorted, it's the same sweep as in `held_days`.
     invariant sweep.has_counted(spans[..at], start, end, latest)
 
     proof sweep_goes_on(sweep, spans, at, start, end, latest)

@@ -23,7 +23,6 @@ pub inline fn Shortcuts.find<V: Any>(self, map: Map<Text, V>, name: Str) -> Size
   found = words_of(key, name.size)
   differences =
     (found[0] ^ words[0]) | (found[1] ^ words[1]) | (found[2] ^ words[2]) | (found[3] ^ words[3])
-  proof words_tell_names_apart(key, name)
   prove if differences == 0 { found == words }
   if differences == 0 and (name.size <= 32 or key == name) { position } else { none }
 }
@@ -45,18 +44,6 @@ inline fn words_of(name: [u8], size: Size) -> [u64; 4] {
     name.load_le64(size - 8 - second),
     name.load_le64(size - 8),
   ]
-}
-
-proof fn words_tell_names_apart(a: [u8], b: [u8]) {
-  require 8 <= a.size <= 1 << 48, b.size == a.size
-
-  claim if a.size <= 32 and words_of(a, a.size) == words_of(b, a.size) { a == b }
-
-  second = min(8, a.size - 8)
-  loads_same(a, 0, b, 0)
-  loads_same(a, second, b, second)
-  loads_same(a, a.size - 8 - second, b, a.size - 8 - second)
-  loads_same(a, a.size - 8, b, a.size - 8)
 }
 
 inline fn slot_of(words: [u64; 4]) -> Int {

@@ -276,10 +276,6 @@ proof fn halves_at(steps: [Step], from: Size, last: Size) {
       50,
     )
   }
-
-  prove every i in last..steps.size { decides(steps, from, i + 1, 50) } by {
-    stays_decided(steps, from, last + 1, i + 1, 50)
-  }
 }
 
 // No step raises the exact curve, which is why a binary search works.

@@ -87,15 +87,10 @@ pub fn of_lists(lists: [[Wait]]) -> Tally {
   prove every age in 0..ages {
     at_least[2 * age] == pending_at(all, age)
       and at_least[2 * age + 1] - at_least[2 * age + 2] == decided_at(all, age)
-  } by {
-    ranks_give_counts(all, age)
   }
 
   decided = List.filled_by(ages, age => at_least[2 * age + 1] - at_least[2 * age + 2])
   proof decisions_add_up(all, decided)
-  prove every age in 0..ages { decided_at(all, age) <= pending_at(all, age) } by {
-    decided_cases_leave(all, age, age + 1)
-  }
 
   Tally { pending: List.filled_by(ages, age => at_least[2 * age]), decided }
 }
@@ -132,19 +127,17 @@ fn count_at_least(lists: [[Wait]], thresholds: Size) -> List<Int> {
   proof empty_blocks_hold_nothing(blocks)
   for at, waits in lists {
     invariant at_least.size >= thresholds and has_room(blocks, room, 0)
+
+    // Each wait so far is counted once, in the blocks or in the totals.
     invariant have_counted(blocks, at_least, joined(lists[..at]))
 
     prove joined(lists) == joined(lists[..at]) + waits + joined(lists[at + 1..])
     spec var counted: [Wait] = joined(lists[..at])
     for batch in waits.chunks(batch_size) {
-      invariant counted + _rest.remaining().flat_map(later => later) == joined(lists[..at]) + waits
-      invariant at_least.size >= thresholds and has_room(blocks, room, 0)
       invariant have_counted(blocks, at_least, counted)
 
-      prove counted.size <= Size.largest() and are_below(batch, thresholds)
       if batch.size > room {
         drain(edit blocks, edit at_least)
-        proof empty_blocks_hold_nothing(blocks)
         room = batch_size
       }
 
@@ -170,8 +163,6 @@ simd fn count_batch(batch: [Wait], edit blocks: [Block], room: ProofOnly<Int>) {
 
   paired = batch.size - batch.size % banks
   for at in 0..paired by banks {
-    invariant have_gained(blocks, old blocks, batch[..at]) and has_room(blocks, room - at, 0)
-
     for bank in 0..banks {
       invariant have_gained(blocks, old blocks, batch[..at + bank])
       invariant has_room(blocks, room - at, bank)
@@ -232,21 +223,13 @@ simd fn drain(edit blocks: [Block], edit at_least: [Int]) {
   var in_higher_blocks = 0
   for index in reverse 0..blocks.size {
     invariant in_higher_blocks == count_in(old blocks, index * lanes)
-    invariant every i, block in blocks {
-      block == if i < index { (old blocks)[i] } else { empty_block }
-    }
-
-    invariant every threshold, total in at_least {
-      total
-        == (old at_least)[threshold]
-          + if threshold < index * lanes { 0 } else { count_in(old blocks, threshold) }
-    }
 
     var counts = [in_higher_blocks; lanes]
     for row in blocks[index] {
       for lane in 0..lanes { counts[lane] += row[lane] }
     }
 
+    // Each lane now has all the waits that reach its threshold, from this block and those above.
     prove every lane in 0..lanes { counts[lane] == count_in(old blocks, index * lanes + lane) }
     for lane in 0..lanes { at_least[index * lanes + lane] += counts[lane] }
 

@@ -32,17 +32,8 @@ proof fn days_match_steps(steps: [Step], waits: [Wait], after: Int, through: Int
 
   if after < through {
     days_match_steps(steps, waits, after, through - 1)
-    taken_by_grows(steps, after, through - 1)
     day_has_step_or_no_decisions(steps, waits, through)
-  } else {
-    taken_by_grows(steps, through, after)
   }
-}
-
-proof fn taken_by_grows(steps: [Step], earlier: Int, later: Int) {
-  require earlier <= later
-
-  claim taken_by(steps, earlier) <= taken_by(steps, later)
 }
 
 proof fn day_has_step_or_no_decisions(steps: [Step], waits: [Wait], day: Int) {
@@ -54,13 +45,6 @@ proof fn day_has_step_or_no_decisions(steps: [Step], waits: [Wait], day: Int) {
   } else {
     taken_by(steps, day) == before + 1 and steps[before].age == day
   }
-
-  taken_by_grows(steps, day - 1, day)
-  if before < steps.size and steps[before].age == day {
-    if before + 1 < steps.size { prove steps[before + 1].age > day }
-  } else {
-    prove every step in steps { step.age != day }
-  }
 }
 
 proof fn height_is_close(steps: [Step], waits: [Wait], day: Int) {
@@ -71,15 +55,9 @@ proof fn height_is_close(steps: [Step], waits: [Wait], day: Int) {
 
   taken = taken_by(steps, day)
   days_match_steps(steps, waits, -1, day)
-  prove taken_by(steps, -1) == 0
   rounding_is_bounded(steps, 0, taken)
   prove every i in 0..steps.size { i <= steps[i].age }
   prove taken <= max_age + 1
-  scaling_keeps_order(
-    height(steps, taken) + taken,
-    height(steps, taken) + max_age + 1,
-    pending_product(steps, 0, taken),
-  )
 }
 
 // A step that leaves nobody waiting has no other after it.
@@ -88,11 +66,7 @@ proof fn only_last_step_ends(steps: [Step], waits: [Wait], taken: Int) {
 
   claim (undecided_product(steps, 0, taken) == 0) == (taken > 0 and steps[taken - 1].undecided == 0)
 
-  if taken > 1 {
-    only_last_step_ends(steps, waits, taken - 1)
-    decided_cases_leave(waits, steps[taken - 2].age, steps[taken - 1].age)
-    prove steps[taken - 2].undecided > 0
-  }
+  if taken > 1 { only_last_step_ends(steps, waits, taken - 1) }
 }
 
 proof fn floats_keep_order(low: Parts, high: Parts) {

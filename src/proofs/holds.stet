@@ -16,12 +16,6 @@ spec fn count_spanned(spans: [Span], start: Int, end: Int) -> Int {
   range_list(start, end).count(day => is_spanned(spans, day))
 }
 
-proof fn spans_keep_order(hold: Hold) {
-  claim (hold.span().1 < hold.span().0) == (hold.until is some(until) and until < hold.from)
-
-  if hold.until is some(until) { time.epoch_day_is_monotonic(until, hold.from) }
-}
-
 proof fn spans_stand_for_holds(holds: [Hold], start: DayNumber, end: DayNumber) {
   spec spans = spans_of(holds)
   claim count_held(holds, start, end) == count_spanned(spans, start, end)
@@ -29,11 +23,7 @@ proof fn spans_stand_for_holds(holds: [Hold], start: DayNumber, end: DayNumber) 
 
   prove every i, hold in holds {
     (spans[i].1 < spans[i].0) == (hold.until is some(until) and until < hold.from)
-  } by {
-    spans_keep_order(hold)
   }
-
-  prove every day in start..end { is_held(holds, day) == is_spanned(spans, day) }
 }
 
 pub proof fn same_holds_count_alike(a: [Hold], b: [Hold], start: Int, end: Int) {
@@ -48,8 +38,6 @@ proof fn order_is_ignored(a: [Span], b: [Span], start: Int, end: Int) {
   require is_permutation(a, b)
 
   claim count_spanned(a, start, end) == count_spanned(b, start, end)
-
-  prove every day in start..end { is_spanned(a, day) == is_spanned(b, day) }
 }
 
 // No later span starts before `latest`, and from that day on the spanned days are one run.
@@ -69,10 +57,6 @@ proof fn sweep_goes_on(sweep: Sweep, spans: [Span], at: Int, start: Int, end: In
   claim count_spanned(spans[..at + 1], start, end)
     == sweep.held + max(reached - max(from, sweep.counted_to), 0)
   claim every day in max(start, from)..end { is_spanned(spans[..at + 1], day) == (day < reached) }
-
-  prove every day in start..end {
-    is_spanned(spans[..at + 1], day) == (is_spanned(spans[..at], day) or from <= day < until)
-  }
 
   run_adds_its_length(
     spans[..at],
@@ -160,7 +144,6 @@ proof fn lanes_count_once(
 
     if range_list(0, lanes).first_where(lane => firsts[lane] <= day < untils[lane]) is some(owner) {
       prove every lane in 0..lanes { (firsts[lane] <= day < untils[lane]) == (lane == owner) }
-      prove spans[owner].0 <= day < spans[owner].1
       sum_differs_at(
         range_list(0, lanes),
         owner,
@@ -169,11 +152,6 @@ proof fn lanes_count_once(
       )
     } else {
       prove not is_spanned(spans, day)
-      sum_same(
-        range_list(0, lanes),
-        lane => max(min(untils[lane], end) - firsts[lane], 0),
-        lane => max(min(untils[lane], day) - firsts[lane], 0),
-      )
     }
   }
 }
@@ -200,7 +178,5 @@ proof fn some_lane_adds(
         .first_where(other => sorts_before(froms, other, covering) and day < untils[other])
       is some(earlier) {
     some_lane_adds(froms, untils, firsts, start, day, earlier)
-  } else {
-    prove firsts[covering] <= day
   }
 }

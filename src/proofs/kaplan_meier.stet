@@ -11,7 +11,6 @@ pub proof fn no_cases_give_no_answer(waits: [Wait], age: Int, percent: Int) {
     not are_decided(waits, -1, day, percent) and not are_decided(waits, age, day, percent)
   } by {
     stays_level(waits, -1, day)
-    stays_level(waits, age, day)
   }
 }
 
@@ -39,20 +38,6 @@ pub proof fn halving_lies_between_known_shares(waits: [Wait], day: Int) {
   claim if 2 * known_decided(waits, day) >= waits.size > 0 { are_decided(waits, -1, day, 50) }
 
   lies_between_known_shares(waits, day)
-  halves_between(
-    numerator(waits, -1, day),
-    denominator(waits, -1, day),
-    waits.size,
-    known_waiting(waits, day),
-    waits.size - known_decided(waits, day),
-  )
-}
-
-proof fn halves_between(top: Int, bottom: Int, cases: Int, least: Int, most: Int) {
-  require bottom >= 1, cases >= 0, least * bottom <= top * cases <= most * bottom
-
-  claim if 2 * top <= bottom { 2 * least <= cases }
-  claim if cases > 0 and 2 * most <= cases { 2 * top <= bottom }
 }
 
 // The share waiting is at least that of the cases known to be waiting, and at most that of those

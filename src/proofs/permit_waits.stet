@@ -31,30 +31,5 @@ proof fn parts_join(
 
   if count > 0 {
     parts_join(report, applications, percent, part_size, found, count - 1)
-    (done, next) =
-      (applications[..(count - 1) * part_size], applications.chunk_up_to(count - 1, part_size))
-    prove applications[..min(count * part_size, applications.size)] == done + next
-    lists_join(
-      report,
-      done,
-      next,
-      percent,
-      found[..count - 1].flat_map(cases => cases),
-      found[count - 1],
-    )
   }
-}
-
-proof fn lists_join(
-  report: Report,
-  a: [Application],
-  b: [Application],
-  percent: Int,
-  in_a: [OpenCase],
-  in_b: [OpenCase],
-) {
-  require report.lists_open_cases(a, 0, percent, in_a),
-    report.lists_open_cases(b, a.size, percent, in_b)
-
-  claim report.lists_open_cases(a + b, 0, percent, in_a + in_b)
 }

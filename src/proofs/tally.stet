@@ -6,11 +6,6 @@ spec fn count_from(waits: [Wait], threshold: Int) -> Int {
   waits.count(wait => wait.rank >= threshold)
 }
 
-proof fn ranks_give_counts(waits: [Wait], age: Int) {
-  claim pending_at(waits, age) == count_from(waits, 2 * age)
-  claim decided_at(waits, age) == count_from(waits, 2 * age + 1) - count_from(waits, 2 * age + 2)
-}
-
 pub proof fn decided_cases_leave(waits: [Wait], age: Int, later: Int) {
   require age < later
 
@@ -22,15 +17,7 @@ pub proof fn decisions_add_up(waits: [Wait], decided: [Int]) {
 
   claim decided.sum() == waits.count(wait => wait.is_decided() and wait.age() < decided.size)
 
-  if decided.size > 0 {
-    decisions_add_up(waits, decided[..decided.size - 1])
-    one_more_age(waits, decided.size - 1)
-  }
-}
-
-proof fn one_more_age(waits: [Wait], age: Int) {
-  claim waits.count(wait => wait.is_decided() and wait.age() < age + 1)
-    == waits.count(wait => wait.is_decided() and wait.age() < age) + decided_at(waits, age)
+  if decided.size > 0 { decisions_add_up(waits, decided[..decided.size - 1]) }
 }
 
 spec fn are_below(waits: [Wait], threshold: Int) -> Bool {
