@@ -3,14 +3,14 @@
 part proofs/curve
 
 import ./kaplan_meier {
-  are_decided, denominator, is_close, is_percentile, is_share, is_remaining_wait, numerator,
+  are_decided, denominator, is_close, is_percentile, is_remaining_wait, is_share, numerator,
 }
 import ./steps {
   Parts, Percent, Step, are_halfway, are_heights_right, decides, first_to_decide, halfway_ages,
-  height, is_remaining, is_staircase, pending_product, undecided_product, rounding_is_bounded,
-  scaled, taken_by, unsettled, whole,
+  height, is_remaining, is_staircase, pending_product, rounding_is_bounded, scaled, taken_by,
+  undecided_product, unsettled, whole,
 }
-import ./tally { Tally, decided_at, decided_cases_leave, decisions_add_up, pending_at }
+import ./tally { Tally, decided_at, decisions_add_up, pending_at }
 import ./wait { Age, Wait, max_age }
 
 pub type Curve {

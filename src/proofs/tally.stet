@@ -6,12 +6,6 @@ spec fn count_from(waits: [Wait], threshold: Int) -> Int {
   waits.count(wait => wait.rank >= threshold)
 }
 
-pub proof fn decided_cases_leave(waits: [Wait], age: Int, later: Int) {
-  require age < later
-
-  claim pending_at(waits, later) <= pending_at(waits, age) - decided_at(waits, age)
-}
-
 pub proof fn decisions_add_up(waits: [Wait], decided: [Int]) {
   require every age, count in decided { count == decided_at(waits, age) }
 
