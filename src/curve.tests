@@ -162,6 +162,11 @@ test "a remaining wait is right when every other age is an exact tie" {
   for age in 0..40 { expect curve.remaining(age) == (40 - age).ceil_div(2) }
 }
 
+// An empty list would meet its claim too, and only be slow.
+test "a remaining wait is listed unless it's an exact tie" {
+  expect curve_of([1, 2, 3, 4, 5]).halfway_ages == [3, unsettled, 4, unsettled, 5]
+}
+
 test "a curve with few steps lists few remaining waits, and still gives the others" {
   curve = curve_of([3000, 3001, 3002])
   expect curve.halfway_ages.size <= 12

@@ -5,7 +5,7 @@ part proofs/kaplan_meier
 
 import ./steps { whole }
 import ./tally { decided_at, pending_at }
-import ./wait { Wait, max_age }
+import ./wait { Wait }
 
 // Of the cases that are waiting after the day `after`, the share that's waiting after the day
 // `through` is numerator / denominator. Each day with decisions multiplies it by the share of its
@@ -58,9 +58,9 @@ pub spec fn is_share(waits: [Wait], day: Int, answer: F64?) -> Bool {
   }
 }
 
-// Whether parts / whole is at most the exact share, and short of it by less than 4 in 10^12.
+// Whether parts / whole is at most the exact share, and short of it by at most 4 in 10^12.
 pub spec fn is_close(waits: [Wait], day: Int, parts: Int) -> Bool {
   parts * denominator(waits, -1, day)
     <= whole * numerator(waits, -1, day)
-    <= (parts + max_age + 1) * denominator(waits, -1, day)
+    <= (parts + 4 * whole / 1_000_000_000_000) * denominator(waits, -1, day)
 }
