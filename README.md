@@ -88,18 +88,29 @@ Each wait is compared with eight thresholds by one vector addition, so a tally's
 | The same counts, by a histogram with no vectors | 1.1 ms |
 
 ## What's proved, and what's only tested
-Proved, for every call that returns:
-- A curve has a step for each age at which its tally has decisions, with that age's counts. The share waiting is between 0 and 1, and never rises.
-- A curve's median is the first day on which the exact product of its fractions is at most one half, and there's none if it never is. Rounding can't change that. The same goes for its percentiles.
-- The search for a remaining wait is exact in the same way, and uses only the steps beyond the case's age. But most remaining waits come from a list in place of that search, and the list is only tested.
-- When `Caseload.add` refuses an application, it changes nothing.
+The proofs are about the code that ships, with its tables, vectors and several cores. They run from the histories that you pass in to the answers that you get. src/history.stet ends with the rules for one case, src/kaplan_meier.stet says what each answer means, and proved.stet joins them up.
+
+Proved, for every input:
+- **A case's age** is the days from its filing to its close or the report's date, whichever is first, less each of those days that any hold covers. Overlapping holds are subtracted once, in whatever order they come. It counts as decided only if it was decided by the report's date.
+- **A history is refused** exactly when it closes before it's filed, or has a hold that ends before it starts. The problem that's named is one that it has. `estimate` names the first such history, and `Caseload.add` changes nothing when it refuses one.
+- **Every case that had been filed is counted once, under its own type,** by `estimate` and by a Caseload. A type has a curve exactly when it has such a case.
+- **The vector tally's counts** are exactly those that counting case by case gives, and end at the oldest case. A curve's `cases`, `decided` and `oldest` are right too.
+- **A median or a percentile** is the first day on which the exact Kaplan-Meier product of the cases gets that far, and there's none if it never does. Rounding can't change that. `typical_wait` is the median of that type's cases.
+- **A remaining wait** is exact in the same way, over the cases that waited longer. A Report gives it from the application's own type and age, and only if `is_open_on` holds, which it does from the filing until the close. `remaining_waits` lists every open application once and in order, and fails only for the first open one with a bad history.
+- **The share waiting** is between 0 and 1, and never rises. It's within 4 in 10^12 of the exact product before it's turned into a float, and is none exactly when the day is beyond the oldest case and the product isn't 0.
+- **No call panics.** Running out of memory is left out, and so is an Age or a Percent outside its range, which is checked at run time where you pass it.
+
+These are proved too, and don't depend on the Kaplan-Meier formula being written down right:
+- No median is given that more than half of the cases are known to have outlasted.
+- If half of the cases were decided by some age, there's a median, and it's no later than that.
+- Listing a hold twice changes nothing, and no case is younger in a later report.
+
+The proofs assume the claims of Stet's own libraries, such as its calendar and its big integers, and that parallel work has a plain loop's result. The table of years is checked as the package is built.
 
 Only tested:
-- **A case's age:** the days since its filing, up to its close or the report's date, less each day that any hold covers, with overlapping holds subtracted once in whatever order they come. It's compared with a plain version (test/plain.stet) and with days crossed off a calendar. The numbering of days is checked for every date.
-- **Which histories are refused:** those that close before they're filed, or have a hold that ends before it starts.
-- **The vector tally's counts.** They're compared exactly with plain versions, on generated cases and histories, around the limit of a 16-bit lane, and on two million cases.
-- That `Curve.remaining` gives what the proved search does.
-- The values that `share_waiting` returns, against a plain product and a textbook example.
-- That `estimate` and `Caseload.add` put every case that had been filed under its own type, and that a Report answers from the right type's curve, at the right age, and only for an open case. Whole reports are compared with the plain version's, on generated histories and on the benchmark's million.
+- That `report.curves` is in the order in which the types were first seen, and which problem is named for a history that has both.
+- That each call ends, and that the shortcuts for permit types and remaining waits are taken at all. A missed one would only be slow.
+- That the formula is the usual Kaplan-Meier, against a textbook example.
+- The built program. Whole reports are compared with a plain version (test/plain.stet) on the benchmark's million histories, and tallies on two million cases.
 
-Some indexes and sums are checked at run time.
+The demo, which reads the CSV files, and the wording of the failures are neither proved nor tested.
