@@ -112,5 +112,4 @@ Only tested:
 - That each call ends, and that the shortcuts for permit types and remaining waits are taken at all. A missed one would only be slow.
 - That the formula is the usual Kaplan-Meier, against a textbook example.
 - The built program. Whole reports are compared with a plain version (test/plain.stet) on the benchmark's million histories, and tallies on two million cases.
-
-The demo, which reads the CSV files, and the wording of the failures are neither proved nor tested.
+- The demo, which reads the CSV files, and the wording of the failures.

@@ -120,6 +120,13 @@ test "the first open case with a bad history is named by its position" {
   }
 }
 
+test "a failure says what was wrong" {
+  expect "{BadHistory { index: 3, problem: :closed_before_filed }}"
+    == "the application at index 3 was refused, since it was decided or withdrawn before it was filed"
+  expect "{Problem.hold_ends_before_it_starts}" == "one of its holds ends before it starts"
+  expect "{NotOpen {}}" == "the application wasn't open on the report's date"
+}
+
 // A history in small numbers, so that holds overlap and ages tie.
 type FewDays = Int where 0 <= it < 16
 type Ending = open | decided(FewDays) | withdrawn(FewDays)

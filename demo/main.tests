@@ -1,0 +1,65 @@
+import server/scenarios { CommandResult, run_command, write_file }
+
+const applications_header = "id,permit_type,filed,decided,withdrawn\n"
+const holds_header = "id,from,until\n"
+
+fn run_on(applications: Str, holds: Str) -> CommandResult {
+  write_file("applications.csv", applications)
+  write_file("holds.csv", holds)
+  run_command("applications.csv holds.csv 2026-06-30")
+}
+
+fn refusal(message: Str) -> CommandResult {
+  CommandResult { exit_code: 1, stderr: "error: {message}\n" }
+}
+
+// The decks are the README's example. Their waits are 5, 10 and 40 days, with two still open.
+test "it prints each type's typical wait, and each open case's outlook" with scenarios {
+  applications = """
+    id,permit_type,filed,decided,withdrawn
+    A,deck,2026-03-01,2026-03-06,
+    B,deck,2026-03-01,2026-03-11,
+    C,deck,2026-03-01,2026-04-20,
+    D,deck,2026-03-01,,
+    E,deck,2026-06-10,,
+    F,sign,2026-06-01,,2026-06-02
+    G,sign,2026-06-29,2026-07-01,
+    H,tower,2026-07-01,,
+    """
+  holds = """
+    id,from,until
+    C,2026-03-15,2026-03-20
+    D,2026-06-09,
+    C,2026-03-10,2026-03-18
+    """
+  stdout = """
+    Permit type  Cases  Decided      Typical wait
+    deck             5        3           40 days
+    sign             2        0  too few finished
+
+    Open case  Permit type    So far      Likely to go
+    D          deck         100 days  too few finished
+    E          deck          20 days           20 days
+    G          sign            1 day  too few finished
+
+
+    """
+  scenarios.run(main, autostart: false, () => {
+    expect run_on(applications, holds) == CommandResult { stdout }
+  })
+}
+
+test "a record that can't be right is refused by its id, and nothing is printed" with scenarios {
+  (rows, holds, reason) = each(
+    ("A,deck,2026-03-01,,\nA,sign,2026-03-01,,", "", "it's listed twice"),
+    ("B,deck,2026-03-01,,", "A,2026-03-02,", "it has a hold, but isn't listed"),
+    ("A,deck,2026-03-01,2026-03-02,2026-03-02", "", "it's both decided and withdrawn"),
+    ("A,deck,2026-03-01,2026-02-28,", "", "it was decided or withdrawn before it was filed"),
+    ("A,deck,2026-03-01,,", "A,2026-03-03,2026-03-02", "one of its holds ends before it starts"),
+  )
+
+  scenarios.run(main, autostart: false, () => {
+    expect run_on(applications_header + rows, holds_header + holds)
+      == refusal("application A: {reason}")
+  })
+}
