@@ -63,3 +63,12 @@ test "a record that can't be right is refused by its id, and nothing is printed"
       == refusal("application A: {reason}")
   })
 }
+
+test "a short row is blamed on the file that has it" with scenarios {
+  problem = "a row has a different number of cells than the header, on line 2"
+  scenarios.run(main, autostart: false, () => {
+    expect run_on(applications_header + "A,deck", holds_header)
+      == refusal("\"applications.csv\": {problem}")
+    expect run_on(applications_header, holds_header + "A") == refusal("\"holds.csv\": {problem}")
+  })
+}
