@@ -72,3 +72,33 @@ test "a short row is blamed on the file that has it" with scenarios {
     expect run_on(applications_header, holds_header + "A") == refusal("\"holds.csv\": {problem}")
   })
 }
+
+test "whatever the damage, a refusal names the file or the application" (
+  is_in_holds: Bool,
+  place: u8,
+  size: u8,
+  junk: [u8],
+) with scenarios {
+  applications = applications_header + "A,deck,2026-03-01,2026-03-06,\nB,deck,2026-03-01,,\n"
+  holds = holds_header + "A,2026-03-02,2026-03-04\nB,2026-03-02,\n"
+  (name, sound) = if is_in_holds {
+    ("holds.csv", holds)
+  } else {
+    ("applications.csv", applications)
+  }
+
+  from = Int(place) % sound.size
+  damaged = concat([sound.bytes[..from], junk, sound.bytes[min(from + size % 4, sound.size)..]])
+
+  scenarios.run(main, autostart: false, () => {
+    expect run_on(applications, holds).exit_code == 0
+    write_file(name, damaged)
+    ended = run_command("applications.csv holds.csv 2026-06-30")
+
+    // Some damage, such as to a type's name, leaves the records sound.
+    if ended.exit_code == 0 and ended.stderr.is_empty() { return }
+    expect ended.exit_code == 1 and ended.stdout.is_empty()
+    expect ended.stderr.starts_with("error: \"{name}\": ")
+      or ended.stderr.starts_with("error: application ")
+  })
+}
