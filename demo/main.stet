@@ -27,9 +27,15 @@ BadRecord is Shown {
   fn text(self) -> Text { "application {@id}: {@reason}" }
 }
 
+data BadFile { name: Text, reason: Text }
+
+BadFile is Shown {
+  fn text(self) -> Text { "\"{@name}\": {@reason}" }
+}
+
 fn main() -> u8 {
   options = cli.read<Options>("demo") catch e { return cli.report(e) }
-  applications = read_applications(options.applications.path(), options.holds.path())
+  applications = read_applications(options.applications, options.holds)
 
   var caseload = permit_waits.Caseload.new(options.as_of)
   for id, application in applications {
@@ -42,9 +48,9 @@ fn main() -> u8 {
   0
 }
 
-fn read_applications(applications_file: Path, holds_file: Path) -> Map<Text, Application> {
+fn read_applications(applications_file: cli.File, holds_file: cli.File) -> Map<Text, Application> {
   var applications = Map<Text, Application>()
-  for row in csv.decode<ApplicationRow>(io.read_text(applications_file), ',') {
+  for row in read_rows<ApplicationRow>(applications_file) {
     if applications.has(row.id) { fail BadRecord { id: row.id, reason: "it's listed twice" } }
     applications[row.id] = Application {
       permit_type: row.permit_type,
@@ -53,13 +59,18 @@ fn read_applications(applications_file: Path, holds_file: Path) -> Map<Text, App
     }
   }
 
-  for row in csv.decode<HoldRow>(io.read_text(holds_file), ',') {
+  for row in read_rows<HoldRow>(holds_file) {
     edit application = applications.get(row.id)
       else fail BadRecord { id: row.id, reason: "it has a hold, but isn't listed" }
     application.holds.push(Hold { from: row.from, until: row.until })
   }
 
   applications
+}
+
+fn read_rows<Row: csv.Csv + Owned>(file: cli.File) -> List<Row> {
+  text = io.read_text(file.path())
+  csv.decode<Row>(text, ',') catch e { fail BadFile { name: file.text(), reason: "{e}" } }
 }
 
 fn outcome_of(row: ApplicationRow) -> permit_waits.Outcome {
