@@ -109,7 +109,8 @@ The proofs assume the claims of Stet's own libraries, such as its calendar and i
 
 Only tested:
 - That `report.curves` is in the order in which the types were first seen, and which problem is named for a history that has both.
-- That each call ends, and that the shortcuts for permit types and remaining waits are taken at all. A missed one would only be slow.
+- That each call ends.
+- That the shortcuts for permit types and remaining waits are recorded. Only the benchmarks show that they're then taken, and a missed one would only be slow.
 - That the formula is the usual Kaplan-Meier, against a textbook example.
 - The built program. Whole reports are compared with a plain version (test/plain.stet) on the benchmark's million histories, and tallies on two million cases.
 - The demo, which reads the CSV files, and the wording of the failures.

@@ -76,6 +76,19 @@ test "a caseload carries on after it refuses an application" {
     and counts.decided == [0, 1, 0]
 }
 
+// With no shortcuts, every claim would still be met, and reading would only be slow.
+test "a caseload and its report each keep a shortcut to every type" {
+  names = ["new building", "roof repair", "solar panels"]
+  var caseload = Caseload.new(day(9))
+  for name in names { caseload.add(open(name, 0)) }
+
+  report = caseload.report()
+  for position, name in names {
+    expect caseload.shortcuts.find(caseload.waits, name) == position
+    expect report.shortcuts.find(report.curves, name) == position
+  }
+}
+
 fn deck_report() -> Report {
   estimate([decided("deck", 0, 5), decided("deck", 0, 30), decided("deck", 0, 80)], day(100))
 }
