@@ -98,7 +98,7 @@ Proved, for every input:
 - **A median or a percentile** is the first day on which the exact Kaplan-Meier product of the cases gets that far, and there's none if it never does. Rounding can't change that. `typical_wait` is the median of that type's cases.
 - **A remaining wait** is exact in the same way, over the cases that waited longer. A Report gives it from the application's own type and age, and only if `is_open_on` holds, which it does from the filing until the close. `remaining_waits` lists every open application once and in order, and fails only for the first open one with a bad history.
 - **The share waiting** is between 0 and 1, and never rises. It's within 4 in 10^12 of the exact product before it's turned into a float, and is none exactly when the day is beyond the oldest case and the product isn't 0.
-- **No call panics.** Running out of memory is left out, and so is an Age or a Percent outside its range, which is checked at run time where you pass it.
+- **Every call ends, and none panics.** Running out of memory is left out, and so is an Age or a Percent outside its range, which is checked at run time where you pass it.
 
 These are proved too, and don't depend on the Kaplan-Meier formula being written down right:
 - No median is given that more than half of the cases are known to have outlasted.
@@ -109,7 +109,6 @@ The proofs assume the claims of Stet's own libraries, such as its calendar and i
 
 Only tested:
 - That `report.curves` is in the order in which the types were first seen, and which problem is named for a history that has both.
-- That each call ends.
 - That the shortcuts for permit types and remaining waits are recorded. Only the benchmarks show that they're then taken, and a missed one would only be slow.
 - That the formula is the usual Kaplan-Meier, against a textbook example.
 - The built program. Whole reports are compared with a plain version (test/plain.stet) on the benchmark's million histories, and tallies on two million cases.

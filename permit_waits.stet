@@ -6,8 +6,10 @@
 
 pub module
 
-// Most claims cover only the calls that return, so this proves that no input makes one panic.
+// Most claims cover only the calls that return, so these prove that no input makes one panic or
+// hang.
 must not panic
+must terminate
 
 part src/proofs/permit_waits
 
