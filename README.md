@@ -103,6 +103,7 @@ Proved, for every input:
 These are proved too, and don't depend on the Kaplan-Meier formula being written down right:
 - No median is given that more than half of the cases are known to have outlasted.
 - If half of the cases were decided by some age, there's a median, and it's no later than that.
+- The same two hold for a remaining wait, at any percentage, among the cases that waited longer. It's at least a day, and there's none if no case waited longer.
 - Listing a hold twice changes nothing, and no case is younger in a later report.
 
 The proofs assume the claims of Stet's own libraries, such as its calendar and its big integers, and that parallel work has a plain loop's result. The table of years is checked as the package is built.

@@ -131,7 +131,7 @@ pub proof fn most_cases_never_outlast_the_median(made: Curve, waits: [Wait]) {
 
   curve.percentiles_are_exact(made, waits, 50)
   if made.median() is some(median) {
-    kaplan_meier.halving_lies_between_known_shares(waits, median)
+    kaplan_meier.percent_lies_between_known_shares(waits, -1, median, 50)
   }
 }
 
@@ -144,7 +144,50 @@ pub proof fn half_decided_gives_a_median(made: Curve, waits: [Wait], day: Age) {
   }
 
   curve.percentiles_are_exact(made, waits, 50)
-  kaplan_meier.halving_lies_between_known_shares(waits, day)
+  kaplan_meier.percent_lies_between_known_shares(waits, -1, day, 50)
+}
+
+// An applicant is never told a wait that too many of the cases that got as far went on to outlast.
+pub proof fn remaining_wait_is_never_too_hopeful(
+  made: Curve,
+  waits: [Wait],
+  age: Age,
+  percent: Percent,
+) {
+  require made.describes(waits)
+
+  spec older = waits.count(wait => wait.age() > age)
+  claim if made.remaining(age, percent) is some(days) {
+    end = age + days
+    outlasted = waits.count(wait => wait.age() > end or wait.age() == end and not wait.is_decided())
+    days >= 1 and older > 0 and 100 * outlasted <= (100 - percent) * older
+  }
+
+  answer = made.remaining(age, percent)
+  curve.remaining_waits_are_exact(made, waits, age, percent, answer)
+  if answer is some(days) {
+    kaplan_meier.percent_lies_between_known_shares(waits, age, age + days, percent)
+  }
+}
+
+// Nor is one told a longer wait than those cases show, or left with none when they show one.
+pub proof fn enough_decided_gives_a_remaining_wait(
+  made: Curve,
+  waits: [Wait],
+  age: Age,
+  day: Age,
+  percent: Percent,
+) {
+  require made.describes(waits), age < day
+
+  spec older = waits.count(wait => wait.age() > age)
+  spec decided = waits.count(wait => wait.is_decided() and age < wait.age() <= day)
+  claim if older > 0 and 100 * decided >= percent * older {
+    made.remaining(age, percent) is some(days) and age + days <= day
+  }
+
+  curve.remaining_waits_are_exact(made, waits, age, percent, made.remaining(age, percent))
+  kaplan_meier.percent_lies_between_known_shares(waits, age, day, percent)
 }
 
 // Listing a hold twice, or the holds in another order, takes no more days off.

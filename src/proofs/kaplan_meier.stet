@@ -27,49 +27,75 @@ spec fn known_waiting(waits: [Wait], day: Int) -> Int {
   waits.count(wait => wait.age() > day or wait.age() == day and not wait.is_decided())
 }
 
-spec fn known_decided(waits: [Wait], day: Int) -> Int {
-  waits.count(wait => wait.is_decided() and wait.age() <= day)
+spec fn known_decided(waits: [Wait], after: Int, day: Int) -> Int {
+  waits.count(wait => wait.is_decided() and after < wait.age() <= day)
 }
 
-pub proof fn halving_lies_between_known_shares(waits: [Wait], day: Int) {
-  require day >= 0
+pub proof fn percent_lies_between_known_shares(waits: [Wait], after: Int, day: Int, percent: Int) {
+  require after < day, 0 <= percent <= 100
 
-  claim if are_decided(waits, -1, day, 50) { 2 * known_waiting(waits, day) <= waits.size }
-  claim if 2 * known_decided(waits, day) >= waits.size > 0 { are_decided(waits, -1, day, 50) }
+  spec cases = waits.count(wait => wait.age() > after)
+  claim if are_decided(waits, after, day, percent) {
+    100 * known_waiting(waits, day) <= (100 - percent) * cases
+  }
 
-  lies_between_known_shares(waits, day)
+  claim if cases > 0 and 100 * known_decided(waits, after, day) >= percent * cases {
+    are_decided(waits, after, day, percent)
+  }
+
+  lies_between_known_shares(waits, after, day)
+  shares_compare(
+    numerator(waits, after, day),
+    denominator(waits, after, day),
+    cases,
+    known_waiting(waits, day),
+    cases - known_decided(waits, after, day),
+    100 - percent,
+  )
 }
 
-// The share waiting is at least that of the cases known to be waiting, and at most that of those
-// not known to be decided.
-proof fn lies_between_known_shares(waits: [Wait], day: Int) {
-  require day >= -1
-  decreases day + 1
+proof fn shares_compare(top: Int, bottom: Int, cases: Int, least: Int, most: Int, limit: Int) {
+  require bottom >= 1, cases >= 0, least * bottom <= top * cases <= most * bottom
 
-  spec top = numerator(waits, -1, day)
-  spec bottom = denominator(waits, -1, day)
+  claim if 100 * top <= limit * bottom { 100 * least <= limit * cases }
+  claim if cases > 0 and 100 * most <= limit * cases { 100 * top <= limit * bottom }
+}
+
+// Of the cases that outlast `after`, the share waiting is at least that of the cases known to be
+// waiting, and at most that of those not known to be decided.
+proof fn lies_between_known_shares(waits: [Wait], after: Int, day: Int) {
+  require after <= day
+  decreases day - after
+
+  spec cases = waits.count(wait => wait.age() > after)
+  spec top = numerator(waits, after, day)
+  spec bottom = denominator(waits, after, day)
   claim bottom >= 1
-  claim known_waiting(waits, day) * bottom <= top * waits.size
-  claim top * waits.size <= (waits.size - known_decided(waits, day)) * bottom
+  claim (if day == after { cases } else { known_waiting(waits, day) }) * bottom <= top * cases
+  claim top * cases <= (cases - known_decided(waits, after, day)) * bottom
 
-  if day >= 0 {
-    lies_between_known_shares(waits, day - 1)
-    counts_move_on(waits, day)
+  if after < day {
+    lies_between_known_shares(waits, after, day - 1)
+    counts_move_on(waits, after, day)
     stays_between(
-      numerator(waits, -1, day - 1) * waits.size,
-      denominator(waits, -1, day - 1),
-      known_waiting(waits, day - 1),
-      waits.size - known_decided(waits, day - 1),
+      numerator(waits, after, day - 1) * cases,
+      denominator(waits, after, day - 1),
+      if day - 1 == after { cases } else { known_waiting(waits, day - 1) },
+      cases - known_decided(waits, after, day - 1),
       pending_at(waits, day),
       decided_at(waits, day),
     )
   }
 }
 
-proof fn counts_move_on(waits: [Wait], day: Int) {
+proof fn counts_move_on(waits: [Wait], after: Int, day: Int) {
+  require after < day
+
   claim known_waiting(waits, day) == pending_at(waits, day) - decided_at(waits, day)
-  claim known_decided(waits, day) == known_decided(waits, day - 1) + decided_at(waits, day)
+  claim known_decided(waits, after, day)
+    == known_decided(waits, after, day - 1) + decided_at(waits, day)
   claim pending_at(waits, day) <= known_waiting(waits, day - 1)
+  claim pending_at(waits, day) <= waits.count(wait => wait.age() > after)
 }
 
 proof fn stays_between(top: Int, bottom: Int, least: Int, most: Int, pending: Int, decided: Int) {
