@@ -126,6 +126,7 @@ fn count_at_least(lists: [[Wait]], thresholds: Size) -> List<Int> {
   var room = batch_size
   proof empty_blocks_hold_nothing(blocks)
   for at, waits in lists {
+    // No lane can overflow within the next `room` waits.
     invariant at_least.size >= thresholds and has_room(blocks, room, 0)
 
     // Each wait so far is counted once, in the blocks or in the totals.
@@ -134,6 +135,7 @@ fn count_at_least(lists: [[Wait]], thresholds: Size) -> List<Int> {
     prove joined(lists) == joined(lists[..at]) + waits + joined(lists[at + 1..])
     spec var counted: [Wait] = joined(lists[..at])
     for batch in waits.chunks(batch_size) {
+      // That holds between a list's batches too.
       invariant have_counted(blocks, at_least, counted)
 
       if batch.size > room {
@@ -164,6 +166,7 @@ simd fn count_batch(batch: [Wait], edit blocks: [Block], room: ProofOnly<Int>) {
   paired = batch.size - batch.size % banks
   for at in 0..paired by banks {
     for bank in 0..banks {
+      // The blocks have gained just the waits before this one.
       invariant have_gained(blocks, old blocks, batch[..at + bank])
       invariant has_room(blocks, room - at, bank)
 
@@ -222,6 +225,7 @@ simd fn drain(edit blocks: [Block], edit at_least: [Int]) {
 
   var in_higher_blocks = 0
   for index in reverse 0..blocks.size {
+    // The running total is the waits in the blocks that are done.
     invariant in_higher_blocks == count_in(old blocks, index * lanes)
 
     var counts = [in_higher_blocks; lanes]
