@@ -1,0 +1,23 @@
+#!/bin/sh
+# Adds the package to a new project, as a user would, and releases a program there. An importer
+# proves the claims that it relies on again, and that can fail even though they're proved here.
+set -eu
+
+package=$PWD
+project=$(mktemp -d)
+trap 'rm -rf "$project"' EXIT
+cd "$project"
+
+stet new . tool empty
+rm -f src/main.tests
+stet add "$package" city/permit_waits
+
+# Prints the README's block of code in this language that comes first.
+readme_block() {
+  awk -v start="\`\`\`$1" '$0 == start { on = 1; next } on && $0 == "```" { exit } on' "$package/README.md"
+}
+
+readme_block stet > src/main.stet
+stet release
+out/main > printed.txt
+readme_block text | diff - printed.txt
