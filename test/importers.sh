@@ -1,5 +1,5 @@
 #!/bin/sh
-# Adds the package to a new project, as a user would, and releases a program there. An importer
+# Adds the package to a new project, as a user would, and releases programs there. An importer
 # proves the claims that it relies on again, and that can fail even though they're proved here.
 set -eu
 
@@ -11,6 +11,10 @@ cd "$project"
 stet new . tool empty
 rm -f src/main.tests
 stet add "$package" city/permit_waits
+
+sed 's|^import permit_waits|import city/permit_waits|' "$package/test/importer/main.stet" > src/main.stet
+stet release
+out/main
 
 # Prints the README's block of code in this language that comes first.
 readme_block() {

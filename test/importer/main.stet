@@ -1,0 +1,54 @@
+// A user's program that makes every call, and relies on the package's claims and on its not
+// panicking. test/importers.sh releases it in a project of its own.
+
+must not panic
+
+import permit_waits { Application, Caseload, Curve, Report, Tally, Wait }
+import time { Date }
+
+fn report_at_once(applications: [Application], as_of: Date) -> Report {
+  claim if succeeds { result.describes(applications) }
+
+  permit_waits.estimate(applications, as_of)
+}
+
+fn caseload_of(application: Application, as_of: Date) -> Caseload {
+  claim if succeeds { result.holds([application]) }
+
+  var caseload = Caseload.new(as_of)
+  caseload.add(application)
+  caseload
+}
+
+fn curve_of(waits: [Wait]) -> Curve {
+  claim result.describes(waits) and result.cases == waits.size
+
+  Curve.of(Tally.of(waits))
+}
+
+fn share_of(curve: Curve, days: Int) -> F64? {
+  claim if result is some(share) { 0.0 <= share <= 1.0 }
+
+  curve.share_waiting(days)
+}
+
+fn answers_are_right(today: Date) -> Bool {
+  application = Application { permit_type: "deck", filed: today }
+  report = report_at_once([application], today)
+  caseload = caseload_of(application, today)
+  curve = curve_of([Wait.decided(3), Wait.unfinished(5)])
+
+  application.is_open_on(today)
+    and (application.wait(today) is some(wait) and wait.age() == 0 and not wait.is_decided())
+    and report.typical_wait("deck") is none
+    and report.remaining_wait(application) is none
+    and report.remaining_waits([application]).size == 1
+    and caseload.tally("deck") is not none
+    and caseload.report().curves.size == 1
+    and (curve.median(), curve.percentile(25), curve.remaining(1)) == (3, 3, 2)
+    and share_of(curve, 3) == 0.5
+}
+
+fn main() -> u8 {
+  if answers_are_right(Date.from_day_number(20_000)) { 0 } else { 1 }
+}
