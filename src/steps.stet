@@ -291,6 +291,9 @@ proof fn stays_decided(steps: [Step], from: Int, to: Int, later: Int, percent: I
 pub proof fn rounding_is_bounded(steps: [Step], from: Size, to: Size) {
   require from <= to <= steps.size, are_heights_right(steps)
 
+  // `height` is code, so it takes only a list that can exist. An importer's proof has to be told.
+  require steps.size <= Size.max_items()
+
   spec exact = height(steps, from) * undecided_product(steps, from, to)
   claim height(steps, to) * pending_product(steps, from, to) <= exact
   claim exact <= (height(steps, to) + to - from) * pending_product(steps, from, to)
