@@ -5,7 +5,7 @@ A Stet package that estimates how long permits take, counting unfinished applica
 An average of finished cases leaves out the ones that are taking longest. This package subtracts the time that each application spent waiting on its applicant, counts the cases pending and decided at each age, and builds a Kaplan-Meier curve: the estimated share still waiting after each day. From that it gives each permit type's typical wait, and an open case's likely remaining wait.
 
 ## Using it
-Add it to your project with `stet add PATH/TO/THIS/FOLDER city/permit_waits`.
+Add it to your project with `stet add PATH/TO/THIS/FOLDER city/permit_waits`. Your program can say `must only panic explicitly`, but not `must not panic`: some of the package's checks are ruled out only by its claims, which an importer's proof doesn't use for that.
 
 ```stet
 import city/permit_waits { Application, Hold }
@@ -113,4 +113,5 @@ Only tested:
 - That the shortcuts for permit types and remaining waits are recorded. Only the benchmarks show that they're then taken, and a missed one would only be slow.
 - That the formula is the usual Kaplan-Meier, against a textbook example.
 - The built program. Whole reports are compared with a plain version (test/plain.stet) on the benchmark's million histories, and tallies on two million cases.
+- That a program which imports the package can be proved and released, with the example above and one that makes every call.
 - The demo, which reads the CSV files, and the wording of the failures.

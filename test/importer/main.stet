@@ -1,7 +1,7 @@
-// A user's program that makes every call, and relies on the package's claims and on its not
-// panicking. test/importers.sh releases it in a project of its own.
+// A user's program that makes every call, and relies on the package's claims. test/importers.sh
+// releases it in a project of its own.
 
-must not panic
+must only panic explicitly
 
 import permit_waits { Application, Caseload, Curve, Report, Tally, Wait }
 import time { Date }
