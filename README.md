@@ -79,6 +79,10 @@ bench/month_ends.stet estimates a city's million applications afresh as of 60 mo
 
 Most of that is reading the records. `estimate` and `remaining_waits` use several cores for a list of more than 32,768 applications, and their answers are the same on any number. bench/unusual.stet times tiny and odd inputs.
 
+Two odd inputs cost much more:
+- **An exact tie** is settled afresh, with big integers, each time that it's asked about. Usually that's a microsecond or so. On ten years of records that were made up to tie with cases dropping out every day, it's 1.5 ms for each question, and that grows with the square of the days.
+- **A very old case,** such as one filed on the placeholder date 0001-01-01, makes its type's tally as long. That takes about 4 ms and 25 MB while the curve is built.
+
 Each wait is compared with eight thresholds by one vector addition, so a tally's time grows with cases plus days, and not with their product. These are the best times from bench/main.stet, for a million waits on one core.
 
 | Job | Time |

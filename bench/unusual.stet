@@ -23,6 +23,20 @@ fn with_many_holds(application: Application) -> Application {
   Application { ..application, holds }
 }
 
+// Ten years of steps that multiply out to exactly one half, with cases dropping out between them so
+// that no neighboring factors cancel. They're (p - 1)/p for the even p, and then for the odd.
+fn tie_with_dropouts() -> Curve {
+  var waits = List<Wait>(), later = 0
+  for age in reverse 0..3600 {
+    (decided, p) = if age < 1800 { (3, 7200 - 2 * age) } else { (1, 7199 - 2 * (age - 1800)) }
+    waits.grow_by(decided, Wait.decided(age))
+    waits.grow_by(decided * p - decided - later, Wait.unfinished(age))
+    later = decided * p
+  }
+
+  Curve.of(Tally.of(waits))
+}
+
 fn add_one_by_one(applications: [Application]) -> Size {
   var caseload = Caseload.new(city.last_day)
   for application in applications { caseload.add(application) }
@@ -52,6 +66,7 @@ fn main() {
 
   inputs = cases.map(((name, applications)) => (name, timing.inputs([applications])))
   ties = timing.inputs([List.filled_by(100_000, age => Wait.decided(age))])
+  worst_tie = timing.inputs([tie_with_dropouts()])
   times = timing.run(timing.Options { rounds: 9 }, (edit bench) => {
     for (name, input) in inputs {
       bench.time(name, input, all => permit_waits.estimate(all, city.last_day).curves.size)
@@ -59,6 +74,7 @@ fn main() {
 
     bench.time("Caseload.add", inputs[3].1, all => add_one_by_one(all))
     bench.time("a curve of ties", ties, waits => Curve.of(Tally.of(waits)).remaining(1))
+    bench.time("a tie with dropouts", worst_tie, curve => curve.median())
   })
 
   Console.print(times.text())
