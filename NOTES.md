@@ -1,8 +1,10 @@
 # Notes
 
 ## Open questions
-- **What is "too few cases to reach a median"?** It's read as "the curve never falls to one half". There's no least number of cases, so a type with one decided case has a median. As always with Kaplan-Meier, a few decisions among the very oldest cases can also take the curve to one half while most younger cases are open. Each curve gives its counts, so that a publisher can ask for more.
-- **How should a withdrawn application count?** SPEC.md doesn't mention them. One counts as pending until the day it's withdrawn, and never as decided. If people give up *because* their cases are slow, the figures still understate the delay.
+- **What is "too few cases to reach a median"?** It's read as "the curve never falls to one half". There's no least number of cases, so a type with one decided case has a median. As always with Kaplan-Meier, a few decisions among the very oldest cases can also take the curve to one half while most younger cases are open: one case decided at 100 days, with 999 younger ones open, gives a median of 100. Each curve gives its counts, so that a publisher can ask for more.
+- **How should a withdrawn application count?** SPEC.md doesn't mention them. One counts as pending until the day it's withdrawn, and never as decided. If people give up *because* their cases are slow, the figures still understate the delay: 90 withdrawn at 29 days and 10 decided at 30 give a median of 30.
+- **What if a case was closed with a hold that never ended?** The hold is taken to have run until the close. If a clerk only forgot to end it, that understates the delay: a case that took 300 days, with such a hold from its second day, counts as 1 day. It could instead be refused, or the hold ignored.
+- **Should an unlikely date be refused?** Only dates that run backward are. A case that was filed on the placeholder 0001-01-01 counts as a wait of 2,000 years. Refusing it would take an earliest date from the owner.
 - **Calendar days or working days?** Calendar days, since those are what an applicant waits.
 
 ## Rules that must always hold

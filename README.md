@@ -42,7 +42,7 @@ Yours has 20 to go.
 | `Caseload.new(as_of)`, `add(application)`, `report()` | The same, one application at a time. You can carry on after one is refused. |
 | `caseload.tally(permit_type)` | The lists `pending` and `decided`, indexed by age. |
 | `report.typical_wait(permit_type)` | The median wait. |
-| `report.remaining_wait(application, percent = 50)` | The further days within which that share of the cases that have waited as long are decided. It fails if the application wasn't open on the report's date. |
+| `report.remaining_wait(application, percent = 50)` | The further days within which that share of the cases that have waited as long are decided. It fails if the application wasn't open on the report's date, or its dates run backward. |
 | `report.remaining_waits(applications, percent = 50)` | The `index` and `remaining` wait of every open application in a list, found on several cores. It fails with the position of the first open one whose dates run backward. |
 | `report.curves` | A Curve for each type, with `cases`, `decided`, `oldest`, `share_waiting(days)`, `median()`, `percentile(percent)` and `remaining(age, percent)`. |
 | `application.wait(as_of)` | One case's `age()` and `is_decided()`. |
@@ -115,7 +115,8 @@ The proofs assume the claims of Stet's own libraries, such as its calendar and i
 Only tested:
 - That `report.curves` is in the order in which the types were first seen, and which problem is named for a history that has both.
 - That the shortcuts for permit types and remaining waits are recorded. Only the benchmarks show that they're then taken, and a missed one would only be slow.
+- That `percent` is 50 when it's left out.
 - That the formula is the usual Kaplan-Meier, against a textbook example.
-- The built program. Whole reports are compared with a plain version (test/plain.stet) on the benchmark's million histories, and tallies on two million cases.
+- The built program. On the benchmark's million histories, reports are compared with those from a plain way of reading them (test/plain.stet), which uses the package's own tally and curve. Tallies are compared with plain counts on two million cases.
 - That a program which imports the package can be proved and released, with the example above and one that makes every call.
 - The demo, which reads the CSV files, and the wording of the failures.
