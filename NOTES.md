@@ -1,19 +1,18 @@
 # Notes
 
 ## Open questions
-- **What is "too few cases to reach a median"?** It's read as "the curve never falls to one half". There's no least number of cases, so a type with one decided case has a median. As always with Kaplan-Meier, a few decisions among the very oldest cases can also take the curve to one half while most younger cases are open: one case decided at 100 days, with 999 younger ones open, gives a median of 100. Each curve gives its counts, so that a publisher can ask for more.
-- **How should a withdrawn application count?** SPEC.md doesn't mention them. One counts as pending until the day it's withdrawn, and never as decided. If people give up *because* their cases are slow, the figures still understate the delay: 90 withdrawn at 29 days and 10 decided at 30 give a median of 30.
-- **What if a case was closed with a hold that never ended?** The hold is taken to have run until the close. If a clerk only forgot to end it, that understates the delay: a case that took 300 days, with such a hold from its second day, counts as 1 day. It could instead be refused, or the hold ignored.
-- **Should an unlikely date be refused?** Only dates that run backward are. A case that was filed on the placeholder 0001-01-01 counts as a wait of 2,000 years. Refusing it would take an earliest date from the owner.
-- **Calendar days or working days?** Calendar days, since those are what an applicant waits.
+None.
 
 ## Rules that must always hold
-1. No slow case vanishes: an unfinished application counts as pending at every age that it has reached.
+1. No slow case vanishes. Without a period, an unfinished application counts as pending at every age that it has reached. With one, every case that was with the office during the period is pending once at each age that it had in the period, and at no other.
 2. A day spent waiting on the applicant is subtracted once, however many holds cover it, and no other day is subtracted.
 3. The pending and decided counts at each age are exactly those that counting case by case gives.
 4. The share still waiting never rises from one day to the next.
-5. The median is the first day on which the curve is at or below one half. If too few cases have finished for that, there's no median. Rounding never changes the answer.
-6. An open case's remaining wait is judged only by the cases that waited longer than it has, and none is given if they don't support one.
+5. The median is the first day on which the curve is at or below one half. If too few cases have finished for that, there's no median. Rounding never changes a wait.
+6. An open case's remaining wait is judged only by the counts at ages greater than its whole age since filing, and none is given if they don't support one. An unseen age, or a fall to 0, at or below its own age makes no difference.
+7. No answer is given across an unseen age, which is one at which no case was pending. But a share that had already reached 0 stays 0.
+8. For each type in a period, carried in plus filed equals decided plus withdrawn plus still open.
+9. A period that begins on or before the earliest filing gives the same answers as no period.
 
 ## Other rules
 - Only the part of a hold between the filing and the close (or the report's date) is subtracted. A hold that lies outside them isn't an error.
@@ -21,3 +20,7 @@
 - Permit types are compared exactly as they're spelled, so "Deck" and "deck" are two types.
 - Applications have no ids, so one that's given twice counts twice.
 - An open case is taken to have outlasted its present age, so a remaining wait is at least one day, even for a case that's on hold.
+- If a period and a history both run backward, the failure is the period's.
+- A case that was filed before a period is carried in even if holds have kept its age at 0.
+- A period's types are in the order of their first cases that count in it.
+- Before day 0 the share waiting is 1, on any curve that has a case, even if age 0 is unseen.
