@@ -25,6 +25,8 @@ import ./src/steps
 import ./src/tally
 import ./src/wait
 
+pub type Carried = wait.Carried
+
 pub type Application = history.Application
 pub type Outcome = history.Outcome
 pub type Hold = holds.Hold

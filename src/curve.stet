@@ -35,7 +35,7 @@ pub spec fn Curve.follows(self, tally: Tally) -> Bool {
   @steps.map(step => Int(step.age))
       == range_list(0, tally.decided.size).filter(age => tally.decided[age] != 0)
     and (every step in @steps { has_counts(step, tally) })
-    and @cases == (tally.pending.first() else 0)
+    and @cases == tally.cases
     and @decided == tally.decided.sum()
     and (@oldest else -1) == tally.pending.size - 1
 }
@@ -75,7 +75,7 @@ pub fn Curve.of(tally: Tally) -> Curve {
   }
 
   Curve {
-    cases: tally.pending.first() else 0,
+    cases: tally.cases,
     decided,
     oldest: if tally.pending.is_empty() { none } else { tally.pending.size - 1 },
     halfway_ages: halfway_ages(steps),

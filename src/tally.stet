@@ -7,12 +7,16 @@
 
 part proofs/tally
 
-import ./wait { Wait, max_age }
+import ./wait { Carried, Wait, max_age }
 
 // Both lists are indexed by age, and end at the oldest case's. A case is pending at every age that
-// it reached, including the one at which it was decided.
-pub type Tally { pub readonly pending: List<Int>, pub readonly decided: List<Int> }
-  where pending.size == decided.size
+// it reached, including the one at which it was decided, but one that was carried in isn't pending
+// below its first age.
+pub type Tally {
+  pub readonly pending: List<Int>,
+  pub readonly decided: List<Int>,
+  internal readonly cases: Int,
+} where pending.size == decided.size
   claim @pending.size <= max_age + 1 and @decided.sum() <= Size.largest()
   claim every age, count in @pending { 0 <= @decided[age] <= count <= Size.largest() }
 
@@ -50,14 +54,34 @@ pub spec fn decided_at(waits: [Wait], age: Int) -> Int {
   waits.count(wait => wait.age() == age and wait.is_decided())
 }
 
+pub spec fn pending_with(waits: [Wait], carried: [Carried], age: Int) -> Int {
+  pending_at(waits, age) + carried.count(case => case.first_age <= age <= case.wait.age())
+}
+
+pub spec fn decided_with(waits: [Wait], carried: [Carried], age: Int) -> Int {
+  decided_at(waits, age) + carried.count(case => case.wait.age() == age and case.wait.is_decided())
+}
+
+// Whether this is the age of the oldest case, or -1 if there are none.
+pub spec fn is_oldest(waits: [Wait], carried: [Carried], age: Int) -> Bool {
+  (every wait in waits { wait.age() <= age })
+    and (every case in carried { case.wait.age() <= age })
+    and (age == -1
+      or (any wait in waits { wait.age() == age })
+      or any case in carried { case.wait.age() == age })
+}
+
 // Whether it ends at the oldest case's age, and has the counts that counting case by case gives.
-pub spec fn Tally.counts(self, waits: [Wait]) -> Bool {
-  (every wait in waits { wait.age() < @pending.size })
-    and (@pending.is_empty() or any wait in waits { wait.age() == @pending.size - 1 })
+pub spec fn Tally.counts_with(self, waits: [Wait], carried: [Carried]) -> Bool {
+  @cases == waits.size + carried.size
+    and is_oldest(waits, carried, @pending.size - 1)
     and every age in 0..@pending.size {
-      @pending[age] == pending_at(waits, age) and @decided[age] == decided_at(waits, age)
+      @pending[age] == pending_with(waits, carried, age)
+        and @decided[age] == decided_with(waits, carried, age)
     }
 }
+
+pub spec fn Tally.counts(self, waits: [Wait]) -> Bool { @counts_with(waits, []) }
 
 pub spec fn joined(lists: [[Wait]]) -> [Wait] { lists.flat_map(waits => waits) }
 
@@ -90,10 +114,34 @@ pub fn of_lists(lists: [[Wait]]) -> Tally {
   }
 
   decided = List.filled_by(ages, age => at_least[2 * age + 1] - at_least[2 * age + 2])
-  proof decisions_add_up(all, decided)
+  proof decisions_add_up(all, [], decided)
 
-  Tally { pending: List.filled_by(ages, age => at_least[2 * age]), decided }
+  Tally { pending: List.filled_by(ages, age => at_least[2 * age]), decided, cases: at_least[0] }
 }
+
+// The same, along with the cases that were carried in.
+pub fn with_carried(lists: [[Wait]], carried: [Carried]) -> Tally {
+  proved require joined(lists).size + carried.size <= Size.largest()
+
+  claim result.counts_with(joined(lists), carried)
+
+  filed = of_lists(lists)
+  if carried.is_empty() { return filed }
+
+  // Each is counted at all of its ages, and then taken off those below its first.
+  whole = Tally.of(carried.map(case => case.wait))
+  entered = Tally.of(carried.map(case => Wait.unfinished(case.first_age)))
+  ages = max(filed.pending.size, whole.pending.size)
+  pending = List.filled_by(ages, age => {
+    count_at(filed.pending, age) + count_at(whole.pending, age) - count_at(entered.pending, age + 1)
+  })
+
+  decided = List.filled_by(ages, age => count_at(filed.decided, age) + count_at(whole.decided, age))
+  Tally { pending, decided, cases: filed.cases + carried.size }
+}
+
+// No case is pending or decided beyond the oldest.
+fn count_at(counts: [Int], age: Size) -> Int { counts.get(age) else 0 }
 
 simd fn highest_rank(waits: [Wait]) -> u32 {
   claim every wait in waits { wait.rank <= result }

@@ -8,7 +8,7 @@ fn plain_tally(cases: [(Int, Bool)]) -> Tally {
     if is_decided { decided[age] += 1 }
   }
 
-  Tally { pending, decided }
+  Tally { pending, decided, cases: cases.size }
 }
 
 fn tally_of(cases: [(Int, Bool)]) -> Tally {
@@ -23,7 +23,9 @@ test "a case is pending at every age that it reached" {
   expect tally.decided == [0, 1, 0, 1, 0]
 }
 
-test "no cases give no ages" { expect Tally.of([]) == Tally { pending: [], decided: [] } }
+test "no cases give no ages" {
+  expect Tally.of([]) == Tally { pending: [], decided: [], cases: 0 }
+}
 
 test "the counts match the plain version" (drawn: [(u8, Bool)]) {
   cases = drawn.map(((age, is_decided)) => (Int(age), is_decided))
@@ -51,4 +53,29 @@ test "several lists are tallied as one" (drawn: [List<(u8, Bool)>]) {
 test "a lane doesn't overflow when many lists each favor the first bank" {
   waits = List.filled(each(1, 3), Wait.decided(0))
   expect of_lists(List.filled(70_000, waits[..])).decided == [70_000 * waits.size]
+}
+
+test "a case that's carried in is pending only from its first age" {
+  tally = with_carried([[Wait.decided(1)]], [Carried { first_age: 3, wait: Wait.decided(4) }])
+  expect tally == Tally { pending: [1, 1, 0, 1, 1], decided: [0, 1, 0, 0, 1], cases: 2 }
+}
+
+test "with cases carried in, the counts are those of each case in turn" (
+  filed: [(u8, Bool)],
+  older: [(u8, u8, Bool)],
+) {
+  waits = filed.map(((age, is_decided)) => Wait.of(age, is_decided))
+  carried = older.map(((a, b, is_decided)) => Carried {
+    first_age: min(a, b),
+    wait: Wait.of(max(a, b), is_decided),
+  })
+
+  tally = with_carried([waits], carried)
+  all = waits.map(wait => Carried { first_age: 0, wait }) + carried
+  expect tally.cases == all.size
+  expect tally.pending.size == (all.map(case => case.wait.age() + 1).max() else 0)
+  for age, pending in tally.pending {
+    expect pending == all.count(case => case.first_age <= age <= case.wait.age())
+    expect tally.decided[age] == all.count(case => case.wait == Wait.decided(age))
+  }
 }

@@ -37,3 +37,7 @@ internal fn Wait.of(age: Age, is_decided: Bool) -> Wait {
 pub fn Wait.age(self) -> Age { Int(@rank) / 2 }
 
 pub fn Wait.is_decided(self) -> Bool { @rank % 2 == 1 }
+
+// A case that was filed before a period began. It counts only from the age that it had on the
+// period's first day.
+pub data Carried { first_age: Age, wait: Wait } where first_age <= wait.age()

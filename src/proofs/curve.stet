@@ -9,7 +9,7 @@ pub proof fn describes_what_was_tallied(curve: Curve, tally: Tally, waits: [Wait
 
   claim curve.describes(waits)
 
-  decisions_add_up(waits, tally.decided)
+  decisions_add_up(waits, [], tally.decided)
   prove every wait in waits {
     if wait.is_decided() {
       any step in curve.steps { step.age == wait.age() }

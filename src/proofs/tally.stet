@@ -6,12 +6,16 @@ spec fn count_from(waits: [Wait], threshold: Int) -> Int {
   waits.count(wait => wait.rank >= threshold)
 }
 
-pub proof fn decisions_add_up(waits: [Wait], decided: [Int]) {
-  require every age, count in decided { count == decided_at(waits, age) }
+pub proof fn decisions_add_up(waits: [Wait], carried: [Carried], decided: [Int]) {
+  require every age, count in decided { count == decided_with(waits, carried, age) }
 
-  claim decided.sum() == waits.count(wait => wait.is_decided() and wait.age() < decided.size)
+  claim decided.sum()
+    == waits.count(wait => wait.is_decided() and wait.age() < decided.size)
+      + carried.count(case => case.wait.is_decided() and case.wait.age() < decided.size)
 
-  if decided.size > 0 { decisions_add_up(waits, decided[..decided.size - 1]) }
+  if decided.size > 0 {
+    decisions_add_up(waits, carried, decided[..decided.size - 1])
+  }
 }
 
 spec fn are_below(waits: [Wait], threshold: Int) -> Bool {
