@@ -305,12 +305,12 @@ fn Report.new(as_of: Date, take curves: Map<Text, Curve>) -> Report {
 pub fn Report.typical_wait(self, permit_type: Str) -> Age? {
   claim every applications: List<Application> {
     if @describes(applications) {
-      is_percentile(waits_in(applications, permit_type, @as_of), 50, result)
+      is_percentile(waits_in(applications, permit_type, @as_of), [], 50, result)
     }
   } by {
     waits = waits_in(applications, permit_type, @as_of)
     if @curves.get(permit_type) is some(found) {
-      curve.percentiles_are_exact(found, waits, 50)
+      curve.percentiles_are_exact(found, waits, [], 50)
     } else {
       no_cases_give_no_answer(waits, 0, 50)
     }
@@ -349,7 +349,7 @@ pub spec fn Report.is_outlook(
 ) -> Bool {
   every applications: List<Application> {
     if @describes(applications) {
-      is_remaining_wait(waits_in(applications, permit_type, @as_of), age, percent, answer)
+      is_remaining_wait(waits_in(applications, permit_type, @as_of), [], age, percent, answer)
     }
   }
 }
@@ -478,12 +478,12 @@ inline fn Report.remaining(self, permit_type: Str, age: Age, percent: Percent) -
   claim @is_outlook(permit_type, age, percent, result) by {
     prove every applications: List<Application> {
       if @describes(applications) {
-        is_remaining_wait(waits_in(applications, permit_type, @as_of), age, percent, result)
+        is_remaining_wait(waits_in(applications, permit_type, @as_of), [], age, percent, result)
       }
     } by {
       waits = waits_in(applications, permit_type, @as_of)
       if @curves.get(permit_type) is some(found) {
-        curve.remaining_waits_are_exact(found, waits, age, percent, result)
+        curve.remaining_waits_are_exact(found, waits, [], age, percent, result)
       } else {
         no_cases_give_no_answer(waits, age, percent)
       }

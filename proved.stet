@@ -15,7 +15,7 @@ pub proof fn typical_wait_is_the_median(
 ) {
   claim if estimate(applications, as_of) returns report
       and report.typical_wait(permit_type) returns answer {
-    is_percentile(waits_in(applications, permit_type, as_of), 50, answer)
+    is_percentile(waits_in(applications, permit_type, as_of), [], 50, answer)
   }
 }
 
@@ -29,6 +29,7 @@ pub proof fn remaining_wait_is_from_its_own_type(
       and report.remaining_wait(asked, percent) returns answer {
     is_remaining_wait(
       waits_in(applications, asked.permit_type, as_of),
+      [],
       asked.age_on(as_of.day_number()),
       percent,
       answer,
@@ -66,14 +67,14 @@ pub proof fn curve_gives_exact_answers(
 ) {
   require made.describes(waits)
 
-  claim is_percentile(waits, 50, made.median())
-  claim is_percentile(waits, percent, made.percentile(percent))
-  claim is_remaining_wait(waits, age, percent, made.remaining(age, percent))
-  claim is_share(waits, day, made.share_waiting(day))
+  claim is_percentile(waits, [], 50, made.median())
+  claim is_percentile(waits, [], percent, made.percentile(percent))
+  claim is_remaining_wait(waits, [], age, percent, made.remaining(age, percent))
+  claim is_share(waits, [], day, made.share_waiting(day))
 
-  curve.percentiles_are_exact(made, waits, 50)
-  curve.remaining_waits_are_exact(made, waits, age, percent, made.remaining(age, percent))
-  curve.shares_are_right(made, waits, day)
+  curve.percentiles_are_exact(made, waits, [], 50)
+  curve.remaining_waits_are_exact(made, waits, [], age, percent, made.remaining(age, percent))
+  curve.shares_are_right(made, waits, [], day)
 }
 
 // The rest are harms that must never happen, worded without the rules that prevent them.
@@ -129,8 +130,9 @@ pub proof fn most_cases_never_outlast_the_median(made: Curve, waits: [Wait]) {
       <= waits.size
   }
 
-  curve.percentiles_are_exact(made, waits, 50)
+  curve.percentiles_are_exact(made, waits, [], 50)
   if made.median() is some(median) {
+    kaplan_meier.unseen_ages_need_a_period(waits, 0, median, 50, median)
     kaplan_meier.percent_lies_between_known_shares(waits, -1, median, 50)
   }
 }
@@ -143,7 +145,8 @@ pub proof fn half_decided_gives_a_median(made: Curve, waits: [Wait], day: Age) {
     made.median() is some(median) and median <= day
   }
 
-  curve.percentiles_are_exact(made, waits, 50)
+  curve.percentiles_are_exact(made, waits, [], 50)
+  kaplan_meier.unseen_ages_need_a_period(waits, 0, day, 50, made.median())
   kaplan_meier.percent_lies_between_known_shares(waits, -1, day, 50)
 }
 
@@ -164,7 +167,7 @@ pub proof fn remaining_wait_is_never_too_hopeful(
   }
 
   answer = made.remaining(age, percent)
-  curve.remaining_waits_are_exact(made, waits, age, percent, answer)
+  curve.remaining_waits_are_exact(made, waits, [], age, percent, answer)
   if answer is some(days) {
     kaplan_meier.percent_lies_between_known_shares(waits, age, age + days, percent)
   }
@@ -186,7 +189,8 @@ pub proof fn enough_decided_gives_a_remaining_wait(
     made.remaining(age, percent) is some(days) and age + days <= day
   }
 
-  curve.remaining_waits_are_exact(made, waits, age, percent, made.remaining(age, percent))
+  curve.remaining_waits_are_exact(made, waits, [], age, percent, made.remaining(age, percent))
+  kaplan_meier.unseen_ages_need_a_period(waits, age, day, percent, made.remaining(age, percent))
   kaplan_meier.percent_lies_between_known_shares(waits, age, day, percent)
 }
 

@@ -3,139 +3,152 @@
 part proofs/curve
 
 import ./kaplan_meier {
-  are_decided, denominator, is_close, is_percentile, is_remaining_wait, is_share, numerator,
+  are_decided, are_seen, denominator, is_close, is_percentile, is_remaining_wait, is_share,
+  numerator, stays_at_zero,
 }
 import ./steps {
-  Parts, Percent, Step, are_halfway, are_heights_right, decides, first_to_decide, halfway_ages,
-  height, is_remaining, is_staircase, pending_product, rounding_is_bounded, scaled, taken_by,
-  undecided_product, unsettled, whole,
+  Parts, Percent, Step, are_halfway, decides, first_to_decide, halfway_ages, height, is_remaining,
+  is_staircase, pending_product, rounding_is_bounded, taken_by, undecided_product, unsettled, whole,
 }
-import ./tally { Tally, decided_at, decisions_add_up, pending_at }
-import ./wait { Age, Wait, max_age }
+import ./stretch { Stretch }
+import ./tally { Tally, decided_with, decisions_add_up, is_oldest, pending_with }
+import ./wait { Age, Carried, Wait, max_age }
 
 pub type Curve {
-  pub readonly cases: Int,
+  pub readonly cases: Int,  // This includes those that were carried in.
   pub readonly decided: Int,
   pub readonly oldest: Age?,  // This is none if there are no cases.
-  steps: List<Step>,
-  halfway_ages: List<u32>,  // These answer most calls of `remaining` with no search.
+  opening: Stretch,           // Shares and percentiles come from this alone.
+  later: List<Stretch>,       // These give only remaining waits. Without a period, there are none.
+  halfway_ages: List<u32>,    // These answer most calls of `remaining` with no search.
 }
-  claim is_staircase(@steps) and are_heights_right(@steps)
-  claim are_halfway(@steps, @halfway_ages)
+  claim @opening.first == 0 and are_in_order(@later)
+  claim are_halfway(@opening.steps, @halfway_ages)
 
-spec fn has_counts(step: Step, tally: Tally) -> Bool {
-  step.age < tally.pending.size
-    and step.pending == tally.pending[step.age]
-    and step.undecided == step.pending - tally.decided[step.age]
+spec fn are_in_order(later: [Stretch]) -> Bool {
+  every j in 0..later.size {
+    every i in 0..j { later[i].end <= later[j].first }
+  }
 }
 
-// Whether it has the tally's totals, and a step for each age that has decisions, with that age's
-// counts, and no other.
+spec fn is_in_stretch(opening: Stretch, later: [Stretch], age: Int) -> Bool {
+  age < opening.end or any stretch in later { stretch.first <= age < stretch.end }
+}
+
+// Whether it has the tally's totals, and the tally's stretches with no seen age left out.
 pub spec fn Curve.follows(self, tally: Tally) -> Bool {
-  @steps.map(step => Int(step.age))
-      == range_list(0, tally.decided.size).filter(age => tally.decided[age] != 0)
-    and (every step in @steps { has_counts(step, tally) })
+  @opening.follows(tally)
+    and (every stretch in @later { stretch.follows(tally) })
+    and (every age, pending in tally.pending {
+      pending == 0 or is_in_stretch(@opening, @later, age)
+    })
     and @cases == tally.cases
     and @decided == tally.decided.sum()
     and (@oldest else -1) == tally.pending.size - 1
 }
 
 // Whether it's the curve of these cases.
-pub spec fn Curve.describes(self, waits: [Wait]) -> Bool {
-  @cases == waits.size
-    and @decided == waits.count(wait => wait.is_decided())
-    and (every wait in waits { @oldest is some(oldest) and wait.age() <= oldest })
-    and (@oldest is none or any wait in waits { wait.age() == @oldest })
-    and are_steps_of(@steps, waits)
-}
-
-spec fn are_steps_of(steps: [Step], waits: [Wait]) -> Bool {
-  (every step in steps {
-    step.pending == pending_at(waits, step.age)
-      and step.undecided == step.pending - decided_at(waits, step.age)
-  })
-    and every wait in waits {
-      not wait.is_decided() or any step in steps { step.age == wait.age() }
+pub spec fn Curve.describes_with(self, waits: [Wait], carried: [Carried]) -> Bool {
+  @cases == waits.size + carried.size
+    and @decided
+      == waits.count(wait => wait.is_decided()) + carried.count(case => case.wait.is_decided())
+    and is_oldest(waits, carried, @oldest else -1)
+    and @opening.describes(waits, carried)
+    and (every stretch in @later { stretch.describes(waits, carried) })
+    and every age: Size {
+      pending_with(waits, carried, age) == 0 or is_in_stretch(@opening, @later, age)
     }
 }
+
+pub spec fn Curve.describes(self, waits: [Wait]) -> Bool { @describes_with(waits, []) }
 
 pub fn Curve.of(tally: Tally) -> Curve {
   claim result.follows(tally)
 
-  var steps = List<Step>(), decided = 0
-  steps.reserve_exact(tally.decided.count(count => count != 0))
-  for age, pending in tally.pending {
-    invariant every step in steps { step.age < age and has_counts(step, tally) }
+  opening = Stretch.of(tally, 0)
+  var later = List<Stretch>(), end = opening.end
+  for age in opening.end..tally.pending.size {
+    invariant are_in_order(later)
+    invariant every stretch in later { stretch.end <= end and stretch.follows(tally) }
+    invariant end <= tally.pending.size and every passed in 0..max(age, end) {
+      tally.pending[passed] == 0 or is_in_stretch(opening, later, passed)
+    }
 
-    if tally.decided[age] == 0 { continue }
-    decided += tally.decided[age]
-    undecided = pending - tally.decided[age]
-    waiting = scaled(height(steps, steps.size), undecided, pending)
-    steps.push(Step { age, pending, undecided, waiting })
+    if age < end or tally.pending[age] == 0 { continue }
+    next = Stretch.of(tally, age)
+    end = next.end
+    later.push(next)
   }
 
   Curve {
     cases: tally.cases,
-    decided,
+    decided: tally.decided.sum(),
     oldest: if tally.pending.is_empty() { none } else { tally.pending.size - 1 },
-    halfway_ages: halfway_ages(steps),
-    steps,
+    halfway_ages: halfway_ages(opening.steps),
+    opening,
+    later,
   }
 }
 
-fn Curve.steps_taken_by(self, age: Int) -> Size {
-  claim result <= @steps.size
+fn steps_taken_by(steps: [Step], age: Int) -> Size {
+  proved require is_staircase(steps)
 
-  claim result == taken_by(@steps, age)
+  claim result <= steps.size
 
-  @steps.partition_point(step => step.age <= age)
+  claim result == taken_by(steps, age)
+
+  steps.partition_point(step => step.age <= age)
 }
 
 // The estimated share of cases, from 0 to 1, that are still waiting after this many days. Returns
-// none beyond the oldest case, where nothing is known, unless the curve has already reached 0.
+// none from the first age at which no case was pending, unless the curve has already reached 0.
 pub fn Curve.share_waiting(self, days: Int) -> F64? {
-  claim if @oldest is some(oldest) and days <= oldest { result is not none }
+  claim if @oldest is not none and days < @opening.end { result is not none }
   claim if result is some(share) { 0.0 <= share <= 1.0 }
   claim if result is some(share) {
-    share == F64(height(@steps, taken_by(@steps, days))) / F64(whole)
+    share == F64(height(@opening.steps, taken_by(@opening.steps, days))) / F64(whole)
   }
 
-  oldest = try @oldest
-  has_ended = @steps.last() is some(last) and last.undecided == 0
-  if days > oldest and not has_ended { return none }
-  F64(height(@steps, @steps_taken_by(days))) / F64(whole)
+  if @oldest is none or days >= @opening.end and not @opening.falls_to_zero() { return none }
+  F64(height(@opening.steps, steps_taken_by(@opening.steps, days))) / F64(whole)
 }
 
-// The first day by which this percentage of cases are decided, or none if the curve never gets
-// there.
+// The first day by which this percentage of cases are decided, or none if the curve doesn't get
+// there before an unseen age.
 pub fn Curve.percentile(self, percent: Percent) -> Age? {
-  claim every i, step in @steps {
-    decides(@steps, 0, i + 1, percent) == (result is some(day) and day <= step.age)
+  claim every i, step in @opening.steps {
+    decides(@opening.steps, 0, i + 1, percent) == (result is some(day) and day <= step.age)
   }
 
-  claim if result is some(day) { @steps.any(step => step.age == day) }
+  claim if result is some(day) { @opening.steps.any(step => step.age == day) }
 
-  @steps[try first_to_decide(@steps, 0, percent)].age
+  @opening.steps[try first_to_decide(@opening.steps, 0, percent)].age
 }
 
 // The typical wait: the first day by which half of the cases are decided. Returns none if too few
-// have finished to reach it.
+// have finished to reach it before an unseen age.
 pub fn Curve.median(self) -> Age? {
-  claim every i, step in @steps {
-    decides(@steps, 0, i + 1, 50) == (result is some(day) and day <= step.age)
+  claim every i, step in @opening.steps {
+    decides(@opening.steps, 0, i + 1, 50) == (result is some(day) and day <= step.age)
   }
 
-  claim if result is some(day) { @steps.any(step => step.age == day) }
+  claim if result is some(day) { @opening.steps.any(step => step.age == day) }
 
   @percentile(50)
 }
 
+// Whether `answer` is that of the stretch which has the next age, or none if that age is unseen.
 pub spec fn Curve.has_remaining(self, age: Int, percent: Int, answer: Int?) -> Bool {
-  is_remaining(@steps, age, percent, answer)
+  if not is_in_stretch(@opening, @later, age + 1) { return answer is none }
+  if age + 1 < @opening.end { return is_remaining(@opening.steps, age, percent, answer) }
+  any stretch in @later {
+    stretch.first <= age + 1 < stretch.end and is_remaining(stretch.steps, age, percent, answer)
+  }
 }
 
 // For a case that's still undecided at this age, the further days within which this percentage of
-// such cases are decided. Returns none if too few of them have finished to say.
+// such cases are decided. Returns none if too few of them have finished to say, or if an unseen age
+// comes first.
 pub inline fn Curve.remaining(self, age: Age, percent: Percent = 50) -> Int? {
   claim @has_remaining(age, percent, result)
 
@@ -147,9 +160,19 @@ pub inline fn Curve.remaining(self, age: Age, percent: Percent = 50) -> Int? {
 }
 
 fn Curve.search_for_remaining(self, age: Age, percent: Percent) -> Int? {
-  claim is_remaining(@steps, age, percent, result)
+  claim @has_remaining(age, percent, result)
 
-  @steps[try first_to_decide(@steps, @steps_taken_by(age), percent)].age - age
+  if age + 1 < @opening.end { return remaining_in(@opening, age, percent) }
+  stretch = try @later.get(@later.partition_point(passed => passed.end <= age + 1))
+  if age + 1 < stretch.first { return none }
+  remaining_in(stretch, age, percent)
+}
+
+fn remaining_in(stretch: Stretch, age: Age, percent: Percent) -> Int? {
+  claim is_remaining(stretch.steps, age, percent, result)
+
+  steps = stretch.steps
+  steps[try first_to_decide(steps, steps_taken_by(steps, age), percent)].age - age
 }
 
 pub proof fn never_rises(curve: Curve, earlier: Int, later: Int) {
@@ -159,53 +182,81 @@ pub proof fn never_rises(curve: Curve, earlier: Int, later: Int) {
     curve.share_waiting(earlier) is some(before) and after <= before
   }
 
-  (first, second) = (taken_by(curve.steps, earlier), taken_by(curve.steps, later))
-  floats_keep_order(height(curve.steps, second), height(curve.steps, first))
+  steps = curve.opening.steps
+  floats_keep_order(height(steps, taken_by(steps, later)), height(steps, taken_by(steps, earlier)))
 }
 
 // The answers of a curve are those of the Kaplan-Meier product over its cases.
-pub proof fn percentiles_are_exact(curve: Curve, waits: [Wait], percent: Percent) {
-  require curve.describes(waits)
+pub proof fn percentiles_are_exact(
+  curve: Curve,
+  waits: [Wait],
+  carried: [Carried],
+  percent: Percent,
+) {
+  require curve.describes_with(waits, carried)
 
-  claim is_percentile(waits, percent, curve.percentile(percent))
+  claim is_percentile(waits, carried, percent, curve.percentile(percent))
 
   answer = curve.percentile(percent)
   prove every day: Int {
-    are_decided(waits, -1, day, percent) == (answer is some(first) and first <= day)
+    if are_seen(waits, carried, -1, day) {
+      are_decided(waits, carried, -1, day, percent) == (answer is some(first) and first <= day)
+    }
   } by {
-    days_match_steps(curve.steps, waits, -1, day)
+    steps_settle_seen_days(curve.opening, waits, carried, -1, day, percent)
   }
 }
 
 pub proof fn remaining_waits_are_exact(
   curve: Curve,
   waits: [Wait],
-  age: Int,
+  carried: [Carried],
+  age: Age,
   percent: Percent,
   answer: Int?,
 ) {
-  require curve.describes(waits), curve.has_remaining(age, percent, answer)
+  require curve.describes_with(waits, carried), curve.has_remaining(age, percent, answer)
 
-  claim is_remaining_wait(waits, age, percent, answer)
+  claim is_remaining_wait(waits, carried, age, percent, answer)
 
-  prove every day: Int {
-    are_decided(waits, age, day, percent) == (answer is some(days) and age + days <= day)
-  } by {
-    days_match_steps(curve.steps, waits, age, day)
+  if not is_in_stretch(curve.opening, curve.later, age + 1) {
+    prove pending_with(waits, carried, age + 1) == 0
+  } else if age + 1 < curve.opening.end {
+    stretch_is_exact(curve.opening, waits, carried, age, percent, answer)
+  } else {
+    prove every stretch in curve.later {
+      if stretch.first <= age + 1 < stretch.end
+          and is_remaining(stretch.steps, age, percent, answer) {
+        is_remaining_wait(waits, carried, age, percent, answer)
+      }
+    } by {
+      stretch_is_exact(stretch, waits, carried, age, percent, answer)
+    }
   }
 }
 
-pub proof fn shares_are_right(curve: Curve, waits: [Wait], day: Int) {
-  require curve.describes(waits)
+pub proof fn shares_are_right(curve: Curve, waits: [Wait], carried: [Carried], day: Int) {
+  require curve.describes_with(waits, carried)
 
-  claim is_share(waits, day, curve.share_waiting(day))
+  claim is_share(waits, carried, day, curve.share_waiting(day))
 
-  taken = taken_by(curve.steps, day)
-  height_is_close(curve.steps, waits, day)
-  days_match_steps(curve.steps, waits, -1, day)
-  prove (pending_at(waits, day) > 0) == (curve.oldest is some(oldest) and day <= oldest)
-  if pending_at(waits, day) == 0 {
-    prove every step in curve.steps { step.age <= day } by { prove pending_at(waits, step.age) > 0 }
-    only_last_step_ends(curve.steps, waits, taken)
+  opening = curve.opening
+  if day < opening.end {
+    height_is_close(opening, waits, carried, day)
+  } else if opening.falls_to_zero() {
+    prove are_seen(waits, carried, -1, opening.end - 1)
+    stays_at_zero(waits, carried, -1, opening.end - 1, opening.end - 1)
+    stays_at_zero(waits, carried, -1, opening.end - 1, day)
+    prove height(opening.steps, taken_by(opening.steps, day)) == 0
+    prove is_close(waits, carried, day, 0)
+  } else {
+    prove every last: Int {
+      if are_seen(waits, carried, -1, last) {
+        last < opening.end and numerator(waits, carried, -1, last) != 0
+      }
+    } by {
+      days_match_steps(opening, waits, carried, -1, last)
+      only_last_step_ends(opening, waits, carried, taken_by(opening.steps, last))
+    }
   }
 }

@@ -1,3 +1,4 @@
+import sim
 import ./wait { Wait }
 
 fn curve_of(decided: [Int], unfinished: [Int] = []) -> Curve {
@@ -172,4 +173,71 @@ test "a curve with few steps lists few remaining waits, and still gives the othe
   expect curve.halfway_ages.size <= 12
   age = each(0, 11, 12, 2999)
   expect curve.remaining(age) == 3001 - age
+}
+
+fn carried_in(first_age: Int, wait: Wait) -> Carried { Carried { first_age, wait } }
+
+test "a remaining wait can start at an unseen age, but can't cross one" {
+  curve = Curve.of(tally.with_carried([[Wait.unfinished(2)]], [carried_in(4, Wait.decided(6))]))
+  expect [0, 2, 3, 5, 6].map(age => curve.remaining(age)) == [none, none, 3, 1, none]
+  expect [2, 3, 6, 7].map(day => curve.share_waiting(day)) == [1.0, none, none, none]
+  expect curve.percentile(1) is none
+}
+
+test "the age just after a fall to 0 starts afresh" {
+  older = [carried_in(3, Wait.decided(3)), carried_in(3, Wait.decided(5))]
+  curve = Curve.of(tally.with_carried([[Wait.decided(2)]], older))
+  expect (curve.cases, curve.decided, curve.oldest) == (3, 3, 5)
+  expect [1, 2, 3].map(age => curve.remaining(age)) == [1, 1, 2]
+  expect curve.share_waiting(each(2, 3, 6)) == 0.0
+}
+
+// The plain version for a period. It lists the exact share after each day from `waited`, and stops
+// at an unseen age.
+fn plain_shares(counts: Tally, waited: Int) -> List<(i128, i128)> {
+  var numerator: i128 = 1, denominator: i128 = 1, shares = List<(i128, i128)>()
+  for day in waited + 1..counts.pending.size {
+    if counts.pending[day] == 0 { break }
+    numerator *= i128(counts.pending[day] - counts.decided[day])
+    denominator *= i128(counts.pending[day])
+    shares.push((numerator, denominator))
+  }
+
+  shares
+}
+
+test "with cases carried in, every answer matches exact fractions" (
+  count: FewDays,
+  drawn_percent: Percent,
+) {
+  // Short stays make unseen ages and falls to 0 common.
+  waits = List.filled_by(Sim.below(4), _ => Wait.of(Sim.below(6), Sim.below(2) == 0))
+  carried = List.filled_by(count, _ => {
+    first_age = Sim.below(12)
+    carried_in(first_age, Wait.of(first_age + Sim.below(5), Sim.below(3) > 0))
+  })
+
+  counts = tally.with_carried([waits], carried)
+  curve = Curve.of(counts)
+  for percent in [50, drawn_percent] {
+    for waited in -1..17 {
+      found = plain_shares(counts, waited)
+        .find_where(((top, bottom)) => 100 * top <= i128(100 - percent) * bottom)
+      if waited == -1 {
+        expect curve.percentile(percent) == found
+      } else {
+        expect curve.remaining(waited, percent) == found.map(at => at + 1)
+      }
+    }
+  }
+
+  shares = plain_shares(counts, -1)
+  for day in 0..17 {
+    if shares.get(day) is some((top, bottom)) {
+      expect curve.share_waiting(day) is some(share)
+        and (share - F64(top) / F64(bottom)).abs() < 1e-14
+    } else {
+      expect curve.share_waiting(day) == if shares.any(((top, _)) => top == 0) { 0.0 } else { none }
+    }
+  }
 }

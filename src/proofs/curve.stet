@@ -2,71 +2,149 @@
 
 part of curve
 
-pub proof fn describes_what_was_tallied(curve: Curve, tally: Tally, waits: [Wait]) {
-  require curve.follows(tally), tally.counts(waits)
+pub proof fn describes_what_was_tallied(
+  curve: Curve,
+  tally: Tally,
+  waits: [Wait],
+  carried: [Carried],
+) {
+  require curve.follows(tally), tally.counts_with(waits, carried)
 
-  about curve.follows(tally), tally.counts(waits)
+  about curve.follows(tally), tally.counts_with(waits, carried)
 
-  claim curve.describes(waits)
+  claim curve.describes_with(waits, carried)
 
-  decisions_add_up(waits, [], tally.decided)
-  prove every wait in waits {
-    if wait.is_decided() {
-      any step in curve.steps { step.age == wait.age() }
+  decisions_add_up(waits, carried, tally.decided)
+  stretch_describes_what_was_tallied(curve.opening, tally, waits, carried)
+  prove every stretch in curve.later { stretch.describes(waits, carried) } by {
+    stretch_describes_what_was_tallied(stretch, tally, waits, carried)
+  }
+}
+
+proof fn stretch_describes_what_was_tallied(
+  stretch: Stretch,
+  tally: Tally,
+  waits: [Wait],
+  carried: [Carried],
+) {
+  require stretch.follows(tally), tally.counts_with(waits, carried)
+
+  claim stretch.describes(waits, carried)
+
+  prove every age in stretch.first..stretch.end {
+    if tally.decided[age] != 0 {
+      any step in stretch.steps { step.age == age }
     }
   } by {
-    prove tally.decided[wait.age()] != 0
-    prove curve.steps.map(step => Int(step.age)).has(wait.age())
+    prove stretch.steps.map(step => Int(step.age)).has(age)
   }
 }
 
 // A product over days is the product over their steps, since the other days have no decisions.
-proof fn days_match_steps(steps: [Step], waits: [Wait], after: Int, through: Int) {
-  require is_staircase(steps), are_steps_of(steps, waits)
+proof fn days_match_steps(
+  stretch: Stretch,
+  waits: [Wait],
+  carried: [Carried],
+  after: Int,
+  through: Int,
+) {
+  require stretch.describes(waits, carried), stretch.first <= after + 1, through < stretch.end
   decreases max(through - after, 0)
 
-  spec from = taken_by(steps, after)
-  spec to = taken_by(steps, through)
-  claim numerator(waits, after, through) == undecided_product(steps, from, to)
-  claim denominator(waits, after, through) == pending_product(steps, from, to)
+  spec from = taken_by(stretch.steps, after)
+  spec to = taken_by(stretch.steps, through)
+  claim numerator(waits, carried, after, through) == undecided_product(stretch.steps, from, to)
+  claim denominator(waits, carried, after, through) == pending_product(stretch.steps, from, to)
 
   if after < through {
-    days_match_steps(steps, waits, after, through - 1)
-    day_has_step_or_no_decisions(steps, waits, through)
+    days_match_steps(stretch, waits, carried, after, through - 1)
+    day_has_step_or_no_decisions(stretch, waits, carried, through)
   }
 }
 
-proof fn day_has_step_or_no_decisions(steps: [Step], waits: [Wait], day: Int) {
-  require is_staircase(steps), are_steps_of(steps, waits)
+proof fn day_has_step_or_no_decisions(
+  stretch: Stretch,
+  waits: [Wait],
+  carried: [Carried],
+  day: Int,
+) {
+  require stretch.describes(waits, carried), stretch.first <= day < stretch.end
 
+  spec steps = stretch.steps
   spec before = taken_by(steps, day - 1)
-  claim if decided_at(waits, day) == 0 {
+  claim if decided_with(waits, carried, day) == 0 {
     taken_by(steps, day) == before
   } else {
     taken_by(steps, day) == before + 1 and steps[before].age == day
   }
 }
 
-proof fn height_is_close(steps: [Step], waits: [Wait], day: Int) {
-  require is_staircase(steps), are_heights_right(steps), are_steps_of(steps, waits)
-  require steps.size <= 1 << 48
+// Seen ages go on past a stretch only if it fell to 0, and by then any percentage is decided.
+proof fn steps_settle_seen_days(
+  stretch: Stretch,
+  waits: [Wait],
+  carried: [Carried],
+  after: Int,
+  day: Int,
+  percent: Percent,
+) {
+  require stretch.describes(waits, carried), are_seen(waits, carried, after, day)
+  require after + 1 == stretch.first or stretch.first <= after + 1 < stretch.end
 
-  claim is_close(waits, day, height(steps, taken_by(steps, day)))
+  spec steps = stretch.steps
+  claim are_decided(waits, carried, after, day, percent)
+    == decides(steps, taken_by(steps, after), taken_by(steps, day), percent)
+
+  days_match_steps(stretch, waits, carried, after, min(day, stretch.end - 1))
+  if day >= stretch.end {
+    prove pending_with(waits, carried, stretch.end) > 0
+    stays_at_zero(waits, carried, after, stretch.end - 1, stretch.end - 1)
+    stays_at_zero(waits, carried, after, stretch.end - 1, day)
+  }
+}
+
+proof fn stretch_is_exact(
+  stretch: Stretch,
+  waits: [Wait],
+  carried: [Carried],
+  age: Int,
+  percent: Percent,
+  answer: Int?,
+) {
+  require stretch.describes(waits, carried), stretch.first <= age + 1 < stretch.end
+  require is_remaining(stretch.steps, age, percent, answer)
+
+  claim is_remaining_wait(waits, carried, age, percent, answer)
+
+  prove every day: Int {
+    if are_seen(waits, carried, age, day) {
+      are_decided(waits, carried, age, day, percent) == (answer is some(days) and age + days <= day)
+    }
+  } by {
+    steps_settle_seen_days(stretch, waits, carried, age, day, percent)
+  }
+}
+
+proof fn height_is_close(stretch: Stretch, waits: [Wait], carried: [Carried], day: Int) {
+  require stretch.describes(waits, carried), stretch.first == 0, day < stretch.end
+
+  spec steps = stretch.steps
+  claim is_close(waits, carried, day, height(steps, taken_by(steps, day)))
 
   taken = taken_by(steps, day)
-  days_match_steps(steps, waits, -1, day)
+  days_match_steps(stretch, waits, carried, -1, day)
   rounding_is_bounded(steps, 0, taken)
   prove every i in 0..steps.size { i <= steps[i].age }
   prove taken <= max_age + 1
 }
 
 // A step that leaves nobody waiting has no other after it.
-proof fn only_last_step_ends(steps: [Step], waits: [Wait], taken: Int) {
-  require is_staircase(steps), are_steps_of(steps, waits), 0 <= taken <= steps.size
+proof fn only_last_step_ends(stretch: Stretch, waits: [Wait], carried: [Carried], taken: Int) {
+  require stretch.describes(waits, carried), 0 <= taken <= stretch.steps.size
 
-  claim (undecided_product(steps, 0, taken) == 0) == (taken > 0 and steps[taken - 1].undecided == 0)
+  claim stretch.falls_to_zero() or undecided_product(stretch.steps, 0, taken) != 0
 
-  if taken > 1 { only_last_step_ends(steps, waits, taken - 1) }
+  if taken > 0 { only_last_step_ends(stretch, waits, carried, taken - 1) }
 }
 
 proof fn floats_keep_order(low: Parts, high: Parts) {

@@ -5,10 +5,10 @@ part of kaplan_meier
 pub proof fn no_cases_give_no_answer(waits: [Wait], age: Int, percent: Int) {
   require waits.is_empty(), percent > 0
 
-  claim is_percentile(waits, percent, none) and is_remaining_wait(waits, age, percent, none)
+  claim is_percentile(waits, [], percent, none) and is_remaining_wait(waits, [], age, percent, none)
 
   prove every day: Int {
-    not are_decided(waits, -1, day, percent) and not are_decided(waits, age, day, percent)
+    not are_decided(waits, [], -1, day, percent) and not are_decided(waits, [], age, day, percent)
   } by {
     stays_level(waits, -1, day)
   }
@@ -18,9 +18,19 @@ proof fn stays_level(waits: [Wait], after: Int, through: Int) {
   require every wait in waits { not wait.is_decided() }
   decreases max(through - after, 0)
 
-  claim numerator(waits, after, through) == 1 and denominator(waits, after, through) == 1
+  claim numerator(waits, [], after, through) == 1 and denominator(waits, [], after, through) == 1
 
   if after < through { stays_level(waits, after, through - 1) }
+}
+
+pub proof fn stays_at_zero(waits: [Wait], carried: [Carried], after: Int, fall: Int, day: Int) {
+  require after < fall <= day
+  require decided_with(waits, carried, fall) == pending_with(waits, carried, fall) > 0
+  decreases day - fall
+
+  claim numerator(waits, carried, after, day) == 0
+
+  if fall < day { stays_at_zero(waits, carried, after, fall, day - 1) }
 }
 
 spec fn known_waiting(waits: [Wait], day: Int) -> Int {
@@ -35,18 +45,18 @@ pub proof fn percent_lies_between_known_shares(waits: [Wait], after: Int, day: I
   require after < day, 0 <= percent <= 100
 
   spec cases = waits.count(wait => wait.age() > after)
-  claim if are_decided(waits, after, day, percent) {
+  claim if are_decided(waits, [], after, day, percent) {
     100 * known_waiting(waits, day) <= (100 - percent) * cases
   }
 
   claim if cases > 0 and 100 * known_decided(waits, after, day) >= percent * cases {
-    are_decided(waits, after, day, percent)
+    are_decided(waits, [], after, day, percent)
   }
 
   lies_between_known_shares(waits, after, day)
   shares_compare(
-    numerator(waits, after, day),
-    denominator(waits, after, day),
+    numerator(waits, [], after, day),
+    denominator(waits, [], after, day),
     cases,
     known_waiting(waits, day),
     cases - known_decided(waits, after, day),
@@ -68,8 +78,8 @@ proof fn lies_between_known_shares(waits: [Wait], after: Int, day: Int) {
   decreases day - after
 
   spec cases = waits.count(wait => wait.age() > after)
-  spec top = numerator(waits, after, day)
-  spec bottom = denominator(waits, after, day)
+  spec top = numerator(waits, [], after, day)
+  spec bottom = denominator(waits, [], after, day)
   claim bottom >= 1
   claim (if day == after { cases } else { known_waiting(waits, day) }) * bottom <= top * cases
   claim top * cases <= (cases - known_decided(waits, after, day)) * bottom
@@ -78,8 +88,8 @@ proof fn lies_between_known_shares(waits: [Wait], after: Int, day: Int) {
     lies_between_known_shares(waits, after, day - 1)
     counts_move_on(waits, after, day)
     stays_between(
-      numerator(waits, after, day - 1) * cases,
-      denominator(waits, after, day - 1),
+      numerator(waits, [], after, day - 1) * cases,
+      denominator(waits, [], after, day - 1),
       if day - 1 == after { cases } else { known_waiting(waits, day - 1) },
       cases - known_decided(waits, after, day - 1),
       pending_at(waits, day),
