@@ -1,8 +1,8 @@
 // Estimates how long permits take, counting unfinished applications so that slow cases don't vanish
 // from the figures.
 //
-// Start with `estimate`, or with a Caseload if the applications arrive one at a time. If you
-// already have each case's age, use `Curve.of(Tally.of(waits))`.
+// Start with `estimate` or `estimate_period`, or with a Caseload if the applications arrive one at
+// a time. If you already have each case's age, use `Curve.of(Tally.of(waits))`.
 
 pub module
 
@@ -17,7 +17,7 @@ import parallel
 import time { Date }
 import ./src/curve
 import ./src/days
-import ./src/history { waits_in }
+import ./src/history { carried_in, waits_in }
 import ./src/holds
 import ./src/kaplan_meier { is_percentile, is_remaining_wait, no_cases_give_no_answer }
 import ./src/names { Shortcuts }
@@ -60,49 +60,96 @@ NotOpen is Shown {
   fn text(self) -> Text { "the application wasn't open on the report's date" }
 }
 
+// A period's first day was after the report's date.
+pub data BadPeriod { since: Date, as_of: Date }
+
+BadPeriod is Shown {
+  fn text(self) -> Text {
+    "the period's first day, {@since}, is after the report's date, {@as_of}"
+  }
+}
+
+spec fn runs_forward(since: Date?, as_of: Date) -> Bool {
+  not (since is some(first_day) and first_day > as_of)
+}
+
 // Estimates the waits as they stood at the end of the day `as_of`. A long list is read on several
 // cores.
 pub fn estimate(applications: [Application], as_of: Date) -> Report fails BadHistory {
   claim fails == applications.any(application => application.runs_backward())
   claim if fails bad { is_first_bad(applications, bad.index, bad.problem) }
-  claim if succeeds { result.as_of == as_of and result.describes(applications) }
+  claim if succeeds {
+    result.since is none and result.as_of == as_of and result.describes(applications)
+  }
 
-  estimate_in_parts(applications, as_of, usual_part_size)
+  estimate_in_parts(applications, none, as_of, usual_part_size)
+}
+
+// The same for the days from `since` through `as_of`. Pass the older applications too, since one
+// that was still with the office counts from the age that it had on the first day.
+pub fn estimate_period(applications: [Application], since: Date, as_of: Date) -> Report
+    fails BadPeriod | BadHistory {
+  claim fails == (since > as_of or applications.any(application => application.runs_backward()))
+  claim (fails BadPeriod) == (since > as_of)
+  claim if fails BadHistory(bad) { is_first_bad(applications, bad.index, bad.problem) }
+  claim if succeeds {
+    result.since == since and result.as_of == as_of and result.describes(applications)
+  }
+
+  if since > as_of { fail BadPeriod { since, as_of } }
+  estimate_in_parts(applications, since, as_of, usual_part_size)
 }
 
 // The applications that a core reads at a time. They take about a millisecond.
 const usual_part_size = 32_768
 
-fn estimate_in_parts(applications: [Application], as_of: Date, part_size: Size) -> Report
-    fails BadHistory {
+fn estimate_in_parts(
+  applications: [Application],
+  since: Date?,
+  as_of: Date,
+  part_size: Size,
+) -> Report fails BadHistory {
   require part_size > 0
+  proved require runs_forward(since, as_of)
 
   claim fails == applications.any(application => application.runs_backward())
   claim if fails bad { is_first_bad(applications, bad.index, bad.problem) }
-  claim if succeeds { result.as_of == as_of and result.describes(applications) }
+  claim if succeeds {
+    result.since == since and result.as_of == as_of and result.describes(applications)
+  }
 
-  if applications.size <= part_size { return Caseload.of(applications, 0, as_of).report() }
+  if applications.size <= part_size { return Caseload.of(applications, 0, since, as_of).report() }
 
-  parts = read_parts(applications, as_of, part_size)
-
-  // Each type's waits are tallied where they lie, and aren't copied into one list.
-  var lists = Map<Str, List<[Wait]>>()
+  parts = read_parts(applications, since, as_of, part_size)
+  var gathered = Map<Str, Gathered>()
   for at, part in parts {
     spec done = applications[..min(at * part_size, applications.size)]
 
-    invariant every name: Text { joined_for(lists, name) == waits_in(done, name, as_of) }
-    invariant every _, pieces in lists { not tally.joined(pieces).is_empty() }
+    invariant every name: Text {
+      filed_for(gathered, name) == waits_in(done, name, since, as_of)
+    }
 
-    spec before = lists
-    for permit_type, waits in part.waits {
+    invariant every name: Text {
+      carried_for(gathered, name) == carried_in(done, name, since, as_of)
+    }
+
+    invariant every _, cases in gathered { cases.size() > 0 }
+
+    spec before = gathered
+    for permit_type, cases in part.cases {
       invariant every name: Text {
-        joined_for(lists, name)
-          == joined_for(before, name) + if _rest.has(name) { [] } else { part.waits_of(name) }
+        filed_for(gathered, name)
+          == filed_for(before, name) + if _rest.has(name) { [] } else { part.waits_of(name) }
       }
 
-      invariant every _, pieces in lists { not tally.joined(pieces).is_empty() }
+      invariant every name: Text {
+        carried_for(gathered, name)
+          == carried_for(before, name) + if _rest.has(name) { [] } else { part.carried_of(name) }
+      }
 
-      lists.get_or_insert(permit_type, []).push(waits)
+      invariant every _, so_far in gathered { so_far.size() > 0 }
+
+      gathered.get_or_insert(permit_type, Gathered {}).add(cases)
     }
 
     prove applications[..min((at + 1) * part_size, applications.size)]
@@ -110,77 +157,151 @@ fn estimate_in_parts(applications: [Application], as_of: Date, part_size: Size) 
   }
 
   prove parts.size * part_size >= applications.size
-  prove every at in 0..lists.size {
-    tally.joined(lists.value_at(at)).size <= applications.size
-  } by {
-    prove tally.joined(lists.value_at(at)) == joined_for(lists, lists.key_at(at))
-    history.one_wait_each_at_most(applications, lists.key_at(at), as_of)
+  prove every at in 0..gathered.size { gathered.value_at(at).size() <= applications.size } by {
+    prove tally.joined(gathered.value_at(at).filed) == filed_for(gathered, gathered.key_at(at))
+    prove gathered.value_at(at).carried == carried_for(gathered, gathered.key_at(at))
+    history.one_wait_each_at_most(applications, gathered.key_at(at), since, as_of)
   }
 
-  built = parallel.filled_by(lists.size, at => Curve.of(tally.of_lists(lists.value_at(at))))
-  prove every at, curve in built { curve.describes(tally.joined(lists.value_at(at))) }
+  report_on(gathered, since, as_of)
+}
+
+// One type's cases from several parts. The waits are tallied where they lie, and aren't copied into
+// one list.
+type Gathered { filed: List<[Wait]> = [], carried: List<Carried> = [] }
+
+fn Gathered.add(edit self, cases: read Cases) {
+  from cases
+
+  @filed.push(cases.filed)
+  @carried.extend(cases.carried)
+}
+
+spec fn Gathered.size(self) -> Int { tally.joined(@filed).size + @carried.size }
+
+spec fn filed_for(gathered: Map<Str, Gathered>, permit_type: Str) -> [Wait] {
+  if gathered.get(permit_type) is some(cases) { tally.joined(cases.filed) } else { [] }
+}
+
+spec fn carried_for(gathered: Map<Str, Gathered>, permit_type: Str) -> [Carried] {
+  if gathered.get(permit_type) is some(cases) { cases.carried } else { [] }
+}
+
+fn report_on(gathered: Map<Str, Gathered>, since: Date?, as_of: Date) -> Report {
+  proved require every at in 0..gathered.size { 0 < gathered.value_at(at).size() <= Size.largest() }
+
+  claim result.since == since and result.as_of == as_of
+  claim every name: Text {
+    result.has_curve_with(name, filed_for(gathered, name), carried_for(gathered, name))
+  }
+
+  built = parallel.filled_by(gathered.size, at => {
+    cases = gathered.value_at(at)
+    Curve.of(tally.with_carried(cases.filed, cases.carried))
+  })
+
+  prove every at, curve in built {
+    curve.describes_with(tally.joined(gathered.value_at(at).filed), gathered.value_at(at).carried)
+  }
+
   var curves = Map<Text, Curve>()
   curves.reserve(built.size)
   for at, curve in take built {
     invariant every name: Text {
-      curves.has(name) == (lists.position(name) is some(position) and position < at)
+      curves.has(name) == (gathered.position(name) is some(position) and position < at)
     }
 
-    invariant every name, made in curves { made.describes(joined_for(lists, name)) }
+    invariant every name, made in curves {
+      made.describes_with(filed_for(gathered, name), carried_for(gathered, name))
+    }
 
-    curves[lists.key_at(at)] = curve
+    curves[gathered.key_at(at)] = curve
   }
 
-  Report.new(as_of, curves)
+  Report.new(since, as_of, curves)
 }
 
-spec fn joined_for(lists: Map<Str, List<[Wait]>>, permit_type: Str) -> [Wait] {
-  if lists.get(permit_type) is some(pieces) { tally.joined(pieces) } else { [] }
-}
-
-fn read_parts(applications: [Application], as_of: Date, part_size: Size) -> List<Caseload>
-    fails BadHistory {
+fn read_parts(
+  applications: [Application],
+  since: Date?,
+  as_of: Date,
+  part_size: Size,
+) -> List<Caseload> fails BadHistory {
   require part_size > 0
+  proved require runs_forward(since, as_of)
 
   claim fails == applications.any(application => application.runs_backward())
   claim if fails bad { is_first_bad(applications, bad.index, bad.problem) }
   claim if succeeds {
     result.size == applications.size.ceil_div(part_size) and every at, part in result {
-      part.as_of == as_of and part.holds(applications.chunk_up_to(at, part_size))
+      part.since == since
+        and part.as_of == as_of
+        and part.holds(applications.chunk_up_to(at, part_size))
     }
   }
 
   parallel.filled_by(
     applications.size.ceil_div(part_size),
-    part => Caseload.of(applications.chunk_up_to(part, part_size), part * part_size, as_of),
+    part => Caseload.of(applications.chunk_up_to(part, part_size), part * part_size, since, as_of),
   )
 }
 
-// The waits of each permit type. It keeps four bytes for each application.
-pub type Caseload { as_of: Date, waits: Map<Text, List<Wait>>, shortcuts: Shortcuts }
-  claim every _, waits in @waits { not waits.is_empty() }
+// One type's cases. Without a period, all of them are in `filed`.
+type Cases { filed: List<Wait> = [], carried: List<Carried> = [] }
+
+fn Cases.tally(self) -> Tally {
+  claim result.counts_with(@filed, @carried)
+
+  tally.with_carried([@filed], @carried)
+}
+
+// The waits of each permit type. It keeps four bytes for each application, or eight for one that's
+// carried into a period.
+pub type Caseload { since: Date?, as_of: Date, cases: Map<Text, Cases>, shortcuts: Shortcuts }
+  claim runs_forward(@since, @as_of)
+  claim every _, cases in @cases { cases.filed.size + cases.carried.size > 0 }
 
 pub fn Caseload.new(as_of: Date) -> Caseload {
-  claim result.as_of == as_of
-    and every permit_type: Text { result.waits_of(permit_type).is_empty() }
+  claim result.since is none and result.as_of == as_of and result.holds([])
 
-  Caseload { as_of, waits: Map(), shortcuts: Shortcuts.new() }
+  Caseload { since: none, as_of, cases: Map(), shortcuts: Shortcuts.new() }
+}
+
+// A caseload for the days from `since` through `as_of`.
+pub fn Caseload.for_period(since: Date, as_of: Date) -> Caseload fails BadPeriod {
+  claim fails == (since > as_of)
+  claim if succeeds {
+    result.since == since and result.as_of == as_of and result.holds([])
+  }
+
+  if since > as_of { fail BadPeriod { since, as_of } }
+  Caseload { ..Caseload.new(as_of), since }
 }
 
 // Reads part of a list, which starts at `first_index` in the whole.
-fn Caseload.of(applications: [Application], first_index: Size, as_of: Date) -> Caseload
-    fails BadHistory {
+fn Caseload.of(
+  applications: [Application],
+  first_index: Size,
+  since: Date?,
+  as_of: Date,
+) -> Caseload fails BadHistory {
+  proved require runs_forward(since, as_of)
+
   claim fails == applications.any(application => application.runs_backward())
   claim if fails bad {
     is_first_bad(applications, bad.index - first_index, bad.problem)
   }
 
-  claim if succeeds { result.as_of == as_of and result.holds(applications) }
+  claim if succeeds {
+    result.since == since and result.as_of == as_of and result.holds(applications)
+  }
 
   today = days.day_number(as_of)
-  var caseload = Caseload.new(as_of)
+  var caseload = Caseload { ..Caseload.new(as_of), since }
   for at, application in applications {
-    invariant caseload.as_of == as_of and caseload.holds(applications[..at])
+    invariant caseload.since == since
+      and caseload.as_of == as_of
+      and caseload.holds(applications[..at])
     invariant every i in 0..at { not applications[i].runs_backward() }
 
     history.prefetch_after(applications, at)
@@ -188,90 +309,116 @@ fn Caseload.of(applications: [Application], first_index: Size, as_of: Date) -> C
       fail BadHistory { index: first_index + at, problem }
     }
 
-    if found is some(added) { caseload.push(application.permit_type, added) }
+    if found is some(added) { caseload.push(application, added) }
   }
 
   caseload
 }
 
 // Adds an application, whether or not it has finished. One that was filed after the caseload's date
-// didn't exist yet, and is left out.
+// didn't exist yet, and is left out. So is one that was closed before its period.
 pub fn Caseload.add(edit self, application: Application) fails Problem {
   claim fails == application.runs_backward()
   claim if fails problem {
     application.has_problem(problem) and identical(self, old self)
   }
 
-  claim @as_of == old @as_of
-  claim if succeeds {
-    every permit_type: Text {
-      @waits_of(permit_type)
-        == (old self).waits_of(permit_type) + waits_in([application], permit_type, @as_of)
-    }
-  }
+  claim @since == old @since and @as_of == old @as_of
+  claim if succeeds { @has_gained(old self, application) }
 
-  if application.wait(@as_of) is some(added) { @push(application.permit_type, added) }
+  if application.wait(@as_of) is some(added) { @push(application, added) }
 }
 
-inline fn Caseload.push(edit self, permit_type: Str, added: Wait) {
-  claim every other: Text {
-    @waits_of(other) == (old self).waits_of(other) + if other == permit_type { [added] } else { [] }
-  }
+inline fn Caseload.push(edit self, application: Application, added: Wait) {
+  proved require application.wait_on(@as_of.day_number()) == added
 
+  claim @has_gained(old self, application)
+
+  if @since is some(since) and history.is_closed_before(application, since) { return }
+
+  permit_type = application.permit_type
   position =
-    @shortcuts.find(@waits, permit_type) else look_up(edit @waits, edit @shortcuts, permit_type)
-  @waits.value_at(position).push(added)
+    @shortcuts.find(@cases, permit_type) else look_up(edit @cases, edit @shortcuts, permit_type)
+  edit cases = @cases.value_at(position)
+  if @since is some(since) and application.filed < since {
+    cases.carried.push(history.carry_in(application, added, since, proof_only(@as_of)))
+  } else {
+    cases.filed.push(added)
+  }
 }
 
 // Finds or adds a type the slow way, and leaves a shortcut for next time.
-fn look_up(edit waits: Map<Text, List<Wait>>, edit shortcuts: Shortcuts, permit_type: Str) -> Int {
-  claim 0 <= result < waits.size
+fn look_up(edit cases: Map<Text, Cases>, edit shortcuts: Shortcuts, permit_type: Str) -> Int {
+  claim 0 <= result < cases.size
 
-  position = waits.position_or_insert(permit_type, [])
+  position = cases.position_or_insert(permit_type, Cases {})
   shortcuts.remember(permit_type, position)
   position
 }
 
-// Whether it has the wait of each of these applications under its own type, and no other.
+// Whether it has each of these applications that counts under its own type, and no other.
 pub spec fn Caseload.holds(self, applications: [Application]) -> Bool {
   every permit_type: Text {
-    @waits_of(permit_type) == waits_in(applications, permit_type, @as_of)
+    @waits_of(permit_type) == waits_in(applications, permit_type, @since, @as_of)
+      and @carried_of(permit_type) == carried_in(applications, permit_type, @since, @as_of)
+  }
+}
+
+// Whether it has all that it had before, and this application if that counts.
+pub spec fn Caseload.has_gained(self, before: Caseload, application: Application) -> Bool {
+  every name: Text {
+    @waits_of(name) == before.waits_of(name) + waits_in([application], name, @since, @as_of)
+      and @carried_of(name)
+        == before.carried_of(name) + carried_in([application], name, @since, @as_of)
   }
 }
 
 pub spec fn Caseload.date(self) -> Date { @as_of }
 
+pub spec fn Caseload.first_day(self) -> Date? { @since }
+
 pub spec fn Caseload.waits_of(self, permit_type: Str) -> [Wait] {
-  if @waits.get(permit_type) is some(waits) { waits } else { [] }
+  if @cases.get(permit_type) is some(cases) { cases.filed } else { [] }
 }
 
-// The pending and decided counts behind a permit type's curve, or none if it has no applications.
-pub fn Caseload.tally(self, permit_type: Str) -> Tally? {
-  claim (result is none) == @waits_of(permit_type).is_empty()
-  claim if result is some(counted) { counted.counts(@waits_of(permit_type)) }
+pub spec fn Caseload.carried_of(self, permit_type: Str) -> [Carried] {
+  if @cases.get(permit_type) is some(cases) { cases.carried } else { [] }
+}
 
-  Tally.of(try @waits.get(permit_type))
+// The pending and decided counts behind a permit type's curve, or none if it has no cases.
+pub fn Caseload.tally(self, permit_type: Str) -> Tally? {
+  spec waits = @waits_of(permit_type)
+  spec carried = @carried_of(permit_type)
+
+  claim (result is none) == (waits.is_empty() and carried.is_empty())
+  claim if result is some(counted) { counted.counts_with(waits, carried) }
+
+  (try @cases.get(permit_type)).tally()
 }
 
 pub fn Caseload.report(self) -> Report {
-  claim result.as_of == @as_of
-  claim every permit_type: Text { result.has_curve_of(permit_type, @waits_of(permit_type)) }
-
-  var curves = Map<Text, Curve>()
-  for permit_type, waits in @waits {
-    invariant every done: Text {
-      curves.has(done) == (@waits.has(done) and not _rest.has(done))
-        and if curves.get(done) is some(curve) { curve.describes(@waits_of(done)) } else { true }
-    }
-
-    curves[permit_type] = Curve.of(Tally.of(waits))
+  claim result.since == @since and result.as_of == @as_of
+  claim every name: Text {
+    result.has_curve_with(name, @waits_of(name), @carried_of(name))
   }
 
-  Report.new(@as_of, curves)
+  var curves = Map<Text, Curve>()
+  for permit_type, cases in @cases {
+    invariant every done: Text {
+      curves.has(done) == (@cases.has(done) and not _rest.has(done))
+    }
+
+    invariant every done, made in curves { made.describes_with(@waits_of(done), @carried_of(done)) }
+
+    curves[permit_type] = Curve.of(cases.tally())
+  }
+
+  Report.new(@since, @as_of, curves)
 }
 
 // A curve for each permit type, in the order in which the types were first seen.
 pub type Report {
+  pub readonly since: Date?,  // The period's first day, or none if there's no period.
   pub readonly as_of: Date,
   pub readonly curves: Map<Text, Curve>,
   shortcuts: Shortcuts,
@@ -280,37 +427,56 @@ pub type Report {
 // Whether each type's curve is that of its own applications, and there are no others.
 pub spec fn Report.describes(self, applications: [Application]) -> Bool {
   every permit_type: Text {
-    @has_curve_of(permit_type, waits_in(applications, permit_type, @as_of))
+    @has_curve_with(
+      permit_type,
+      waits_in(applications, permit_type, @since, @as_of),
+      carried_in(applications, permit_type, @since, @as_of),
+    )
   }
 }
 
-// Whether a type has the curve of these waits, or no curve if there are none.
-pub spec fn Report.has_curve_of(self, permit_type: Str, waits: [Wait]) -> Bool {
+// Whether a type has the curve of these cases, or no curve if there are none.
+pub spec fn Report.has_curve_with(
+  self,
+  permit_type: Str,
+  waits: [Wait],
+  carried: [Carried],
+) -> Bool {
   if @curves.get(permit_type) is some(curve) {
-    not waits.is_empty() and curve.describes(waits)
+    waits.size + carried.size > 0 and curve.describes_with(waits, carried)
   } else {
-    waits.is_empty()
+    waits.is_empty() and carried.is_empty()
   }
 }
 
-fn Report.new(as_of: Date, take curves: Map<Text, Curve>) -> Report {
+pub spec fn Report.has_curve_of(self, permit_type: Str, waits: [Wait]) -> Bool {
+  @has_curve_with(permit_type, waits, [])
+}
+
+fn Report.new(since: Date?, as_of: Date, take curves: Map<Text, Curve>) -> Report {
   var shortcuts = Shortcuts.new()
   for position in 0..curves.size { shortcuts.remember(curves.key_at(position), position) }
 
-  Report { as_of, curves, shortcuts }
+  Report { since, as_of, curves, shortcuts }
 }
 
 // The median wait for a permit type, in days. Returns none if too few of its cases have finished to
-// reach one, or if it has no cases at all.
+// reach one before an unseen age, or if it has no cases at all.
 pub fn Report.typical_wait(self, permit_type: Str) -> Age? {
   claim every applications: List<Application> {
     if @describes(applications) {
-      is_percentile(waits_in(applications, permit_type, @as_of), [], 50, result)
+      is_percentile(
+        waits_in(applications, permit_type, @since, @as_of),
+        carried_in(applications, permit_type, @since, @as_of),
+        50,
+        result,
+      )
     }
   } by {
-    waits = waits_in(applications, permit_type, @as_of)
+    waits = waits_in(applications, permit_type, @since, @as_of)
+    carried = carried_in(applications, permit_type, @since, @as_of)
     if @curves.get(permit_type) is some(found) {
-      curve.percentiles_are_exact(found, waits, [], 50)
+      curve.percentiles_are_exact(found, waits, carried, 50)
     } else {
       no_cases_give_no_answer(waits, 0, 50)
     }
@@ -349,7 +515,13 @@ pub spec fn Report.is_outlook(
 ) -> Bool {
   every applications: List<Application> {
     if @describes(applications) {
-      is_remaining_wait(waits_in(applications, permit_type, @as_of), [], age, percent, answer)
+      is_remaining_wait(
+        waits_in(applications, permit_type, @since, @as_of),
+        carried_in(applications, permit_type, @since, @as_of),
+        age,
+        percent,
+        answer,
+      )
     }
   }
 }
@@ -478,12 +650,19 @@ inline fn Report.remaining(self, permit_type: Str, age: Age, percent: Percent) -
   claim @is_outlook(permit_type, age, percent, result) by {
     prove every applications: List<Application> {
       if @describes(applications) {
-        is_remaining_wait(waits_in(applications, permit_type, @as_of), [], age, percent, result)
+        is_remaining_wait(
+          waits_in(applications, permit_type, @since, @as_of),
+          carried_in(applications, permit_type, @since, @as_of),
+          age,
+          percent,
+          result,
+        )
       }
     } by {
-      waits = waits_in(applications, permit_type, @as_of)
+      waits = waits_in(applications, permit_type, @since, @as_of)
+      carried = carried_in(applications, permit_type, @since, @as_of)
       if @curves.get(permit_type) is some(found) {
-        curve.remaining_waits_are_exact(found, waits, [], age, percent, result)
+        curve.remaining_waits_are_exact(found, waits, carried, age, percent, result)
       } else {
         no_cases_give_no_answer(waits, age, percent)
       }

@@ -57,7 +57,7 @@ test "the first bad history is the one that's named, whichever part it's in" {
   }
 
   applications[8] = decided("deck", 9, 8)
-  _ = estimate_in_parts(applications, day(30), each(1..=9)) catch refusal {
+  _ = estimate_in_parts(applications, none, day(30), each(1..=9)) catch refusal {
     expect refusal == BadHistory { index: first, problem: :hold_ends_before_it_starts }
     return
   }
@@ -84,7 +84,7 @@ test "a caseload and its report each keep a shortcut to every type" {
 
   report = caseload.report()
   for position, name in names {
-    expect caseload.shortcuts.find(caseload.waits, name) == position
+    expect caseload.shortcuts.find(caseload.cases, name) == position
     expect report.shortcuts.find(report.curves, name) == position
   }
 }
@@ -251,7 +251,7 @@ test "a report has the plain version's answers" (count: FewDays, days: u8) {
   applications = List.filled_by(3 * count, _ => any_application(sim.one_of(names)))
   as_of = day(60 + days % 120)
   expect plain.agrees(estimate(applications, as_of), applications)
-  expect plain.agrees(estimate_in_parts(applications, as_of, 1 + Sim.below(20)), applications)
+  expect plain.agrees(estimate_in_parts(applications, none, as_of, 1 + Sim.below(20)), applications)
 }
 
 test "asking about every open case is the same as asking about each" (days: u8, percent: Percent) {
@@ -264,4 +264,240 @@ test "asking about every open case is the same as asking about each" (days: u8, 
   }
 
   expect report.remaining_waits_in_parts(applications, percent, 1 + Sim.below(40)) == expected
+}
+
+// Periods
+
+fn on(month: Int, number: Int) -> Date { Date.of(2026, month, number) else panic("that's a date") }
+
+fn deck(filed: Date, outcome: Outcome = :open, holds: List<Hold> = []) -> Application {
+  Application { permit_type: "deck", filed, outcome, holds }
+}
+
+fn june_caseload(applications: [Application]) -> Caseload {
+  var caseload = Caseload.for_period(on(6, 1), on(6, 30))
+  for application in applications { caseload.add(application) }
+
+  caseload
+}
+
+// A test that calls this runs once for each way of making a report.
+fn june_report(applications: [Application]) -> Report {
+  match each(0..3) {
+    0 => estimate_period(applications, on(6, 1), on(6, 30))
+    1 => estimate_in_parts(applications, on(6, 1), on(6, 30), 2)
+    else => june_caseload(applications).report()
+  }
+}
+
+fn june_tally(applications: [Application]) -> Tally {
+  june_caseload(applications).tally("deck") else panic("there are decks")
+}
+
+// Each pair is a count, and the last age that has it.
+fn runs(pairs: [(Int, Int)]) -> List<Int> {
+  var counts = List<Int>()
+  for (count, last_age) in pairs { counts.grow_to(last_age + 1, count) }
+
+  counts
+}
+
+test "a period shows a slowdown that older cases would drown" {
+  (b, e) = (deck(on(5, 27)), deck(on(6, 15)))
+  var applications = List.filled(5, deck(on(1, 5), :decided(on(1, 10))))
+  applications.extend([
+    deck(on(5, 22), :decided(on(6, 11))),
+    b,
+    deck(on(5, 30), :withdrawn(on(6, 7))),
+    deck(on(6, 1), :decided(on(6, 13))),
+    e,
+  ])
+
+  expect june_tally(applications).pending
+    == runs([(2, 1), (3, 4), (4, 8), (3, 9), (4, 12), (3, 15), (2, 20), (1, 34)])
+
+  report = june_report(applications)
+  expect [12, 20].map(age => report.curves["deck"].share_waiting(age)) == [0.75, 0.375]
+  expect (report.curves["deck"].cases, report.typical_wait("deck")) == (5, 20)
+  expect Curve.of(june_tally(applications)).cases == 5
+  expect report.remaining_wait(e) == 5
+  expect report.remaining_wait(b) is none
+
+  for all in [
+    estimate(applications, on(6, 30)),
+    estimate_period(applications, on(1, 5), on(6, 30)),
+  ] {
+    expect (all.curves["deck"].cases, all.typical_wait("deck")) == (10, 5)
+  }
+}
+
+test "a period includes its first day and its last, and no others" {
+  applications = [
+    deck(on(5, 22), :decided(on(5, 31))),
+    deck(on(5, 22), :decided(on(6, 1))),
+    deck(on(5, 22), :decided(on(7, 1))),
+    deck(on(7, 1)),
+    Application { permit_type: "fence", filed: on(5, 22), outcome: :withdrawn(on(5, 31)) },
+  ]
+
+  expect june_tally(applications).pending == runs([(0, 9), (2, 10), (1, 39)])
+  expect june_tally(applications).decided == runs([(0, 9), (1, 10), (0, 39)])
+  expect june_caseload(applications).tally("fence") is none
+
+  report = june_report(applications)
+  expect report.curves.keys() == ["deck"]
+  expect report.typical_wait("deck") is none
+  expect [-1, 0, 10].map(age => report.curves["deck"].share_waiting(age)) == [1.0, none, none]
+}
+
+test "holds are subtracted on both sides of a period's first day" {
+  counts = june_tally([
+    deck(on(5, 1), :decided(on(6, 16)), [
+      Hold { from: on(5, 11), until: on(5, 26) },
+      Hold { from: on(5, 21), until: on(6, 6) },
+    ]),
+    deck(on(5, 1), :open, [Hold { from: on(5, 4) }]),
+    deck(on(5, 1), :decided(on(6, 20)), [Hold { from: on(5, 8) }]),
+  ])
+
+  expect counts.pending == runs([(0, 2), (1, 3), (0, 6), (1, 7), (0, 9), (1, 20)])
+  expect counts.decided == runs([(0, 6), (1, 7), (0, 19), (1, 20)])
+}
+
+test "no answer is guessed across unseen ages" {
+  recent = deck(on(6, 20))
+  applications = [
+    deck(on(6, 20), :decided(on(6, 25))),
+    recent,
+    recent,
+    deck(on(3, 1), :decided(on(6, 9))),
+  ]
+  expect june_tally(applications).pending == runs([(3, 5), (2, 10), (0, 91), (1, 100)])
+
+  report = june_report(applications)
+  decks = report.curves["deck"]
+  expect decks.share_waiting(10) is some(share) and (share - 2.0 / 3.0).abs() < 1e-15
+  expect [11, 100, 101].all(age => decks.share_waiting(age) is none)
+  expect decks.percentile(25) == 5
+  expect report.typical_wait("deck") is none
+  expect report.remaining_wait(recent) is none
+}
+
+test "old cases have remaining waits beyond a fall to 0" {
+  applications = [
+    deck(on(6, 10), :decided(on(6, 12))),
+    deck(on(3, 1), :decided(on(6, 29))),
+    deck(on(3, 1)),
+    deck(on(3, 20)),
+  ]
+
+  report = june_report(applications)
+  expect report.typical_wait("deck") == 2
+  expect [2, 50, 200].all(age => report.curves["deck"].share_waiting(age) == 0.0)
+  expect report.remaining_wait(applications[3]) == 18
+  expect report.remaining_wait(applications[3], 75) is none
+  expect report.remaining_wait(applications[2]) is none
+  expect report.remaining_waits(applications)
+    == [OpenCase { index: 2, remaining: none }, OpenCase { index: 3, remaining: 18 }]
+}
+
+test "a remaining wait is exact where the share is too small to keep" {
+  today = on(6, 30)
+  var applications = List<Application>()
+  for age in 0..200 {
+    filed = Date.from_day_number(today.day_number() - age)
+    applications.extend([deck(filed), deck(filed, :decided(today))])
+  }
+
+  var caseload = Caseload.for_period(today, today)
+  for application in applications { caseload.add(application) }
+
+  expect caseload.tally("deck") is some(counts)
+    and counts.pending == List.filled(200, 2)
+    and counts.decided == List.filled(200, 1)
+
+  report = estimate_period(applications, today, today)
+  expect (report.typical_wait("deck"), report.curves["deck"].percentile(90)) == (0, 3)
+  (percent, expected) = each((50, 1), (75, 2), (90, 4))
+  expect report.remaining_wait(applications[2 * 150], percent) == expected
+}
+
+test "a period that starts after the report's date is refused" {
+  (since, as_of) = (on(7, 1), on(6, 30))
+  expect estimate_period([], since, as_of) fails BadPeriod { .. }
+  expect estimate_period([decided("deck", 9, 8)], since, as_of) fails BadPeriod { .. }
+  expect Caseload.for_period(since, as_of) fails BadPeriod { .. }
+  expect "{BadPeriod { since, as_of }}"
+    == "the period's first day, 2026-07-01, is after the report's date, 2026-06-30"
+}
+
+test "a history that runs backward is refused, though it was closed before the period" {
+  applications = [deck(on(6, 2)), deck(on(3, 10), :decided(on(3, 5)))]
+  expect estimate_period(applications, on(6, 1), on(6, 30)) fails BadHistory {
+    index: 1,
+    problem: :closed_before_filed,
+  }
+
+  expect june_caseload(applications) fails Problem.closed_before_filed
+}
+
+// The plain version lives through the period, and notes each age that the case has on a day when
+// it's with the office.
+fn ages_in_period(application: Application, since: Int, as_of: Int) -> List<Int> {
+  var ages = List<Int>()
+  for today in since..=as_of {
+    if application.outcome is :decided(closed) | :withdrawn(closed) and closed < day(today) {
+      break
+    }
+
+    if plain.wait(application, day(today)) is some(so_far) { ages.push_unique(so_far.age()) }
+  }
+
+  ages
+}
+
+test "a period's counts are those of living through it" (
+  count: FewDays,
+  start: u8,
+  length: FewDays,
+) {
+  applications =
+    List.filled_by(2 * count, _ => any_application(sim.one_of(["deck", "new building"])))
+  since = 60 + start % 120
+  as_of = since + 2 * length
+  var caseload = Caseload.for_period(day(since), day(as_of))
+  var pending = List<Int>(), decisions = List<Int>()
+  for application in applications {
+    caseload.add(application)
+    if application.permit_type != "deck" { continue }
+
+    ages = ages_in_period(application, since, as_of)
+    last_age = ages.last() else continue
+    pending.grow_to(last_age + 1, 0)
+    decisions.grow_to(last_age + 1, 0)
+    for age in ages { pending[age] += 1 }
+
+    decisions[last_age] += Int(application.outcome is :decided(date) and date <= day(as_of))
+  }
+
+  if caseload.tally("deck") is some(counts) {
+    expect counts.pending == pending and counts.decided == decisions
+  } else {
+    expect pending.is_empty()
+  }
+
+  at_once = estimate_in_parts(applications, day(since), day(as_of), 1 + Sim.below(40))
+  expect at_once.curves == caseload.report().curves
+  expect at_once.curves.keys() == caseload.report().curves.keys()
+}
+
+test "a period from the earliest filing changes no answer" (
+  count: FewDays,
+  earlier: FewDays,
+  days: u8,
+) {
+  applications = List.filled_by(1 + 2 * count, _ => any_application(sim.one_of(["deck", "sign"])))
+  earliest = applications.map(application => application.filed.day_number()).min() else never
+  (since, as_of) = (Date.from_day_number(earliest - earlier), Date.from_day_number(earliest + days))
+  expect plain.agrees(estimate_period(applications, since, as_of), applications)
 }

@@ -15,7 +15,7 @@ pub proof fn typical_wait_is_the_median(
 ) {
   claim if estimate(applications, as_of) returns report
       and report.typical_wait(permit_type) returns answer {
-    is_percentile(waits_in(applications, permit_type, as_of), [], 50, answer)
+    is_percentile(waits_in(applications, permit_type, none, as_of), [], 50, answer)
   }
 }
 
@@ -28,7 +28,7 @@ pub proof fn remaining_wait_is_from_its_own_type(
   claim if estimate(applications, as_of) returns report
       and report.remaining_wait(asked, percent) returns answer {
     is_remaining_wait(
-      waits_in(applications, asked.permit_type, as_of),
+      waits_in(applications, asked.permit_type, none, as_of),
       [],
       asked.age_on(as_of.day_number()),
       percent,
@@ -40,11 +40,13 @@ pub proof fn remaining_wait_is_from_its_own_type(
 // Adding applications one at a time, and carrying on past those that are refused, gives a report on
 // the sound ones.
 pub fn report_one_at_a_time(applications: [Application], as_of: Date) -> Report {
-  claim result.as_of == as_of and result.describes(applications)
+  claim result.since is none and result.as_of == as_of and result.describes(applications)
 
   var caseload = Caseload.new(as_of)
   for at, application in applications {
-    invariant caseload.date() == as_of and caseload.holds(applications[..at])
+    invariant caseload.first_day() is none
+      and caseload.date() == as_of
+      and caseload.holds(applications[..at])
 
     caseload.add(application) catch _ { continue }
   }
@@ -86,13 +88,14 @@ pub proof fn no_slow_case_vanishes(
   permit_type: Text,
   age: Age,
 ) {
-  require report.describes(applications),
+  require report.since is none,
+    report.describes(applications),
     every application in applications { not application.runs_backward() }
 
   spec filed = applications.filter(
     application => application.permit_type == permit_type and application.filed <= report.as_of
   )
-  spec waits = waits_in(applications, permit_type, report.as_of)
+  spec waits = waits_in(applications, permit_type, none, report.as_of)
   claim (report.curves.get(permit_type)?.cases else 0) == filed.size
   claim pending_at(waits, age)
     == filed.count(application => application.age_on(report.as_of.day_number()) >= age)
@@ -111,7 +114,7 @@ proof fn each_case_has_a_wait(
   spec filed = applications.filter(
     application => application.permit_type == permit_type and application.filed <= as_of
   )
-  spec waits = waits_in(applications, permit_type, as_of)
+  spec waits = waits_in(applications, permit_type, none, as_of)
   claim waits.size == filed.size
   claim pending_at(waits, age)
     == filed.count(application => application.age_on(as_of.day_number()) >= age)

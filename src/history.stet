@@ -3,7 +3,7 @@
 import time { Date, DayNumber }
 import ./days { Day, day_number, far_future }
 import ./holds { Hold, count_held, ends_before_it_starts, has_backward_hold, held_days }
-import ./wait { Wait }
+import ./wait { Carried, Wait }
 
 pub type Outcome = open | decided(Date) | withdrawn(Date)
 
@@ -55,6 +55,23 @@ pub inline fn wait_by(application: Application, today: DayNumber) -> Wait? fails
   Wait.of(end - start - held, (application.outcome is :decided(_)) & (closed <= today))
 }
 
+// A case that was filed before the day `since`, given its wait on the report's date.
+pub fn carry_in(
+  application: Application,
+  wait: Wait,
+  since: Date,
+  as_of: ProofOnly<Date>,
+) -> Carried {
+  proved require application.filed < since <= as_of
+  proved require application.wait_on(as_of.day_number()) == wait
+
+  claim result.wait == wait and result.first_age == application.age_on(since.day_number())
+
+  proof ages_never_fall(application, since.day_number(), as_of.day_number())
+  at_first = application.wait(since) catch _ { never }
+  Carried { first_age: (at_first else never).age(), wait }
+}
+
 inline fn closing_day(outcome: Outcome) -> Day {
   match outcome {
     :open => far_future
@@ -104,6 +121,12 @@ pub inline fn Application.is_open_on(self, day: Date) -> Bool {
   @filed <= day and not (@closed_on() is some(closed) and closed <= day)
 }
 
+pub inline fn is_closed_before(application: Application, day: Date) -> Bool {
+  claim result == application.is_closed_by(day.day_number() - 1)
+
+  closing_day(application.outcome) < day_number(day)
+}
+
 fn Application.closed_on(self) -> Date? {
   match @outcome {
     :open => none
@@ -126,7 +149,7 @@ pub spec fn Application.has_problem(self, problem: Problem) -> Bool {
 
 spec fn Application.is_closed_early(self) -> Bool { @is_closed_by(@filed.day_number() - 1) }
 
-spec fn Application.is_closed_by(self, day: Int) -> Bool {
+pub spec fn Application.is_closed_by(self, day: Int) -> Bool {
   match @outcome {
     :open => false
     :decided(date) | :withdrawn(date) => date.day_number() <= day
@@ -162,11 +185,30 @@ pub spec fn Application.wait_on(self, today: DayNumber) -> Wait? {
   Wait.of(@age_on(today), @outcome is :decided(date) and date.day_number() <= today)
 }
 
-// The waits of the applications of one type that had been filed by the end of this day.
-pub spec fn waits_in(applications: [Application], permit_type: Str, as_of: Date) -> [Wait] {
+// Its wait, if it was filed from `since` through `as_of`. With no `since`, there's no period.
+pub spec fn Application.filed_in(self, since: Date?, as_of: Date) -> Wait? {
+  if since is some(first_day) and @filed < first_day { return none }
+  @wait_on(as_of.day_number())
+}
+
+// Its first age and its wait, if it was filed before the period and not closed before it.
+pub spec fn Application.carried_into(self, since: Date?, as_of: Date) -> Carried? {
+  first_day = try since
+  if not (@filed < first_day <= as_of) or @is_closed_by(first_day.day_number() - 1) { return none }
+  wait = try @wait_on(as_of.day_number())
+  proof ages_never_fall(self, first_day.day_number(), as_of.day_number())
+  Carried { first_age: @age_on(first_day.day_number()), wait }
+}
+
+// The waits of the applications of one type that were filed from `since` through `as_of`.
+pub spec fn waits_in(
+  applications: [Application],
+  permit_type: Str,
+  since: Date?,
+  as_of: Date,
+) -> [Wait] {
   applications.flat_map(application => {
-    if application.permit_type == permit_type
-        and application.wait_on(as_of.day_number()) is some(wait) {
+    if application.permit_type == permit_type and application.filed_in(since, as_of) is some(wait) {
       [wait]
     } else {
       []
@@ -174,10 +216,48 @@ pub spec fn waits_in(applications: [Application], permit_type: Str, as_of: Date)
   })
 }
 
-pub proof fn one_wait_each_at_most(applications: [Application], permit_type: Str, as_of: Date) {
-  claim waits_in(applications, permit_type, as_of).size <= applications.size
+// The cases of one type that were carried into that period.
+pub spec fn carried_in(
+  applications: [Application],
+  permit_type: Str,
+  since: Date?,
+  as_of: Date,
+) -> [Carried] {
+  claim if since is none { result.is_empty() }
+
+  applications.flat_map(application => {
+    if application.permit_type == permit_type
+        and application.carried_into(since, as_of) is some(case) {
+      [case]
+    } else {
+      []
+    }
+  })
+}
+
+pub proof fn one_wait_each_at_most(
+  applications: [Application],
+  permit_type: Str,
+  since: Date?,
+  as_of: Date,
+) {
+  claim waits_in(applications, permit_type, since, as_of).size
+      + carried_in(applications, permit_type, since, as_of).size
+    <= applications.size
 
   if applications.size > 0 {
-    one_wait_each_at_most(applications[..applications.size - 1], permit_type, as_of)
+    one_wait_each_at_most(applications[..applications.size - 1], permit_type, since, as_of)
   }
+}
+
+proof fn ages_never_fall(application: Application, earlier: DayNumber, later: DayNumber) {
+  require application.filed.day_number() <= earlier <= later, not application.runs_backward()
+
+  claim 0 <= application.age_on(earlier) <= application.age_on(later)
+
+  range_list_join(
+    application.filed.day_number(),
+    application.last_seen(earlier),
+    application.last_seen(later),
+  )
 }
