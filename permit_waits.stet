@@ -15,9 +15,10 @@ part src/proofs/permit_waits
 
 import parallel
 import time { Date }
+import ./src/backlog
 import ./src/curve
 import ./src/days
-import ./src/history { carried_in, waits_in }
+import ./src/history { carried_in, waits_in, withdrawn_in }
 import ./src/holds
 import ./src/kaplan_meier { is_percentile, is_remaining_wait, no_cases_give_no_answer }
 import ./src/names { Shortcuts }
@@ -25,17 +26,17 @@ import ./src/steps
 import ./src/tally
 import ./src/wait
 
-pub type Carried = wait.Carried
-
 pub type Application = history.Application
 pub type Outcome = history.Outcome
 pub type Hold = holds.Hold
 pub type Problem = history.Problem
 pub type Age = wait.Age
 pub type Wait = wait.Wait
+pub type Carried = wait.Carried
 pub type Tally = tally.Tally
 pub type Curve = curve.Curve
 pub type Percent = steps.Percent
+pub type Backlog = backlog.Backlog
 
 // Says which application was refused, by its position in the list, and why.
 pub data BadHistory { index: Int, problem: Problem }
@@ -133,6 +134,10 @@ fn estimate_in_parts(
       carried_for(gathered, name) == carried_in(done, name, since, as_of)
     }
 
+    invariant every name: Text {
+      withdrawn_for(gathered, name) == withdrawn_in(done, name, since, as_of)
+    }
+
     invariant every _, cases in gathered { cases.size() > 0 }
 
     spec before = gathered
@@ -145,6 +150,11 @@ fn estimate_in_parts(
       invariant every name: Text {
         carried_for(gathered, name)
           == carried_for(before, name) + if _rest.has(name) { [] } else { part.carried_of(name) }
+      }
+
+      invariant every name: Text {
+        withdrawn_for(gathered, name)
+          == withdrawn_for(before, name) + if _rest.has(name) { 0 } else { part.withdrawn_of(name) }
       }
 
       invariant every _, so_far in gathered { so_far.size() > 0 }
@@ -168,13 +178,14 @@ fn estimate_in_parts(
 
 // One type's cases from several parts. The waits are tallied where they lie, and aren't copied into
 // one list.
-type Gathered { filed: List<[Wait]> = [], carried: List<Carried> = [] }
+type Gathered { filed: List<[Wait]> = [], carried: List<Carried> = [], withdrawn: Size = 0 }
 
 fn Gathered.add(edit self, cases: read Cases) {
   from cases
 
   @filed.push(cases.filed)
   @carried.extend(cases.carried)
+  @withdrawn += cases.withdrawn
 }
 
 spec fn Gathered.size(self) -> Int { tally.joined(@filed).size + @carried.size }
@@ -187,12 +198,18 @@ spec fn carried_for(gathered: Map<Str, Gathered>, permit_type: Str) -> [Carried]
   if gathered.get(permit_type) is some(cases) { cases.carried } else { [] }
 }
 
+spec fn withdrawn_for(gathered: Map<Str, Gathered>, permit_type: Str) -> Int {
+  gathered.get(permit_type)?.withdrawn else 0
+}
+
 fn report_on(gathered: Map<Str, Gathered>, since: Date?, as_of: Date) -> Report {
   proved require every at in 0..gathered.size { 0 < gathered.value_at(at).size() <= Size.largest() }
 
   claim result.since == since and result.as_of == as_of
   claim every name: Text {
-    result.has_curve_with(name, filed_for(gathered, name), carried_for(gathered, name))
+    (waits, carried) = (filed_for(gathered, name), carried_for(gathered, name))
+    result.has_curve_with(name, waits, carried)
+      and result.has_backlog(name, waits, carried, withdrawn_for(gathered, name))
   }
 
   built = parallel.filled_by(gathered.size, at => {
@@ -204,7 +221,7 @@ fn report_on(gathered: Map<Str, Gathered>, since: Date?, as_of: Date) -> Report 
     curve.describes_with(tally.joined(gathered.value_at(at).filed), gathered.value_at(at).carried)
   }
 
-  var curves = Map<Text, Curve>()
+  var curves = Map<Text, Curve>(), backlogs = Map<Text, Backlog>()
   curves.reserve(built.size)
   for at, curve in take built {
     invariant every name: Text {
@@ -215,10 +232,27 @@ fn report_on(gathered: Map<Str, Gathered>, since: Date?, as_of: Date) -> Report 
       made.describes_with(filed_for(gathered, name), carried_for(gathered, name))
     }
 
+    invariant every name: Text {
+      backlogs.has(name) == (since is not none and curves.has(name))
+    }
+
+    invariant every name, counted in backlogs {
+      counted.counts(
+        filed_for(gathered, name),
+        carried_for(gathered, name),
+        withdrawn_for(gathered, name),
+      )
+    }
+
+    if since is not none {
+      cases = gathered.value_at(at)
+      backlogs[gathered.key_at(at)] = backlog.behind(curve, cases.carried.size, cases.withdrawn)
+    }
+
     curves[gathered.key_at(at)] = curve
   }
 
-  Report.new(since, as_of, curves)
+  Report.new(since, as_of, curves, backlogs)
 }
 
 fn read_parts(
@@ -246,8 +280,9 @@ fn read_parts(
   )
 }
 
-// One type's cases. Without a period, all of them are in `filed`.
-type Cases { filed: List<Wait> = [], carried: List<Carried> = [] }
+// One type's cases. Without a period, all of them are in `filed`, and withdrawals aren't counted.
+type Cases { filed: List<Wait> = [], carried: List<Carried> = [], withdrawn: Size = 0 }
+  claim @withdrawn <= @filed.size + @carried.size
 
 fn Cases.tally(self) -> Tally {
   claim result.counts_with(@filed, @carried)
@@ -345,6 +380,10 @@ inline fn Caseload.push(edit self, application: Application, added: Wait) {
   } else {
     cases.filed.push(added)
   }
+
+  if @since is not none and application.outcome is :withdrawn(date) and date <= @as_of {
+    cases.withdrawn += 1
+  }
 }
 
 // Finds or adds a type the slow way, and leaves a shortcut for next time.
@@ -361,6 +400,7 @@ pub spec fn Caseload.holds(self, applications: [Application]) -> Bool {
   every permit_type: Text {
     @waits_of(permit_type) == waits_in(applications, permit_type, @since, @as_of)
       and @carried_of(permit_type) == carried_in(applications, permit_type, @since, @as_of)
+      and @withdrawn_of(permit_type) == withdrawn_in(applications, permit_type, @since, @as_of)
   }
 }
 
@@ -370,6 +410,8 @@ pub spec fn Caseload.has_gained(self, before: Caseload, application: Application
     @waits_of(name) == before.waits_of(name) + waits_in([application], name, @since, @as_of)
       and @carried_of(name)
         == before.carried_of(name) + carried_in([application], name, @since, @as_of)
+      and @withdrawn_of(name)
+        == before.withdrawn_of(name) + withdrawn_in([application], name, @since, @as_of)
   }
 }
 
@@ -383,6 +425,10 @@ pub spec fn Caseload.waits_of(self, permit_type: Str) -> [Wait] {
 
 pub spec fn Caseload.carried_of(self, permit_type: Str) -> [Carried] {
   if @cases.get(permit_type) is some(cases) { cases.carried } else { [] }
+}
+
+pub spec fn Caseload.withdrawn_of(self, permit_type: Str) -> Int {
+  @cases.get(permit_type)?.withdrawn else 0
 }
 
 // The pending and decided counts behind a permit type's curve, or none if it has no cases.
@@ -400,20 +446,33 @@ pub fn Caseload.report(self) -> Report {
   claim result.since == @since and result.as_of == @as_of
   claim every name: Text {
     result.has_curve_with(name, @waits_of(name), @carried_of(name))
+      and result.has_backlog(name, @waits_of(name), @carried_of(name), @withdrawn_of(name))
   }
 
-  var curves = Map<Text, Curve>()
+  var curves = Map<Text, Curve>(), backlogs = Map<Text, Backlog>()
   for permit_type, cases in @cases {
     invariant every done: Text {
       curves.has(done) == (@cases.has(done) and not _rest.has(done))
     }
 
     invariant every done, made in curves { made.describes_with(@waits_of(done), @carried_of(done)) }
+    invariant every done: Text {
+      backlogs.has(done) == (@since is not none and curves.has(done))
+    }
 
-    curves[permit_type] = Curve.of(cases.tally())
+    invariant every done, counted in backlogs {
+      counted.counts(@waits_of(done), @carried_of(done), @withdrawn_of(done))
+    }
+
+    curve = Curve.of(cases.tally())
+    if @since is not none {
+      backlogs[permit_type] = backlog.behind(curve, cases.carried.size, cases.withdrawn)
+    }
+
+    curves[permit_type] = curve
   }
 
-  Report.new(@since, @as_of, curves)
+  Report.new(@since, @as_of, curves, backlogs)
 }
 
 // A curve for each permit type, in the order in which the types were first seen.
@@ -421,17 +480,17 @@ pub type Report {
   pub readonly since: Date?,  // The period's first day, or none if there's no period.
   pub readonly as_of: Date,
   pub readonly curves: Map<Text, Curve>,
+  backlogs: Map<Text, Backlog>,
   shortcuts: Shortcuts,
 }
 
-// Whether each type's curve is that of its own applications, and there are no others.
+// Whether each type's curve and backlog are those of its own applications, and there are no others.
 pub spec fn Report.describes(self, applications: [Application]) -> Bool {
-  every permit_type: Text {
-    @has_curve_with(
-      permit_type,
-      waits_in(applications, permit_type, @since, @as_of),
-      carried_in(applications, permit_type, @since, @as_of),
-    )
+  every name: Text {
+    waits = waits_in(applications, name, @since, @as_of)
+    carried = carried_in(applications, name, @since, @as_of)
+    @has_curve_with(name, waits, carried)
+      and @has_backlog(name, waits, carried, withdrawn_in(applications, name, @since, @as_of))
   }
 }
 
@@ -453,12 +512,37 @@ pub spec fn Report.has_curve_of(self, permit_type: Str, waits: [Wait]) -> Bool {
   @has_curve_with(permit_type, waits, [])
 }
 
-fn Report.new(since: Date?, as_of: Date, take curves: Map<Text, Curve>) -> Report {
+// Whether a type has the backlog of these cases, or none if it has no cases or there's no period.
+pub spec fn Report.has_backlog(
+  self,
+  permit_type: Str,
+  waits: [Wait],
+  carried: [Carried],
+  withdrawn: Int,
+) -> Bool {
+  is_due = @since is not none and waits.size + carried.size > 0
+  if @backlogs.get(permit_type) is some(counted) {
+    is_due and counted.counts(waits, carried, withdrawn)
+  } else {
+    not is_due
+  }
+}
+
+fn Report.new(
+  since: Date?,
+  as_of: Date,
+  take curves: Map<Text, Curve>,
+  take backlogs: Map<Text, Backlog>,
+) -> Report {
   var shortcuts = Shortcuts.new()
   for position in 0..curves.size { shortcuts.remember(curves.key_at(position), position) }
 
-  Report { since, as_of, curves, shortcuts }
+  Report { since, as_of, curves, backlogs, shortcuts }
 }
+
+// A permit type's five counts for the period. Returns none if it has no cases in the period, or if
+// the report has no period.
+pub fn Report.backlog(self, permit_type: Str) -> Backlog? { @backlogs.get(permit_type) }
 
 // The median wait for a permit type, in days. Returns none if too few of its cases have finished to
 // reach one before an unseen age, or if it has no cases at all.

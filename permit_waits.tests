@@ -322,6 +322,8 @@ test "a period shows a slowdown that older cases would drown" {
   expect Curve.of(june_tally(applications)).cases == 5
   expect report.remaining_wait(e) == 5
   expect report.remaining_wait(b) is none
+  expect report.backlog("deck")
+    == Backlog { carried_in: 3, filed: 2, decided: 2, withdrawn: 1, still_open: 2 }
 
   for all in [
     estimate(applications, on(6, 30)),
@@ -347,6 +349,8 @@ test "a period includes its first day and its last, and no others" {
   report = june_report(applications)
   expect report.curves.keys() == ["deck"]
   expect report.typical_wait("deck") is none
+  expect report.backlog("deck")
+    == Backlog { carried_in: 2, filed: 0, decided: 1, withdrawn: 0, still_open: 1 }
   expect [-1, 0, 10].map(age => report.curves["deck"].share_waiting(age)) == [1.0, none, none]
 }
 
@@ -418,6 +422,8 @@ test "a remaining wait is exact where the share is too small to keep" {
 
   report = estimate_period(applications, today, today)
   expect (report.typical_wait("deck"), report.curves["deck"].percentile(90)) == (0, 3)
+  expect report.backlog("deck")
+    == Backlog { carried_in: 398, filed: 2, decided: 200, withdrawn: 0, still_open: 200 }
   (percent, expected) = each((50, 1), (75, 2), (90, 4))
   expect report.remaining_wait(applications[2 * 150], percent) == expected
 }
@@ -500,4 +506,24 @@ test "a period from the earliest filing changes no answer" (
   earliest = applications.map(application => application.filed.day_number()).min() else never
   (since, as_of) = (Date.from_day_number(earliest - earlier), Date.from_day_number(earliest + days))
   expect plain.agrees(estimate_period(applications, since, as_of), applications)
+}
+
+test "there's no backlog without a period, or for a type with no case in it" {
+  applications = [deck(on(5, 22), :withdrawn(on(5, 31)))]
+  expect estimate(applications, on(6, 30)).backlog("deck") is none
+  expect june_report(applications).backlog("deck") is none
+}
+
+test "a case that has been on hold since its filing is still carried in" {
+  held = deck(on(5, 1), :withdrawn(on(7, 1)), [Hold { from: on(5, 1) }])
+  expect june_tally([held]).pending == [1]
+  expect june_report([held]).backlog("deck")
+    == Backlog { carried_in: 1, filed: 0, decided: 0, withdrawn: 0, still_open: 1 }
+}
+
+test "a backlog has the counts that the dates give" (count: FewDays, start: u8, length: FewDays) {
+  applications = List.filled_by(3 * count, _ => any_application(sim.one_of(["deck", "sign"])))
+  (since, as_of) = (day(60 + start % 120), day(60 + start % 120 + length))
+  report = estimate_in_parts(applications, since, as_of, 1 + Sim.below(50))
+  expect report.backlog("deck") == plain.backlog(applications, "deck", since, as_of)
 }

@@ -235,6 +235,22 @@ pub spec fn carried_in(
   })
 }
 
+// How many cases of one type were withdrawn in that period. Without a period, they aren't counted.
+pub spec fn withdrawn_in(
+  applications: [Application],
+  permit_type: Str,
+  since: Date?,
+  as_of: Date,
+) -> Int {
+  applications.count(application => {
+    application.permit_type == permit_type
+      and not application.runs_backward()
+      and application.outcome is :withdrawn(date)
+      and since is some(first_day)
+      and first_day <= date <= as_of
+  })
+}
+
 pub proof fn one_wait_each_at_most(
   applications: [Application],
   permit_type: Str,

@@ -1,7 +1,9 @@
 // The plain version of reading histories, for the tests and scripts to compare with. It takes one
 // application at a time, on one core, with the library's day numbers and an ordinary Map.
 
-import permit_waits { Application, BadHistory, Curve, OpenCase, Problem, Report, Tally, Wait }
+import permit_waits {
+  Application, Backlog, BadHistory, Curve, OpenCase, Problem, Report, Tally, Wait,
+}
 import time { Date }
 
 pub fn wait(application: Application, as_of: Date) -> Wait? fails Problem {
@@ -48,6 +50,28 @@ pub fn curves(applications: [Application], as_of: Date) -> Map<Text, Curve> fail
   }
 
   Map.of_pairs(waits.map((permit_type, all) => (permit_type, Curve.of(Tally.of(all)))))
+}
+
+pub fn backlog(
+  applications: [Application],
+  permit_type: Str,
+  since: Date,
+  as_of: Date,
+) -> Backlog? {
+  var counts = Backlog { carried_in: 0, filed: 0, decided: 0, withdrawn: 0, still_open: 0 }
+  for application in applications {
+    if application.permit_type != permit_type or application.filed > as_of { continue }
+    if closed_on(application) is some(closed) and closed < since { continue }
+
+    if application.filed < since { counts.carried_in += 1 } else { counts.filed += 1 }
+    match application.outcome {
+      :decided(date) if date <= as_of => counts.decided += 1
+      :withdrawn(date) if date <= as_of => counts.withdrawn += 1
+      else => counts.still_open += 1
+    }
+  }
+
+  if counts.carried_in + counts.filed == 0 { none } else { counts }
 }
 
 // Whether a report has the plain version's types, in its order, with its curves and its answers.
