@@ -4,12 +4,17 @@
 import cli
 import csv
 import io
-import permit_waits { Application, Hold, Report }
+import permit_waits { Application, Caseload, Hold, Report }
 import time { Date }
 import unicode
 
 // Estimates permit waiting times, as they stood at the end of DATE.
-data Options { applications: cli.File, holds: cli.File, as_of: Date }
+data Options {
+  applications: cli.File,
+  holds: cli.File,
+  as_of: Date,
+  since: Date?,  // the first day of the period to report on
+}
 
 Options is cli.Cli {
   applications as "APPLICATIONS", holds as "HOLDS", as_of as "DATE"
@@ -37,13 +42,22 @@ fn main() -> u8 {
   options = cli.read<Options>("demo") catch e { return cli.report(e) }
   applications = read_applications(options.applications, options.holds)
 
-  var caseload = permit_waits.Caseload.new(options.as_of)
+  var caseload = match options.since {
+    none => Caseload.new(options.as_of)
+    some(since) => Caseload.for_period(since, options.as_of)
+  }
+
   for id, application in applications {
     caseload.add(application) catch problem { fail BadRecord { id, reason: "{problem}" } }
   }
 
   report = caseload.report()
-  print_typical_waits(report)
+  if report.since is some(since) {
+    print_period(report, since)
+  } else {
+    print_typical_waits(report)
+  }
+
   print_open_cases(report, applications)
   0
 }
@@ -85,10 +99,31 @@ fn outcome_of(row: ApplicationRow) -> permit_waits.Outcome {
 fn print_typical_waits(report: Report) {
   var rows: List<List<Text>> = [["Permit type", "Cases", "Decided", "Typical wait"]]
   for permit_type, curve in report.curves {
-    rows.push([permit_type, "{curve.cases}", "{curve.decided}", days_text(curve.median())])
+    rows.push([permit_type, "{curve.cases}", "{curve.decided}", wait_text(report, curve.median())])
   }
 
   Console.print(unicode.format_table(rows, [:left, :right, :right, :right]))
+}
+
+fn print_period(report: Report, since: Date) {
+  var rows: List<List<Text>> = [
+    ["Permit type", "Carried in", "Filed", "Decided", "Withdrawn", "Still open", "Typical wait"],
+  ]
+  for permit_type, curve in report.curves {
+    backlog = report.backlog(permit_type) else panic("each of a period's types has a backlog")
+    rows.push([
+      permit_type,
+      "{backlog.carried_in}",
+      "{backlog.filed}",
+      "{backlog.decided}",
+      "{backlog.withdrawn}",
+      "{backlog.still_open}",
+      wait_text(report, curve.median()),
+    ])
+  }
+
+  Console.print("Period: {since} through {report.as_of}\n")
+  Console.print(unicode.format_table(rows, [:left, :right, :right, :right, :right, :right, :right]))
 }
 
 fn print_open_cases(report: Report, applications: Map<Text, Application>) {
@@ -100,13 +135,18 @@ fn print_open_cases(report: Report, applications: Map<Text, Application>) {
       id,
       application.permit_type,
       days_text(so_far.age()),
-      days_text(report.remaining_wait(application)),
+      wait_text(report, report.remaining_wait(application)),
     ])
   }
 
   Console.print(unicode.format_table(rows, [:left, :left, :right, :right]))
 }
 
-fn days_text(days: Int?) -> Text {
-  if days is some(count) { count.with_noun("day", "days") } else { "too few finished" }
+fn wait_text(report: Report, wait: Int?) -> Text {
+  if wait is some(days) { return days_text(days) }
+
+  // In a period, an unseen age can hide a wait however many cases have finished.
+  if report.since is none { "too few finished" } else { "not known" }
 }
+
+fn days_text(days: Int) -> Text { days.with_noun("day", "days") }

@@ -102,3 +102,39 @@ test "whatever the damage, a refusal names the file or the application" (
       or ended.stderr.starts_with("error: application ")
   })
 }
+
+const sample_applications: [u8] = embed "applications.csv"
+const sample_holds: [u8] = embed "holds.csv"
+
+fn run_on_sample(since: Str) -> CommandResult {
+  write_file("applications.csv", sample_applications)
+  write_file("holds.csv", sample_holds)
+  run_command("applications.csv holds.csv 2026-12-31 --since {since}")
+}
+
+test "with --since, it names the period and gives its backlog and its waits" with scenarios {
+  start = """
+    Period: 2026-07-01 through 2026-12-31
+
+    Permit type   Carried in  Filed  Decided  Withdrawn  Still open  Typical wait
+    new building           4      5        0          0           9     not known
+    remodel                5     10        6          1           8      123 days
+    fence                  0      6        4          0           2        6 days
+
+    Open case  Permit type     So far  Likely to go
+    P105       new building  319 days     not known
+    """
+  scenarios.run(main, autostart: false, () => {
+    ended = run_on_sample("2026-07-01")
+    expect ended.exit_code == 0 and ended.stderr.is_empty()
+    expect ended.stdout.starts_with(start)
+    expect ended.stdout.contains("P121       remodel       147 days       39 days\n")
+  })
+}
+
+test "a period that starts after the report's date is refused, with no figures" with scenarios {
+  scenarios.run(main, autostart: false, () => {
+    expect run_on_sample("2027-01-01")
+      == refusal("the period's first day, 2027-01-01, is after the report's date, 2026-12-31")
+  })
+}
