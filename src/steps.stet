@@ -121,6 +121,7 @@ pub fn first_to_decide(steps: [Step], from: Size, percent: Percent) -> Size? {
   }
 
   var low = from, high = steps.size
+  if height(steps, from) < least_useful_height { (low, high) = narrow_afresh(steps, from, percent) }
   while low < high {
     invariant from <= low <= high <= steps.size
 
@@ -140,6 +141,35 @@ pub fn first_to_decide(steps: [Step], from: Size, percent: Percent) -> Size? {
   }
 
   if low < steps.size { low } else { none }
+}
+
+// A period's curve can fall so low that every call is close, and would need big integers.
+const least_useful_height = whole / 1_000_000
+
+// Walks the steps from `from` as if the curve had its full height there. The steps below the first
+// result fall short, and those from the second on are enough.
+fn narrow_afresh(steps: [Step], from: Size, percent: Percent) -> (Size, Size) {
+  proved require from <= steps.size
+
+  claim from <= result.0 <= result.1 <= steps.size
+  claim every last in from..result.0 { not decides(steps, from, last + 1, percent) }
+  claim every last in result.1..steps.size { decides(steps, from, last + 1, percent) }
+
+  goal = (100 - percent) * (whole / 100)
+  var low: Size = from, waiting: Parts = whole
+  for at in from..steps.size {
+    invariant from <= low <= at
+    invariant every last in from..low { not decides(steps, from, last + 1, percent) }
+    invariant is_fresh_height(steps, from, at, waiting)
+
+    next = scaled(waiting, steps[at].undecided, steps[at].pending)
+    proof fresh_height_goes_on(steps, from, at, waiting, next, percent)
+    waiting = next
+    if waiting > goal { low = at + 1 }
+    if waiting + (at + 1 - from) < goal { return (low, at) }
+  }
+
+  (low, steps.size)
 }
 
 // For each age from 0, the age by which half of the cases that have outlasted it are decided. That
@@ -310,6 +340,55 @@ pub proof fn rounding_is_bounded(steps: [Step], from: Size, to: Size) {
       step.undecided,
       step.pending,
     )
+  }
+}
+
+// The same bound, for a height that was `whole` before the step `from`.
+spec fn is_fresh_height(steps: [Step], from: Int, to: Int, waiting: Int) -> Bool {
+  waiting * pending_product(steps, from, to)
+    <= whole * undecided_product(steps, from, to)
+    <= (waiting + (to - from)) * pending_product(steps, from, to)
+}
+
+proof fn fresh_height_goes_on(
+  steps: [Step],
+  from: Size,
+  at: Size,
+  before: Int,
+  after: Int,
+  percent: Percent,
+) {
+  require from <= at < steps.size, is_fresh_height(steps, from, at, before)
+  require is_rounded_down(after, before, steps[at].undecided, steps[at].pending)
+
+  spec goal = (100 - percent) * (whole / 100)
+  claim is_fresh_height(steps, from, at + 1, after)
+  claim if after > goal { not decides(steps, from, at + 1, percent) }
+  claim if after + (at + 1 - from) < goal {
+    every last in at..steps.size { decides(steps, from, last + 1, percent) }
+  }
+
+  error_grows_by_one(
+    whole * undecided_product(steps, from, at),
+    pending_product(steps, from, at),
+    before,
+    after,
+    at - from,
+    steps[at].undecided,
+    steps[at].pending,
+  )
+  bounds_settle(
+    undecided_product(steps, from, at + 1),
+    pending_product(steps, from, at + 1),
+    whole,
+    after,
+    at + 1 - from,
+    100 - percent,
+  )
+  prove every last in at..steps.size {
+    if decides(steps, from, at + 1, percent) { decides(steps, from, last + 1, percent) }
+  } by {
+    stays_decided(steps, from, at + 1, last + 1, percent)
   }
 }
 

@@ -8,3 +8,27 @@ test "a call too close for the rounded heights is settled exactly" {
   second = Step { age: 2, pending: 2 * m + 1, undecided: m + 1, waiting }
   expect first_to_decide([first, second], 0, 50) == if k <= 2 * m + 1 { 1 } else { none }
 }
+
+// Each pair is a step's undecided and pending counts.
+fn steps_of(counts: [(Int, Int)]) -> List<Step> {
+  var steps = List<Step>()
+  for age, (undecided, pending) in counts {
+    waiting = scaled(height(steps, age), undecided, pending)
+    steps.push(Step { age, pending, undecided, waiting })
+  }
+
+  steps
+}
+
+test "an answer doesn't depend on how low the curve had already fallen" (
+  drawn: [(u8, u8)],
+  halvings: u8,
+  drawn_percent: Percent,
+) {
+  counts = drawn.map(((a, b)) => (Int(a % 8), Int(a % 8) + 1 + b % 2))
+  fallen = steps_of(List.filled(halvings % 80, (1, 2)) + counts)
+  for percent in [50, 75, drawn_percent] {
+    expect first_to_decide(fallen, halvings % 80, percent)
+      == first_to_decide(steps_of(counts), 0, percent).map(found => found + halvings % 80)
+  }
+}
