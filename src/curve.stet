@@ -168,7 +168,7 @@ fn Curve.search_for_remaining(self, age: Age, percent: Percent) -> Int? {
   remaining_in(stretch, age, percent)
 }
 
-fn remaining_in(stretch: Stretch, age: Age, percent: Percent) -> Int? {
+inline fn remaining_in(stretch: Stretch, age: Age, percent: Percent) -> Int? {
   claim is_remaining(stretch.steps, age, percent, result)
 
   steps = stretch.steps

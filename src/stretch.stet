@@ -23,30 +23,27 @@ pub fn Stretch.of(tally: Tally, first: Size) -> Stretch {
 
   claim result.first == first and result.follows(tally)
 
-  var end = first, step_count = 0
-  for age in first..tally.pending.size {
-    invariant end == age and 0 <= step_count <= age
-    invariant every passed in first..age { tally.decided[passed] < tally.pending[passed] }
-
-    if tally.pending[age] == 0 { break }
-    end = age + 1
-    step_count += Int(tally.decided[age] != 0)
-    if tally.decided[age] == tally.pending[age] { break }
+  // The first stretch usually has all of the steps.
+  var steps = List<Step>()
+  if first == 0 {
+    steps.reserve_exact(tally.decided.count(count => count != 0))
   }
 
-  var steps = List<Step>()
-  steps.reserve_exact(step_count)
-  for age in first..end {
+  for age in first..tally.pending.size {
     invariant every step in steps { first <= step.age < age and has_counts(step, tally) }
+    invariant every passed in first..age { tally.decided[passed] < tally.pending[passed] }
 
-    if tally.decided[age] == 0 { continue }
     pending = tally.pending[age]
+    if pending == 0 { return Stretch { first, end: age, steps } }
+    if tally.decided[age] == 0 { continue }
+
     undecided = pending - tally.decided[age]
     waiting = scaled(height(steps, steps.size), undecided, pending)
     steps.push(Step { age, pending, undecided, waiting })
+    if undecided == 0 { return Stretch { first, end: age + 1, steps } }
   }
 
-  Stretch { first, end, steps }
+  Stretch { first, end: tally.pending.size, steps }
 }
 
 pub fn Stretch.falls_to_zero(self) -> Bool { @steps.last() is some(last) and last.undecided == 0 }
