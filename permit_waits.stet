@@ -159,6 +159,8 @@ fn estimate_in_parts(
 
       invariant every _, so_far in gathered { so_far.size() > 0 }
 
+      prove withdrawn_for(gathered, permit_type) <= applications.size
+      prove cases.withdrawn == part.withdrawn_of(permit_type) <= applications.size
       gathered.get_or_insert(permit_type, Gathered {}).add(cases)
     }
 
@@ -182,6 +184,8 @@ type Gathered { filed: List<[Wait]> = [], carried: List<Carried> = [], withdrawn
 
 fn Gathered.add(edit self, cases: read Cases) {
   from cases
+
+  proved require @withdrawn + cases.withdrawn <= Size.largest()
 
   @filed.push(cases.filed)
   @carried.extend(cases.carried)

@@ -80,9 +80,12 @@ pub fn Curve.of(tally: Tally) -> Curve {
     later.push(next)
   }
 
+  var decided = 0
+  for count in tally.decided { decided += count }
+
   Curve {
     cases: tally.cases,
-    decided: tally.decided.sum(),
+    decided,
     oldest: if tally.pending.is_empty() { none } else { tally.pending.size - 1 },
     halfway_ages: halfway_ages(opening.steps),
     opening,

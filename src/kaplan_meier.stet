@@ -107,7 +107,7 @@ pub proof fn unseen_ages_need_a_period(
   percent: Int,
   answer: Int?,
 ) {
-  require age >= 0
+  require age >= 0, Int.min_value() <= day <= Int.max_value()
 
   claim if is_percentile(waits, [], percent, answer) {
     are_decided(waits, [], -1, day, percent) == (answer is some(first) and first <= day)
@@ -120,6 +120,7 @@ pub proof fn unseen_ages_need_a_period(
   claim is_share_known(waits, [], day)
     == (pending_at(waits, day) > 0 or numerator(waits, [], -1, day) == 0)
 
+  zero_is_seen(waits, day)
   if day >= 0 {
     unseen_ages_need_a_period(waits, age, day - 1, percent, answer)
   }

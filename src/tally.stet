@@ -132,11 +132,26 @@ pub fn with_carried(lists: [[Wait]], carried: [Carried]) -> Tally {
   whole = Tally.of(carried.map(case => case.wait))
   entered = Tally.of(carried.map(case => Wait.unfinished(case.first_age)))
   ages = max(filed.pending.size, whole.pending.size)
+  spec waits = joined(lists)
+  prove every age in 0..ages {
+    count_at(filed.pending, age) + count_at(whole.pending, age) - count_at(entered.pending, age + 1)
+        == pending_with(waits, carried, age)
+      and count_at(filed.decided, age) + count_at(whole.decided, age)
+        == decided_with(waits, carried, age)
+  } by {
+    counts_at_any_age(filed, waits, age)
+    counts_at_any_age(whole, carried.map(case => case.wait), age)
+    counts_at_any_age(entered, carried.map(case => Wait.unfinished(case.first_age)), age + 1)
+    younger_ages_come_off(carried, age)
+  }
+
   pending = List.filled_by(ages, age => {
     count_at(filed.pending, age) + count_at(whole.pending, age) - count_at(entered.pending, age + 1)
   })
 
   decided = List.filled_by(ages, age => count_at(filed.decided, age) + count_at(whole.decided, age))
+  proof decisions_add_up(waits, carried, decided)
+
   Tally { pending, decided, cases: filed.cases + carried.size }
 }
 

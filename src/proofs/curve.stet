@@ -36,6 +36,8 @@ proof fn stretch_describes_what_was_tallied(
       any step in stretch.steps { step.age == age }
     }
   } by {
+    prove range_list(stretch.first, stretch.end)[age - stretch.first] == age
+    prove range_list(stretch.first, stretch.end).filter(at => tally.decided[at] != 0).has(age)
     prove stretch.steps.map(step => Int(step.age)).has(age)
   }
 }

@@ -33,6 +33,20 @@ pub proof fn stays_at_zero(waits: [Wait], carried: [Carried], after: Int, fall: 
   if fall < day { stays_at_zero(waits, carried, after, fall, day - 1) }
 }
 
+// With no case carried in, the product can only reach 0 before the first unseen age.
+proof fn zero_is_seen(waits: [Wait], day: Int) {
+  decreases max(day + 1, 0)
+
+  claim (numerator(waits, [], -1, day) == 0) == any last in 0..day + 1 {
+    are_seen(waits, [], -1, last) and numerator(waits, [], -1, last) == 0
+  }
+
+  if day >= 0 {
+    zero_is_seen(waits, day - 1)
+    prove if decided_at(waits, day) != 0 { are_seen(waits, [], -1, day) }
+  }
+}
+
 spec fn known_waiting(waits: [Wait], day: Int) -> Int {
   waits.count(wait => wait.age() > day or wait.age() == day and not wait.is_decided())
 }
