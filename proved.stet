@@ -1,11 +1,16 @@
 // Laws that take several of the package's calls. This file is only here for its proofs.
 
-import time { Date }
-import ./permit_waits { Age, Application, Caseload, Curve, Percent, Report, Tally, Wait, estimate }
+part src/proofs/proved
+
+import time { Date, DayNumber }
+import ./permit_waits {
+  Age, Application, Carried, Caseload, Curve, Percent, Report, Tally, Wait, estimate,
+  estimate_period,
+}
 import ./src/curve
-import ./src/history { waits_in }
+import ./src/history { carried_in, waits_in, withdrawn_in }
 import ./src/holds
-import ./src/tally { pending_at }
+import ./src/tally { decided_with, pending_at, pending_with }
 import ./src/kaplan_meier { are_decided, is_percentile, is_remaining_wait, is_share }
 
 pub proof fn typical_wait_is_the_median(
@@ -54,6 +59,24 @@ pub fn report_one_at_a_time(applications: [Application], as_of: Date) -> Report 
   caseload.report()
 }
 
+pub fn period_one_at_a_time(applications: [Application], since: Date, as_of: Date) -> Report {
+  claim fails == (since > as_of)
+  claim if succeeds {
+    result.since == since and result.as_of == as_of and result.describes(applications)
+  }
+
+  var caseload = Caseload.for_period(since, as_of)
+  for at, application in applications {
+    invariant caseload.first_day() == since
+      and caseload.date() == as_of
+      and caseload.holds(applications[..at])
+
+    caseload.add(application) catch _ { continue }
+  }
+
+  caseload.report()
+}
+
 pub fn curve_of_own_waits(waits: [Wait]) -> Curve {
   claim result.describes(waits)
 
@@ -63,20 +86,21 @@ pub fn curve_of_own_waits(waits: [Wait]) -> Curve {
 pub proof fn curve_gives_exact_answers(
   made: Curve,
   waits: [Wait],
+  carried: [Carried],
   age: Age,
   day: Int,
   percent: Percent,
 ) {
-  require made.describes(waits)
+  require made.describes_with(waits, carried)
 
-  claim is_percentile(waits, [], 50, made.median())
-  claim is_percentile(waits, [], percent, made.percentile(percent))
-  claim is_remaining_wait(waits, [], age, percent, made.remaining(age, percent))
-  claim is_share(waits, [], day, made.share_waiting(day))
+  claim is_percentile(waits, carried, 50, made.median())
+  claim is_percentile(waits, carried, percent, made.percentile(percent))
+  claim is_remaining_wait(waits, carried, age, percent, made.remaining(age, percent))
+  claim is_share(waits, carried, day, made.share_waiting(day))
 
-  curve.percentiles_are_exact(made, waits, [], 50)
-  curve.remaining_waits_are_exact(made, waits, [], age, percent, made.remaining(age, percent))
-  curve.shares_are_right(made, waits, [], day)
+  curve.percentiles_are_exact(made, waits, carried, 50)
+  curve.remaining_waits_are_exact(made, waits, carried, age, percent, made.remaining(age, percent))
+  curve.shares_are_right(made, waits, carried, day)
 }
 
 // The rest are harms that must never happen, worded without the rules that prevent them.
@@ -227,4 +251,109 @@ pub proof fn cases_never_get_younger(application: Application, earlier: Date, la
   (first, second) =
     (application.last_seen(earlier.day_number()), application.last_seen(later.day_number()))
   if start <= first <= second { range_list_join(start, first, second) }
+}
+
+// Whether a case had this age on one of the days first..=last when it was with the office.
+spec fn had_age(application: Application, first: DayNumber, last: DayNumber, age: Int) -> Bool {
+  any day in first..=last {
+    application.filed.day_number() <= day
+      and not application.is_closed_by(day - 1)
+      and application.age_on(day) == age
+  }
+}
+
+// A case is pending once at each age that it had in the period, and at no other. A decision in the
+// period counts once, at the case's last age.
+pub proof fn period_counts_each_age_once(
+  applications: [Application],
+  permit_type: Text,
+  since: Date,
+  as_of: Date,
+  age: Age,
+) {
+  require since <= as_of, every application in applications { not application.runs_backward() }
+
+  spec waits = waits_in(applications, permit_type, since, as_of)
+  spec carried = carried_in(applications, permit_type, since, as_of)
+  claim pending_with(waits, carried, age) == applications.count(case => {
+    case.permit_type == permit_type and had_age(case, since.day_number(), as_of.day_number(), age)
+  })
+
+  claim decided_with(waits, carried, age) == applications.count(case => {
+    case.permit_type == permit_type
+      and case.outcome is :decided(date)
+      and since <= date <= as_of
+      and case.age_on(date.day_number()) == age
+  })
+
+  if applications.last() is some(last) {
+    period_counts_each_age_once(
+      applications[..applications.size - 1],
+      permit_type,
+      since,
+      as_of,
+      age,
+    )
+    no_age_is_skipped(last, since.day_number(), as_of.day_number(), age)
+  }
+}
+
+// Each of a backlog's counts is what the dates show, and as many cases are accounted for as came
+// in.
+pub proof fn backlog_matches_the_dates(
+  report: Report,
+  applications: [Application],
+  permit_type: Text,
+  since: Date,
+) {
+  require report.since == since, since <= report.as_of, report.describes(applications)
+  require every application in applications { not application.runs_backward() }
+
+  spec as_of = report.as_of
+  spec cases = with_office(applications, permit_type, since, as_of)
+  claim (report.backlog(permit_type) is none) == cases.is_empty()
+  claim (report.curves.get(permit_type)?.cases else 0) == cases.size
+  claim if report.backlog(permit_type) is some(backlog) {
+    backlog.carried_in == cases.count(case => case.filed < since)
+      and backlog.filed == cases.count(case => case.filed >= since)
+      and backlog.decided == cases.count(case => case.outcome is :decided(date) and date <= as_of)
+      and backlog.withdrawn
+        == cases.count(case => case.outcome is :withdrawn(date) and date <= as_of)
+      and backlog.still_open == cases.count(case => case.is_open_at(as_of.day_number()))
+      and backlog.carried_in + backlog.filed
+        == backlog.decided + backlog.withdrawn + backlog.still_open
+  }
+
+  each_case_is_accounted_for(applications, permit_type, since, as_of)
+}
+
+spec fn with_office(
+  applications: [Application],
+  permit_type: Str,
+  since: Date,
+  as_of: Date,
+) -> [Application] {
+  applications.filter(case => {
+    case.permit_type == permit_type
+      and case.filed <= as_of
+      and not case.is_closed_by(since.day_number() - 1)
+  })
+}
+
+// No wait, and no share above 0, reaches an age at which the tally shows nobody pending.
+pub proof fn nothing_crosses_an_unseen_age(
+  made: Curve,
+  counts: Tally,
+  unseen: Age,
+  age: Age,
+  percent: Percent,
+) {
+  require made.follows(counts), (counts.pending.get(unseen) else 0) == 0
+
+  claim if made.percentile(percent) is some(days) { days < unseen }
+  claim if made.remaining(age, percent) is some(days) {
+    days >= 1 and not (age < unseen <= age + days)
+  }
+
+  claim if age >= unseen and made.share_waiting(age) is some(share) { share == 0.0 }
 }

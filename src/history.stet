@@ -266,10 +266,11 @@ pub proof fn one_wait_each_at_most(
   }
 }
 
-proof fn ages_never_fall(application: Application, earlier: DayNumber, later: DayNumber) {
+pub proof fn ages_never_fall(application: Application, earlier: DayNumber, later: DayNumber) {
   require application.filed.day_number() <= earlier <= later, not application.runs_backward()
 
   claim 0 <= application.age_on(earlier) <= application.age_on(later)
+  claim application.age_on(later) - application.age_on(earlier) <= later - earlier
 
   range_list_join(
     application.filed.day_number(),

@@ -1,0 +1,98 @@
+// Why the laws about a period hold.
+
+part of proved
+
+proof fn no_age_is_skipped(application: Application, first: DayNumber, last: DayNumber, age: Int) {
+  require first <= last, not application.runs_backward()
+  decreases last - first
+
+  spec start = max(first, application.filed.day_number())
+  claim had_age(application, first, last, age)
+    == (start <= last
+      and not application.is_closed_by(first - 1)
+      and application.age_on(start) <= age <= application.age_on(last))
+
+  if start < last {
+    no_age_is_skipped(application, first, last - 1, age)
+    history.ages_never_fall(application, start, last - 1)
+    history.ages_never_fall(application, last - 1, last)
+  }
+}
+
+// Whether these cases are the ones that were counted, in each of the five ways.
+spec fn add_up(
+  cases: [Application],
+  waits: [Wait],
+  carried: [Carried],
+  withdrawn: Int,
+  since: Date,
+  as_of: Date,
+) -> Bool {
+  decided = waits.count(wait => wait.is_decided()) + carried.count(case => case.wait.is_decided())
+  carried.size == cases.count(case => case.filed < since)
+    and waits.size == cases.count(case => case.filed >= since)
+    and decided == cases.count(case => case.outcome is :decided(date) and date <= as_of)
+    and withdrawn == cases.count(case => case.outcome is :withdrawn(date) and date <= as_of)
+    and cases.size == carried.size + waits.size
+    and cases.size == decided + withdrawn + cases.count(case => case.is_open_at(as_of.day_number()))
+}
+
+spec fn are_accounted_for(
+  applications: [Application],
+  name: Str,
+  since: Date,
+  as_of: Date,
+) -> Bool {
+  add_up(
+    with_office(applications, name, since, as_of),
+    waits_in(applications, name, since, as_of),
+    carried_in(applications, name, since, as_of),
+    withdrawn_in(applications, name, since, as_of),
+    since,
+    as_of,
+  )
+}
+
+proof fn each_case_is_accounted_for(
+  applications: [Application],
+  name: Text,
+  since: Date,
+  as_of: Date,
+) {
+  require since <= as_of, every application in applications { not application.runs_backward() }
+
+  claim are_accounted_for(applications, name, since, as_of)
+
+  if applications.last() is some(last) {
+    rest = applications[..applications.size - 1]
+    prove applications == rest + [last]
+    each_case_is_accounted_for(rest, name, since, as_of)
+    one_case_is_accounted_for(last, name, since, as_of)
+    accounts_join(rest, [last], name, since, as_of)
+  }
+}
+
+proof fn one_case_is_accounted_for(application: Application, name: Text, since: Date, as_of: Date) {
+  require since <= as_of, not application.runs_backward()
+
+  claim are_accounted_for([application], name, since, as_of)
+}
+
+proof fn accounts_join(a: [Application], b: [Application], name: Text, since: Date, as_of: Date) {
+  require are_accounted_for(a, name, since, as_of), are_accounted_for(b, name, since, as_of)
+
+  claim are_accounted_for(a + b, name, since, as_of)
+
+  cases_join(a, b, name, since, as_of)
+}
+
+proof fn cases_join(a: [Application], b: [Application], name: Text, since: Date, as_of: Date) {
+  claim with_office(a + b, name, since, as_of)
+    == with_office(a, name, since, as_of) + with_office(b, name, since, as_of)
+  claim waits_in(a + b, name, since, as_of)
+    == waits_in(a, name, since, as_of) + waits_in(b, name, since, as_of)
+  claim carried_in(a + b, name, since, as_of)
+    == carried_in(a, name, since, as_of) + carried_in(b, name, since, as_of)
+  claim withdrawn_in(a + b, name, since, as_of)
+    == withdrawn_in(a, name, since, as_of) + withdrawn_in(b, name, since, as_of)
+}
