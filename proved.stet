@@ -357,3 +357,39 @@ pub proof fn nothing_crosses_an_unseen_age(
 
   claim if age >= unseen and made.share_waiting(age) is some(share) { share == 0.0 }
 }
+
+// A period that begins on or before the earliest filing gives the same answers as no period.
+pub proof fn early_period_changes_nothing(
+  period: Report,
+  whole: Report,
+  applications: [Application],
+  since: Date,
+  permit_type: Text,
+  age: Age,
+  day: Int,
+  percent: Percent,
+) {
+  require period.since == since, whole.since is none, period.as_of == whole.as_of
+  require period.describes(applications), whole.describes(applications)
+  require every application in applications { since <= application.filed }
+
+  claim period.curves.has(permit_type) == whole.curves.has(permit_type)
+  claim if period.curves.get(permit_type) is some(a) and whole.curves.get(permit_type) is some(b) {
+    (a.cases, a.decided, a.oldest) == (b.cases, b.decided, b.oldest)
+      and identical(a.share_waiting(day), b.share_waiting(day))
+      and a.percentile(percent) == b.percentile(percent)
+      and a.remaining(age, percent) == b.remaining(age, percent)
+  }
+
+  none_is_carried_in(applications, permit_type, since, whole.as_of)
+  if period.curves.get(permit_type) is some(a) and whole.curves.get(permit_type) is some(b) {
+    curve.same_cases_answer_alike(
+      a,
+      b,
+      waits_in(applications, permit_type, none, whole.as_of),
+      age,
+      day,
+      percent,
+    )
+  }
+}

@@ -149,6 +149,57 @@ proof fn only_last_step_ends(stretch: Stretch, waits: [Wait], carried: [Carried]
   if taken > 0 { only_last_step_ends(stretch, waits, carried, taken - 1) }
 }
 
+pub proof fn same_cases_answer_alike(
+  a: Curve,
+  b: Curve,
+  waits: [Wait],
+  age: Age,
+  day: Int,
+  percent: Percent,
+) {
+  require a.describes(waits), b.describes(waits)
+
+  claim (a.cases, a.decided, a.oldest) == (b.cases, b.decided, b.oldest)
+  claim identical(a.share_waiting(day), b.share_waiting(day))
+  claim a.percentile(percent) == b.percentile(percent)
+  claim a.remaining(age, percent) == b.remaining(age, percent)
+
+  shares_agree(a, b, waits, day)
+  percentiles_are_exact(a, waits, [], percent)
+  percentiles_are_exact(b, waits, [], percent)
+  remaining_waits_are_exact(a, waits, [], age, percent, a.remaining(age, percent))
+  remaining_waits_are_exact(b, waits, [], age, percent, b.remaining(age, percent))
+}
+
+proof fn shares_agree(a: Curve, b: Curve, waits: [Wait], day: Int) {
+  require a.describes(waits), b.describes(waits)
+
+  claim identical(a.share_waiting(day), b.share_waiting(day))
+
+  prove a.oldest == b.oldest
+  prove a.opening.end == b.opening.end
+  prove a.opening.falls_to_zero() == b.opening.falls_to_zero()
+
+  last = min(day, a.opening.end - 1)
+  heights_agree(a.opening, b.opening, waits, last)
+  prove taken_by(a.opening.steps, day) == taken_by(a.opening.steps, last)
+  prove taken_by(b.opening.steps, day) == taken_by(b.opening.steps, last)
+}
+
+proof fn heights_agree(a: Stretch, b: Stretch, waits: [Wait], day: Int) {
+  require a.describes(waits, []), a.first == 0, day < a.end
+  require b.describes(waits, []), b.first == 0, day < b.end
+  decreases max(day + 1, 0)
+
+  claim height(a.steps, taken_by(a.steps, day)) == height(b.steps, taken_by(b.steps, day))
+
+  if day >= 0 {
+    heights_agree(a, b, waits, day - 1)
+    day_has_step_or_no_decisions(a, waits, [], day)
+    day_has_step_or_no_decisions(b, waits, [], day)
+  }
+}
+
 proof fn floats_keep_order(low: Parts, high: Parts) {
   require low <= high
 

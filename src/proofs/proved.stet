@@ -96,3 +96,20 @@ proof fn cases_join(a: [Application], b: [Application], name: Text, since: Date,
   claim withdrawn_in(a + b, name, since, as_of)
     == withdrawn_in(a, name, since, as_of) + withdrawn_in(b, name, since, as_of)
 }
+
+proof fn none_is_carried_in(
+  applications: [Application],
+  permit_type: Text,
+  since: Date,
+  as_of: Date,
+) {
+  require every application in applications { since <= application.filed }
+
+  claim carried_in(applications, permit_type, since, as_of).is_empty()
+  claim waits_in(applications, permit_type, since, as_of)
+    == waits_in(applications, permit_type, none, as_of)
+
+  if applications.size > 0 {
+    none_is_carried_in(applications[..applications.size - 1], permit_type, since, as_of)
+  }
+}
