@@ -1,6 +1,6 @@
 // Runs inputs that are too large for the ordinary tests.
 
-import permit_waits { Application, Curve, Hold, Tally, Wait }
+import permit_waits { Application, Caseload, Curve, Hold, Tally, Wait }
 import random
 import time { Date }
 import ../bench/city
@@ -80,6 +80,56 @@ fn check_city() {
     check(plain.agrees(report, applications), "the city on {as_of}")
     for _, curve in report.curves { check_remaining_waits(curve) }
   }
+
+  for since in [city.month_ends(13)[0], city.last_day] { check_period(applications, since) }
+}
+
+// Compares a period's counts with those from taking each case through each of its ages.
+fn check_period(applications: [Application], since: Date) {
+  as_of = city.last_day
+  report = permit_waits.estimate_period(applications, since, as_of)
+  var caseload = Caseload.for_period(since, as_of), expected = Map<Text, (List<Int>, List<Int>)>()
+  for application in applications {
+    caseload.add(application)
+    if application.outcome is :decided(closed) | :withdrawn(closed) and closed < since { continue }
+
+    last = plain.wait(application, as_of) else continue
+    first_age = plain.wait(application, since)?.age() else 0
+    edit counts = expected.get_or_insert(application.permit_type, ([], []))
+    counts.0.grow_to(last.age() + 1, 0)
+    counts.1.grow_to(last.age() + 1, 0)
+    for age in first_age..=last.age() { counts.0[age] += 1 }
+
+    counts.1[last.age()] += Int(last.is_decided())
+  }
+
+  check(report.curves.keys() == expected.keys(), "the types since {since}")
+  for name, counts in expected {
+    tally = caseload.tally(name) else panic("wrong: {name} has no tally")
+    check((tally.pending, tally.decided) == counts, "the tally of {name} since {since}")
+    check(plain.is_same_curve(report.curves[name], Curve.of(tally)), "its curve")
+    check(report.backlog(name) == plain.backlog(applications, name, since, as_of), "its backlog")
+  }
+}
+
+// A one-day period has a decision at each of half a million ages. With no other case, the curve
+// falls to 0 at every one. With an open case beside each, it halves at every one.
+fn check_longest_period_curves() {
+  (ages, today) = (500_000, city.last_day)
+  outcomes: List<permit_waits.Outcome> = [:decided(today), :open]
+  var applications = List<Application>()
+  for outcome in outcomes {
+    for age in 0..ages {
+      filed = Date.from_day_number(today.day_number() - age)
+      applications.push(Application { permit_type: "dam", filed, outcome })
+    }
+
+    curve = permit_waits.estimate_period(applications, today, today).curves["dam"]
+    for age in 0..ages - 4 {
+      check(curve.remaining(age) == 1, "a remaining wait at age {age}")
+      check(curve.remaining(age, 90) == if outcome is :open { 4 } else { 1 }, "one at 90 percent")
+    }
+  }
 }
 
 // A remaining wait has to end on the day that the curve halves. The shares are floats, so a tie may
@@ -108,4 +158,5 @@ fn main() {
   check_many_holds()
   check_every_day()
   check_city()
+  check_longest_period_curves()
 }

@@ -97,7 +97,7 @@ pub fn agrees(report: Report, applications: [Application]) -> Bool {
   report.remaining_waits(applications) == open_cases
 }
 
-fn is_same_curve(a: Curve, b: Curve) -> Bool {
+pub fn is_same_curve(a: Curve, b: Curve) -> Bool {
   if (a.cases, a.decided, a.oldest) != (b.cases, b.decided, b.oldest) { return false }
   for days in 0..=(a.oldest else 0) {
     if a.share_waiting(days) != b.share_waiting(days) { return false }

@@ -20,6 +20,12 @@ fn caseload_of(application: Application, as_of: Date) -> Caseload {
   caseload
 }
 
+fn period_at_once(applications: [Application], since: Date, as_of: Date) -> Report {
+  claim if succeeds { result.since == since and result.describes(applications) }
+
+  permit_waits.estimate_period(applications, since, as_of)
+}
+
 fn curve_of(waits: [Wait]) -> Curve {
   claim result.describes(waits) and result.cases == waits.size
 
@@ -45,6 +51,8 @@ fn answers_are_right(today: Date) -> Bool {
     and report.remaining_waits([application]).size == 1
     and caseload.tally("deck") is not none
     and caseload.report().curves.size == 1
+    and period_at_once([application], today, today).backlog("deck")?.still_open == 1
+    and Caseload.for_period(today, today).report().since == today
     and (curve.median(), curve.percentile(25), curve.remaining(1)) == (3, 3, 2)
     and share_of(curve, 3) == 0.5
 }
