@@ -578,8 +578,6 @@ pub fn Report.typical_wait(self, permit_type: Str) -> Age? {
     carried = carried_in(applications, permit_type, @since, @as_of)
     if @curves.get(permit_type) is some(found) {
       curve.percentiles_are_exact(found, waits, carried, 50)
-    } else {
-      no_cases_give_no_answer(waits, 0, 50)
     }
   }
 

@@ -159,7 +159,6 @@ pub proof fn most_cases_never_outlast_the_median(made: Curve, waits: [Wait]) {
 
   curve.percentiles_are_exact(made, waits, [], 50)
   if made.median() is some(median) {
-    kaplan_meier.unseen_ages_need_a_period(waits, 0, median, 50, median)
     kaplan_meier.percent_lies_between_known_shares(waits, -1, median, 50)
   }
 }

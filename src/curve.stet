@@ -68,7 +68,6 @@ pub fn Curve.of(tally: Tally) -> Curve {
   opening = Stretch.of(tally, 0)
   var later = List<Stretch>(), end = opening.end
   for age in opening.end..tally.pending.size {
-    invariant are_in_order(later)
     invariant every stretch in later { stretch.end <= end and stretch.follows(tally) }
     invariant end <= tally.pending.size and every passed in 0..max(age, end) {
       tally.pending[passed] == 0 or is_in_stretch(opening, later, passed)
@@ -222,9 +221,7 @@ pub proof fn remaining_waits_are_exact(
 
   claim is_remaining_wait(waits, carried, age, percent, answer)
 
-  if not is_in_stretch(curve.opening, curve.later, age + 1) {
-    prove pending_with(waits, carried, age + 1) == 0
-  } else if age + 1 < curve.opening.end {
+  if age + 1 < curve.opening.end {
     stretch_is_exact(curve.opening, waits, carried, age, percent, answer)
   } else {
     prove every stretch in curve.later {

@@ -67,6 +67,7 @@ pub fn carry_in(
 
   claim result.wait == wait and result.first_age == application.age_on(since.day_number())
 
+  // Its first age is no greater than its last.
   proof ages_never_fall(application, since.day_number(), as_of.day_number())
   at_first = application.wait(since) catch _ { never }
   Carried { first_age: (at_first else never).age(), wait }
@@ -271,10 +272,4 @@ pub proof fn ages_never_fall(application: Application, earlier: DayNumber, later
 
   claim 0 <= application.age_on(earlier) <= application.age_on(later)
   claim application.age_on(later) - application.age_on(earlier) <= later - earlier
-
-  range_list_join(
-    application.filed.day_number(),
-    application.last_seen(earlier),
-    application.last_seen(later),
-  )
 }

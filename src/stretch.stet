@@ -31,7 +31,6 @@ pub fn Stretch.of(tally: Tally, first: Size) -> Stretch {
 
   for age in first..tally.pending.size {
     invariant every step in steps { first <= step.age < age and has_counts(step, tally) }
-    invariant every passed in first..age { tally.decided[passed] < tally.pending[passed] }
 
     pending = tally.pending[age]
     if pending == 0 { return Stretch { first, end: age, steps } }

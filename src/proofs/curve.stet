@@ -16,9 +16,6 @@ pub proof fn describes_what_was_tallied(
 
   decisions_add_up(waits, carried, tally.decided)
   stretch_describes_what_was_tallied(curve.opening, tally, waits, carried)
-  prove every stretch in curve.later { stretch.describes(waits, carried) } by {
-    stretch_describes_what_was_tallied(stretch, tally, waits, carried)
-  }
 }
 
 proof fn stretch_describes_what_was_tallied(
@@ -38,7 +35,6 @@ proof fn stretch_describes_what_was_tallied(
   } by {
     prove range_list(stretch.first, stretch.end)[age - stretch.first] == age
     prove range_list(stretch.first, stretch.end).filter(at => tally.decided[at] != 0).has(age)
-    prove stretch.steps.map(step => Int(step.age)).has(age)
   }
 }
 
@@ -98,11 +94,7 @@ proof fn steps_settle_seen_days(
     == decides(steps, taken_by(steps, after), taken_by(steps, day), percent)
 
   days_match_steps(stretch, waits, carried, after, min(day, stretch.end - 1))
-  if day >= stretch.end {
-    prove pending_with(waits, carried, stretch.end) > 0
-    stays_at_zero(waits, carried, after, stretch.end - 1, stretch.end - 1)
-    stays_at_zero(waits, carried, after, stretch.end - 1, day)
-  }
+  if day >= stretch.end { stays_at_zero(waits, carried, after, stretch.end - 1, day) }
 }
 
 proof fn stretch_is_exact(
@@ -177,13 +169,11 @@ proof fn shares_agree(a: Curve, b: Curve, waits: [Wait], day: Int) {
   claim identical(a.share_waiting(day), b.share_waiting(day))
 
   prove a.oldest == b.oldest
-  prove a.opening.end == b.opening.end
   prove a.opening.falls_to_zero() == b.opening.falls_to_zero()
 
   last = min(day, a.opening.end - 1)
   heights_agree(a.opening, b.opening, waits, last)
   prove taken_by(a.opening.steps, day) == taken_by(a.opening.steps, last)
-  prove taken_by(b.opening.steps, day) == taken_by(b.opening.steps, last)
 }
 
 proof fn heights_agree(a: Stretch, b: Stretch, waits: [Wait], day: Int) {

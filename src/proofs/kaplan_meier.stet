@@ -41,10 +41,7 @@ proof fn zero_is_seen(waits: [Wait], day: Int) {
     are_seen(waits, [], -1, last) and numerator(waits, [], -1, last) == 0
   }
 
-  if day >= 0 {
-    zero_is_seen(waits, day - 1)
-    prove if decided_at(waits, day) != 0 { are_seen(waits, [], -1, day) }
-  }
+  if day >= 0 { zero_is_seen(waits, day - 1) }
 }
 
 spec fn known_waiting(waits: [Wait], day: Int) -> Int {

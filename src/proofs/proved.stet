@@ -14,7 +14,6 @@ proof fn no_age_is_skipped(application: Application, first: DayNumber, last: Day
 
   if start < last {
     no_age_is_skipped(application, first, last - 1, age)
-    history.ages_never_fall(application, start, last - 1)
     history.ages_never_fall(application, last - 1, last)
   }
 }
@@ -65,7 +64,6 @@ proof fn each_case_is_accounted_for(
 
   if applications.last() is some(last) {
     rest = applications[..applications.size - 1]
-    prove applications == rest + [last]
     each_case_is_accounted_for(rest, name, since, as_of)
     one_case_is_accounted_for(last, name, since, as_of)
     accounts_join(rest, [last], name, since, as_of)
