@@ -40,6 +40,8 @@ Yours has 20 to go.
 |-|-|
 | `estimate(applications, as_of)` | A Report. It fails with the position of the first history whose dates run backward. |
 | `Caseload.new(as_of)`, `add(application)`, `report()` | The same, one application at a time. You can carry on after one is refused. |
+| `estimate_period(applications, since, as_of)`, `Caseload.for_period(since, as_of)` | The same two for a period. They also fail, with BadPeriod, if `since` is after `as_of`. |
+| `report.backlog(permit_type)` | A period's `carried_in`, `filed`, `decided`, `withdrawn` and `still_open`. It's none if there's no period, or the type has no case in it. |
 | `caseload.tally(permit_type)` | The lists `pending` and `decided`, indexed by age. |
 | `report.typical_wait(permit_type)` | The median wait. |
 | `report.remaining_wait(application, percent = 50)` | The further days within which that share of the cases that have waited as long are decided. It fails if the application wasn't open on the report's date, or its dates run backward. |
@@ -53,6 +55,55 @@ Yours has 20 to go.
 - **A report describes the end of the day `as_of`.** A case that was closed later counts as open, and one that was filed later is left out.
 - **A withdrawn case** is pending until it's withdrawn, and is never decided.
 - **The median** is the first day on which the curve is at or below one half. It's never a midpoint between two days.
+
+## A recent period
+Old years drown a slowdown, and passing only the recent filings would drop the old slow cases. So pass all of the applications, and the period's first day.
+
+```stet
+import city/permit_waits { Application, Outcome }
+import time { Date }
+
+fn date(month: Int, day: Int) -> Date { Date.of(2026, month, day) else panic("not a date") }
+
+fn deck(filed: Date, outcome: Outcome) -> Application {
+  Application { permit_type: "deck", filed, outcome }
+}
+
+fn main() {
+  var applications = List.filled(5, deck(date(1, 5), :decided(date(1, 10))))
+  applications.extend([
+    deck(date(5, 22), :decided(date(6, 11))),
+    deck(date(5, 27), :open),
+    deck(date(5, 30), :withdrawn(date(6, 7))),
+    deck(date(6, 1), :decided(date(6, 13))),
+    deck(date(6, 15), :open),
+  ])
+
+  // With no period, January's quick cases would make the typical wait 5 days.
+  june = permit_waits.estimate_period(applications, date(6, 1), date(6, 30))
+  if june.typical_wait("deck") is some(days) { Console.print("In June, a deck took {days} days.") }
+  if june.backlog("deck") is some(decks) {
+    Console.print("{decks.carried_in} were carried in, and {decks.still_open} are still open.")
+  }
+}
+```
+```text
+In June, a deck took 20 days.
+3 were carried in, and 2 are still open.
+```
+
+- **The period** includes both `since` and `as_of`. A case that was closed before it is left out, though its history is still checked.
+- **A case that was filed earlier is carried in.** It's pending from the age that a report dated the first day would give it, and at no younger age. A curve's `cases` includes it.
+- **Nothing is guessed across an unseen age,** which is one at which no case was pending. There's no share, median or percentile from the first such age on, except that a share which has reached 0 stays 0.
+- **A remaining wait** uses the case's whole age since filing, and only the counts at greater ages. So an old case can have one though the curve has a gap, or has fallen to 0, at a younger age.
+
+## How the figures can mislead
+Look at a curve's `cases` and `decided`, or its tally, before you publish its waits.
+- **A short period with few cases can give too low a wait.** Say that June's only filing was decided in 2 days, and three cases from March have each waited over 100. Only the quick one was pending at age 2, so the curve falls to 0 there, and June's typical wait is 2 days.
+- **A median needs no least number of decisions.** One case decided at 100 days, with 999 younger ones open, gives a median of 100.
+- **A withdrawn case stops counting when it's withdrawn.** If people give up because their cases are slow, that understates the delay. With 90 withdrawn at 29 days and 10 decided at 30, the median is 30.
+- **A hold that never ended runs until the close.** If a clerk only forgot to end it, a case that took 300 days, with such a hold from its second day, counts as 1 day.
+- **No date is refused for being unlikely.** A case that was filed on the placeholder 0001-01-01 counts as a wait of 2,000 years.
 
 ## The demo
 It reads an office's records from two CSV files, and prints the typical waits and the outlook for each open case. The sample records are made up.
@@ -68,6 +119,18 @@ remodel          20       11          123 days
 …
 ```
 
+Add `--since 2026-07-01` to report on a period.
+
+```text
+Period: 2026-07-01 through 2026-12-31
+
+Permit type   Carried in  Filed  Decided  Withdrawn  Still open  Typical wait
+new building           4      5        0          0           9     not known
+remodel                5     10        6          1           8      123 days
+fence                  0      6        4          0           2        6 days
+…
+```
+
 ## Speed
 bench/month_ends.stet estimates a city's million applications afresh as of 60 month ends. It asks each report for every type's median and 90th percentile, and every open case's remaining wait. These times are for all 60, on a Xeon server, and the records alone take 241 MB.
 
@@ -79,8 +142,11 @@ bench/month_ends.stet estimates a city's million applications afresh as of 60 mo
 
 Most of that is reading the records. `estimate` and `remaining_waits` use several cores for a list of more than 32,768 applications, and their answers are the same on any number. bench/unusual.stet times tiny and odd inputs.
 
-Two odd inputs cost much more:
+A period takes about as long as no period, and bench/periods.stet times some.
+
+Three odd inputs cost much more:
 - **An exact tie** is settled afresh, with big integers, each time that it's asked about. Usually that's a microsecond or so. On ten years of records that were made up to tie with cases dropping out every day, it's 1.5 ms for each question, and that grows with the square of the days.
+- **A remaining wait where the curve is below one in a million, but not 0,** takes a step for each age with decisions up to its answer. In a period that was made up to have a million open cases there, each some 200 days from its answer, asking about them all takes 1.6 s on one core.
 - **A very old case,** such as one filed on the placeholder date 0001-01-01, makes its type's tally as long. That takes about 4 ms and 25 MB while the curve is built.
 
 Each wait is compared with eight thresholds by one vector addition, so a tally's time grows with cases plus days, and not with their product. These are the best times from bench/main.stet, for a million waits on one core.
@@ -97,11 +163,14 @@ The proofs are about the code that ships, with its tables, vectors and several c
 Proved, for every input:
 - **A case's age** is the days from its filing to its close or the report's date, whichever is first, less each of those days that any hold covers. Overlapping holds are subtracted once, in whatever order they come. It counts as decided only if it was decided by the report's date.
 - **A history is refused** exactly when it closes before it's filed, or has a hold that ends before it starts. The problem that's named is one that it has. `estimate` names the first such history, and `Caseload.add` changes nothing when it refuses one.
-- **Every case that had been filed is counted once, under its own type,** by `estimate` and by a Caseload. A type has a curve exactly when it has such a case.
+- **Every case that had been filed is counted once, under its own type,** from a list or by a Caseload, unless it was closed before the period. A type has a curve exactly when it has such a case.
+- **A period is refused** exactly when its first day is after the report's date.
+- **In a period, a case is pending once at each age that it had there,** and at no other. A decision in the period counts once, at the case's last age.
+- **Each of a backlog's five counts** is what the applications' dates show, and carried in plus filed equals decided plus withdrawn plus still open.
 - **The vector tally's counts** are exactly those that counting case by case gives, and end at the oldest case. A curve's `cases`, `decided` and `oldest` are right too.
-- **A median or a percentile** is the first day on which the exact Kaplan-Meier product of the cases gets that far, and there's none if it never does. Rounding can't change that. `typical_wait` is the median of that type's cases.
-- **A remaining wait** is exact in the same way, over the cases that waited longer. A Report gives it from the application's own type and age, and only if `is_open_on` holds, which it does from the filing until the close. `remaining_waits` lists every open application once and in order, and fails only for the first open one with a bad history.
-- **The share waiting** is between 0 and 1, and never rises. It's within 4 in 10^12 of the exact product before it's turned into a float, and is none exactly when the day is beyond the oldest case and the product isn't 0.
+- **A median or a percentile** is the first day on which the exact Kaplan-Meier product of the cases gets that far, and there's none if it doesn't before an unseen age. Rounding can't change that. `typical_wait` is the median of that type's cases.
+- **A remaining wait** is exact in the same way, over the counts at greater ages. A Report gives it from the application's own type and age, and only if `is_open_on` holds, which it does from the filing until the close. `remaining_waits` lists every open application once and in order, and fails only for the first open one with a bad history.
+- **The share waiting** is between 0 and 1, and never rises. It's within 4 in 10^12 of the exact product before it's turned into a float, and is none exactly when there are no cases, or the day is at or beyond an unseen age and the product wasn't 0 before the first one. Without a period, only the ages beyond the oldest case are unseen.
 - **Every call ends, and none panics.** Running out of memory is left out, and so is an Age or a Percent outside its range, which is checked at run time where you pass it.
 
 These are proved too, and don't depend on the Kaplan-Meier formula being written down right:
@@ -109,6 +178,10 @@ These are proved too, and don't depend on the Kaplan-Meier formula being written
 - If half of the cases were decided by some age, there's a median, and it's no later than that.
 - The same two hold for a remaining wait, at any percentage, among the cases that waited longer. It's at least a day, and there's none if no case waited longer.
 - Listing a hold twice changes nothing, and no case is younger in a later report.
+- No wait reaches an unseen age, and no share above 0 is given at or beyond one.
+- A period that begins on or before the earliest filing has the same types, numbers of cases, shares, percentiles and remaining waits as no period.
+
+The first three count heads, and needn't hold once cases are carried in.
 
 The proofs assume the claims of Stet's own libraries, such as its calendar and its big integers, and that parallel work has a plain loop's result. The table of years is checked as the package is built.
 
@@ -117,6 +190,6 @@ Only tested:
 - That the shortcuts for permit types and remaining waits are recorded. Only the benchmarks show that they're then taken, and a missed one would only be slow.
 - That `percent` is 50 when it's left out.
 - That the formula is the usual Kaplan-Meier, against a textbook example.
-- The built program. On the benchmark's million histories, reports are compared with those from a plain way of reading them (test/plain.stet), which uses the package's own tally and curve. Tallies are compared with plain counts on two million cases.
-- That a program which imports the package can be proved and released, with the example above and one that makes every call.
+- The built program. On the benchmark's million histories, reports are compared with those from a plain way of reading them (test/plain.stet), which uses the package's own tally and curve. Tallies are compared with plain counts on two million cases, and so are two periods' tallies and backlogs on the million histories.
+- That a program which imports the package can be proved and released, with the examples above and one that makes every call.
 - The demo, which reads the CSV files, and the wording of the failures.

@@ -16,12 +16,15 @@ sed 's|^import permit_waits|import city/permit_waits|' "$package/test/importer/m
 stet release
 out/main
 
-# Prints the README's block of code in this language that comes first.
+# Prints the README's block of code in this language that has this number.
 readme_block() {
-  awk -v start="\`\`\`$1" '$0 == start { on = 1; next } on && $0 == "```" { exit } on' "$package/README.md"
+  awk -v start="\`\`\`$1" -v wanted="$2" \
+    '$0 == start && ++seen == wanted { on = 1; next } on && $0 == "```" { exit } on' "$package/README.md"
 }
 
-readme_block stet > src/main.stet
-stet release
-out/main > printed.txt
-readme_block text | diff - printed.txt
+for example in 1 2; do
+  readme_block stet $example > src/main.stet
+  stet release
+  out/main > printed.txt
+  readme_block text $example | diff - printed.txt
+done
