@@ -525,6 +525,7 @@ pub spec fn Report.has_curve_with(
   }
 }
 
+// The same with no case carried in, for an importer's claims.
 pub spec fn Report.has_curve_of(self, permit_type: Str, waits: [Wait]) -> Bool {
   @has_curve_with(permit_type, waits, [])
 }
