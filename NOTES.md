@@ -1,7 +1,8 @@
 # Notes
 
 ## Open questions
-None.
+- Should a case whose hold has no end have a likely date? The ticket doesn't mention holds, but by rules 2 and 10 a wait doesn't run during one. So today it has a remaining wait and no date, unless the wait runs out before the hold starts. A date "if you answer today" would break rule 10.
+- Should a report for a past date use holds that began or ended after it? Today a likely date does, since rule 10 needs it, and the ticket sets aside only later decisions and withdrawals. So it can differ from the date that was given at the time.
 
 ## Rules that must always hold
 1. No slow case vanishes. Without a period, an unfinished application counts as pending at every age that it has reached. With one, every case that was with the office during the period is pending once at each age that it had in the period, and at no other.
@@ -13,6 +14,9 @@ None.
 7. No answer is given across an unseen age, which is one at which no case was pending. But a share that had already reached 0 stays 0.
 8. For each type in a period, carried in plus filed equals decided plus withdrawn plus still open.
 9. A period that begins on or before the earliest filing gives the same answers as no period.
+10. A likely date agrees with the remaining wait: an application that stays open has waited just that many more days by that date, and not by the day before. There's no date only if there's no remaining wait, or it wouldn't have run out by 9999-12-31.
+11. A likely date is after the report's date, and a higher percentage never gives an earlier one.
+12. Asking for a likely date fails just when asking for the remaining wait does, and in the same way. A decision or a withdrawal after the report's date makes no difference to it.
 
 ## Other rules
 - Only the part of a hold between the filing and the close (or the report's date) is subtracted. A hold that lies outside them isn't an error.
