@@ -152,3 +152,20 @@ fn held_days_by_sorting(holds: [Hold], start: DayNumber, end: DayNumber) -> Int?
 
   sweep.held
 }
+
+// The first date by which this many days, from the day `start` on, have passed with no hold.
+// Returns none if the calendar ends first, as it does once a hold with no end has begun.
+pub fn after_unheld_days(holds: [Hold], start: DayNumber, days: Size) -> Date? {
+  proved require days >= 1 and not has_backward_hold(holds)
+
+  var spans = holds.map(hold => hold.days()), reached: Day = start, left = days
+  spans.sort_by(((from, _)) => from)
+  for (from, until) in spans {
+    unheld = max(from - reached, 0)
+    if unheld >= left { break }
+    left -= unheld
+    reached = max(reached, until)
+  }
+
+  Date.from_day_number(try DayNumber.of(reached + left))
+}

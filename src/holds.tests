@@ -60,3 +60,26 @@ test "held days match days crossed off a calendar" (
   expect held_days(sound.sorted_by(drawn => drawn.from), start, end) == crossed
   expect (held_days(holds, start, end) is none) == (sound.size < holds.size)
 }
+
+fn ten_days_after(start: DayNumber, holds: [Hold]) -> DayNumber? {
+  after_unheld_days(holds, start, 10)?.day_number()
+}
+
+test "a wait is put off once by each held day that it meets" {
+  expect ten_days_after(20, []) == 30
+  expect ten_days_after(20, [hold(5, 20), hold(25, 25)]) == 30
+  expect ten_days_after(20, [hold(5, 23)]) == 33
+  expect ten_days_after(20, [hold(24, 28), hold(22, 26), hold(23, 24), hold(22, 26)]) == 36
+
+  // It meets the later hold only because of the earlier one.
+  expect ten_days_after(20, [hold(32, 40), hold(22, 25)]) == 41
+}
+
+test "a hold that starts as a wait runs out is too late to put it off" {
+  expect ten_days_after(20, [hold(30, each(50, none))]) == 30
+  expect ten_days_after(20, [hold(29, 50)]) == 51
+}
+
+test "a wait that meets a hold with no end never runs out" {
+  expect ten_days_after(20, [hold(each(5, 20, 29), none)]) is none
+}
