@@ -626,6 +626,16 @@ pub spec fn Report.is_outlook(
   }
 }
 
+// The likely date of an open application's decision: the day on which its `remaining_wait` runs
+// out. The wait doesn't run during the application's holds, including those after the report's
+// date. Returns none if there's no remaining wait, or if it wouldn't have run out by 9999-12-31, as
+// when it meets a hold that has no end.
+pub fn Report.likely_date(self, application: Application, percent: Percent = 50) -> Date?
+    fails Problem | NotOpen {
+  remaining = try @remaining_wait(application, percent)
+  holds.after_unheld_days(application.holds, days.day_number(@as_of), remaining)
+}
+
 // An application that was open on a report's date, by its position in the list.
 pub data OpenCase { index: Int, remaining: Int? }
 

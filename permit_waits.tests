@@ -527,3 +527,102 @@ test "a backlog has the counts that the dates give" (count: FewDays, start: u8, 
   report = estimate_in_parts(applications, since, as_of, 1 + Sim.below(50))
   expect report.backlog("deck") == plain.backlog(applications, "deck", since, as_of)
 }
+
+// Likely dates
+
+// By this report, a deck that has waited 20 days has 20 to go.
+fn march_report() -> Report {
+  finished = [on(3, 6), on(3, 11), on(4, 10)].map(date => deck(on(3, 1), :decided(date)))
+  estimate(finished + [deck(on(3, 1)), deck(on(6, 10))], on(6, 30))
+}
+
+test "a likely date is the day on which the remaining wait runs out, if there is one" {
+  expect march_report().likely_date(deck(on(6, 10))) == on(7, 20)
+  expect march_report().likely_date(deck(on(6, 10)), 75) is none
+  expect march_report().likely_date(deck(on(3, 1))) is none
+  expect march_report().likely_date(Application { permit_type: "fence", filed: on(6, 10) }) is none
+}
+
+test "a likely date takes a percentage, which is 50 if it's left out" {
+  (older, newer) = (deck(on(6, 25)), deck(on(6, 30)))
+  finished = [on(1, 15), on(1, 25), on(2, 4), on(2, 14)].map(date => deck(on(1, 5), :decided(date)))
+  report = estimate(finished + [older, newer], on(6, 30))
+  (asked, dates) =
+    each((older, (on(7, 5), on(7, 15), on(8, 4))), (newer, (on(7, 10), on(7, 20), on(8, 9))))
+
+  expect report.likely_date(asked, 25) == dates.0
+  expect report.likely_date(asked) == dates.1
+  expect report.likely_date(asked, 90) == dates.2
+}
+
+test "a period's likely date is from the period's waits" {
+  asked = deck(on(6, 25))
+  applications = List.filled(3, deck(on(1, 5), :decided(on(1, 15))))
+    + [deck(on(5, 22), :decided(on(6, 21))), deck(on(5, 27)), asked]
+  expect estimate(applications, on(6, 30)).likely_date(asked) == on(7, 5)
+  expect june_report(applications).likely_date(asked) == on(7, 25)
+}
+
+fn iso(text: Str) -> Date { Date.parse(text) else panic("that's a date") }
+
+test "a likely date counts a leap day" {
+  (first, second) = (deck(iso("2028-01-30")), deck(iso("2028-01-31")))
+  finished = deck(iso("2027-11-01"), :decided(iso("2027-12-01")))
+  report = estimate([finished, first, second], iso("2028-02-20"))
+  expect report.likely_date(first) == iso("2028-02-29")
+  expect report.likely_date(second) == iso("2028-03-01")
+}
+
+test "there's no likely date beyond the calendar's end" {
+  (first, second) = (deck(iso("9999-12-01")), deck(iso("9999-12-02")))
+  finished = deck(iso("9999-10-01"), :decided(iso("9999-10-31")))
+  report = estimate([finished, first, second], iso("9999-12-20"))
+  expect report.likely_date(first) == iso("9999-12-31")
+  expect report.remaining_wait(second) == 12
+  expect report.likely_date(second) is none
+
+  one_day = Hold { from: iso("9999-12-30"), until: iso("9999-12-31") }
+  expect report.likely_date(Application { ..first, holds: [one_day] }) is none
+}
+
+test "a close after the report's date makes no difference to a likely date" {
+  outcome: Outcome = each(:open, :decided(on(7, 3)), :withdrawn(on(7, 3)))
+  report = march_report()
+  expect report.likely_date(deck(on(6, 10), outcome)) == on(7, 20)
+
+  // Nor does it cut a hold short.
+  (until, expected): (Date?, Date?) = each((on(7, 6), on(7, 25)), (none, none))
+  expect report.likely_date(deck(on(6, 10), outcome, [Hold { from: on(7, 1), until }])) == expected
+}
+
+test "only an open case with a sound history can be given a likely date" {
+  report = march_report()
+  expect report.likely_date(deck(on(3, 1), :decided(on(4, 10)))) fails NotOpen {}
+  expect report.likely_date(deck(on(7, 1))) fails NotOpen {}
+  expect report.likely_date(deck(on(3, 10), :decided(on(3, 5)))) fails Problem.closed_before_filed
+
+  backward = deck(on(6, 10), :open, [Hold { from: on(9, 2), until: on(9, 1) }])
+  expect report.likely_date(backward) fails Problem.hold_ends_before_it_starts
+}
+
+test "a case that's on hold has a later date, or none until the hold has an end" {
+  (until, expected): (Date?, Date?) =
+    each((on(6, 30), on(7, 20)), (on(7, 10), on(7, 30)), (none, none))
+  held = deck(on(6, 5), :open, [Hold { from: on(6, 25), until }])
+  expect march_report().remaining_wait(held) == 20
+  expect march_report().likely_date(held) == expected
+}
+
+test "a likely date is that of living through the remaining wait" (
+  days: u8,
+  period: FewDays?,
+  percent: Percent,
+) {
+  applications = List.filled_by(30, _ => any_application("deck"))
+  today = 90 + days % 60
+  report = estimate_in_parts(applications, period.map(length => day(today - length)), day(today), 9)
+  for application in applications.filter(case => case.is_open_on(report.as_of)) {
+    expect report.likely_date(application, percent)
+      == plain.likely_date(application, report.as_of, report.remaining_wait(application, percent))
+  }
+}

@@ -42,6 +42,19 @@ fn closed_on(application: Application) -> Date? {
   }
 }
 
+// Lives through a remaining wait a day at a time, from the report's date.
+pub fn likely_date(application: Application, as_of: Date, remaining: Int?) -> Date? {
+  var date = as_of, left = try remaining
+  while left > 0 {
+    begun = application.holds.filter(hold => hold.from <= date)
+    if begun.any(hold => hold.until is none) { return none }
+    if begun.all(hold => hold.until is some(until) and until <= date) { left -= 1 }
+    date = try date.plus_days(1)
+  }
+
+  date
+}
+
 pub fn curves(applications: [Application], as_of: Date) -> Map<Text, Curve> fails BadHistory {
   var waits = Map<Text, List<Wait>>()
   for index, application in applications {
