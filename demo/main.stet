@@ -127,7 +127,9 @@ fn print_period(report: Report, since: Date) {
 }
 
 fn print_open_cases(report: Report, applications: Map<Text, Application>) {
-  var rows: List<List<Text>> = [["Open case", "Permit type", "So far", "Likely to go"]]
+  var rows: List<List<Text>> = [
+    ["Open case", "Permit type", "So far", "Likely to go", "Likely date"],
+  ]
   for id, application in applications {
     if not application.is_open_on(report.as_of) { continue }
     so_far = application.wait(report.as_of) else panic("an open application has been filed")
@@ -136,10 +138,11 @@ fn print_open_cases(report: Report, applications: Map<Text, Application>) {
       application.permit_type,
       days_text(so_far.age()),
       wait_text(report, report.remaining_wait(application)),
+      if report.likely_date(application) is some(date) { "{date}" } else { "not known" },
     ])
   }
 
-  Console.print(unicode.format_table(rows, [:left, :left, :right, :right]))
+  Console.print(unicode.format_table(rows, [:left, :left, :right, :right, :right]))
 }
 
 fn wait_text(report: Report, wait: Int?) -> Text {

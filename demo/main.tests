@@ -37,10 +37,10 @@ test "it prints each type's typical wait, and each open case's outlook" with sce
     deck             5        3           40 days
     sign             2        0  too few finished
 
-    Open case  Permit type    So far      Likely to go
-    D          deck         100 days  too few finished
-    E          deck          20 days           20 days
-    G          sign            1 day  too few finished
+    Open case  Permit type    So far      Likely to go  Likely date
+    D          deck         100 days  too few finished    not known
+    E          deck          20 days           20 days   2026-07-20
+    G          sign            1 day  too few finished    not known
 
 
     """
@@ -106,10 +106,10 @@ test "whatever the damage, a refusal names the file or the application" (
 const sample_applications: [u8] = embed "applications.csv"
 const sample_holds: [u8] = embed "holds.csv"
 
-fn run_on_sample(since: Str) -> CommandResult {
+fn run_on_sample(flags: Str) -> CommandResult {
   write_file("applications.csv", sample_applications)
   write_file("holds.csv", sample_holds)
-  run_command("applications.csv holds.csv 2026-12-31 --since {since}")
+  run_command("applications.csv holds.csv 2026-12-31 {flags}")
 }
 
 test "with --since, it names the period and gives its backlog and its waits" with scenarios {
@@ -121,20 +121,44 @@ test "with --since, it names the period and gives its backlog and its waits" wit
     remodel                5     10        6          1           8      123 days
     fence                  0      6        4          0           2        6 days
 
-    Open case  Permit type     So far  Likely to go
-    P105       new building  319 days     not known
+    Open case  Permit type     So far  Likely to go  Likely date
+    P105       new building  319 days     not known    not known
     """
   scenarios.run(main, autostart: false, () => {
-    ended = run_on_sample("2026-07-01")
+    ended = run_on_sample("--since 2026-07-01")
     expect ended.exit_code == 0 and ended.stderr.is_empty()
     expect ended.stdout.starts_with(start)
-    expect ended.stdout.contains("P121       remodel       147 days       39 days\n")
+    expect ended.stdout.contains("P121       remodel       147 days       39 days   2027-02-08\n")
   })
 }
 
 test "a period that starts after the report's date is refused, with no figures" with scenarios {
   scenarios.run(main, autostart: false, () => {
-    expect run_on_sample("2027-01-01")
+    expect run_on_sample("--since 2027-01-01")
       == refusal("the period's first day, 2027-01-01, is after the report's date, 2026-12-31")
+  })
+}
+
+test "each open case's row ends with its likely date, with or without a period" with scenarios {
+  (flags, remodel_date) = each(("", "2027-04-06"), ("--since 2026-07-01", "2027-05-26"))
+  scenarios.run(main, autostart: false, () => {
+    printed = run_on_sample(flags).stdout
+    for (id, date) in [
+      ("P139", "2027-01-02"),
+      ("P140", "2027-01-07"),
+      ("P105", "not known"),
+      ("P136", remodel_date),
+    ] {
+      expect printed.lines().any(line => line.starts_with(id) and line.ends_with("  {date}"))
+    }
+  })
+}
+
+test "a case on hold keeps its days to go, but its date is later or not known" with scenarios {
+  applications = applications_header + "A,deck,2026-03-01,2026-03-31,\nB,deck,2026-06-10,,\n"
+  (until, date) = each(("2026-07-10", "2026-07-30"), ("", " not known"))
+  scenarios.run(main, autostart: false, () => {
+    printed = run_on(applications, holds_header + "B,2026-06-20,{until}").stdout
+    expect printed.contains("B          deck         10 days       20 days   {date}\n")
   })
 }
