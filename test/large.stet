@@ -1,6 +1,6 @@
 // Runs inputs that are too large for the ordinary tests.
 
-import permit_waits { Application, Caseload, Curve, Hold, Tally, Wait }
+import permit_waits { Application, Caseload, Curve, Hold, Report, Tally, Wait }
 import random
 import time { Date }
 import ../bench/city
@@ -79,6 +79,7 @@ fn check_city() {
     report = permit_waits.estimate(applications, as_of)
     check(plain.agrees(report, applications), "the city on {as_of}")
     for _, curve in report.curves { check_remaining_waits(curve) }
+    check_likely_dates(report, applications)
   }
 
   for since in [city.month_ends(13)[0], city.last_day] { check_period(applications, since) }
@@ -103,6 +104,7 @@ fn check_period(applications: [Application], since: Date) {
     counts.1[last.age()] += Int(last.is_decided())
   }
 
+  check_likely_dates(report, applications)
   check(report.curves.keys() == expected.keys(), "the types since {since}")
   for name, counts in expected {
     tally = caseload.tally(name) else panic("wrong: {name} has no tally")
@@ -151,6 +153,36 @@ fn share(curve: Curve, days: Int) -> F64 {
   curve.share_waiting(days) else panic("it's within the curve")
 }
 
+fn check_likely_dates(report: Report, applications: [Application]) {
+  for application in applications {
+    if not application.is_open_on(report.as_of) { continue }
+    expected = plain.likely_date(application, report.as_of, report.remaining_wait(application))
+    check(report.likely_date(application) == expected, "a likely date on {report.as_of}")
+  }
+}
+
+// A wait of a million days meets a hold on every other day. The holds are shuffled.
+fn check_farthest_date() {
+  count = 1_000_000
+  today = Date.from_day_number(500_000)
+  finished = Application {
+    permit_type: "dam",
+    filed: Date.from_day_number(today.day_number() - count),
+    outcome: :decided(today),
+  }
+
+  var rng = random.new(1)
+  var holds = List.filled_by(count, i => Hold {
+    from: Date.from_day_number(today.day_number() + 2 * i),
+    until: Date.from_day_number(today.day_number() + 2 * i + 1),
+  })
+
+  rng.shuffle(edit holds)
+  asked = Application { permit_type: "dam", filed: today, holds }
+  date = permit_waits.estimate([finished], today).likely_date(asked)
+  check(date == Date.from_day_number(today.day_number() + 2 * count), "a date beyond many holds")
+}
+
 fn main() {
   for ages in [1, 30, 3650] { check_tally(2_000_001, ages) }
   check_tally(1_000_000, longest_age + 1)
@@ -159,4 +191,5 @@ fn main() {
   check_every_day()
   check_city()
   check_longest_period_curves()
+  check_farthest_date()
 }
