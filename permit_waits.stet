@@ -632,6 +632,16 @@ pub spec fn Report.is_outlook(
 // when it meets a hold that has no end.
 pub fn Report.likely_date(self, application: Application, percent: Percent = 50) -> Date?
     fails Problem | NotOpen {
+  spec today = @as_of.day_number()
+
+  claim fails == (application.runs_backward() or not application.is_open_at(today))
+  claim (fails NotOpen) == (not application.runs_backward() and not application.is_open_at(today))
+  claim if fails Problem(problem) { application.has_problem(problem) }
+  claim if succeeds and result is some(date) { date > @as_of }
+  claim if succeeds and @remaining_wait(application, percent) returns to_go {
+    application.runs_out_on(today, to_go, result)
+  }
+
   remaining = try @remaining_wait(application, percent)
   holds.after_unheld_days(application.holds, days.day_number(@as_of), remaining)
 }

@@ -4,8 +4,8 @@ part src/proofs/proved
 
 import time { Date, DayNumber }
 import ./permit_waits {
-  Age, Application, Carried, Caseload, Curve, Percent, Report, Tally, Wait, estimate,
-  estimate_period,
+  Age, Application, Carried, Caseload, Curve, NotOpen, Percent, Problem, Report, Tally, Wait,
+  estimate, estimate_period,
 }
 import ./src/curve
 import ./src/history { carried_in, waits_in, withdrawn_in }
@@ -391,4 +391,81 @@ pub proof fn early_period_changes_nothing(
       percent,
     )
   }
+}
+
+// An applicant who asks again on any later day finds that the wait has run out just when the likely
+// date has come. So no date is too hopeful, and none is held back.
+pub proof fn wait_runs_out_on_the_likely_date(
+  report: Report,
+  application: Application,
+  percent: Percent,
+  later: Date,
+) {
+  require application.outcome is :open, report.as_of <= later
+
+  claim if report.remaining_wait(application, percent) returns some(days)
+      and report.likely_date(application, percent) returns likely
+      and application.wait(report.as_of) returns some(before)
+      and application.wait(later) returns some(after) {
+    (after.age() >= before.age() + days) == (likely is some(date) and date <= later)
+      and if likely == later { after.age() == before.age() + days }
+  }
+
+  prove every days: Int, likely: Date? {
+    (today, day) = (report.as_of.day_number(), later.day_number())
+    if application.is_open_at(today)
+        and not application.runs_backward()
+        and application.runs_out_on(today, days, likely) {
+      (application.age_on(day) >= application.age_on(today) + days)
+        == (likely is some(date) and date <= later)
+    }
+  } by {
+    stays_run_out(application, report.as_of.day_number(), days, likely, later.day_number())
+  }
+}
+
+// A higher percentage never gives an earlier date, or a date where a lower one gives none.
+pub proof fn surer_dates_are_no_earlier(
+  report: Report,
+  applications: [Application],
+  application: Application,
+  lower: Percent,
+  higher: Percent,
+) {
+  require report.describes(applications), lower <= higher
+
+  claim if report.likely_date(application, higher) returns some(surer)
+      and report.likely_date(application, lower) returns likely {
+    likely is some(date) and date <= surer
+  }
+
+  ages_are_in_order(Application { ..application, outcome: :open })
+  surer_waits_are_no_shorter(report, applications, application, lower, higher)
+}
+
+pub proof fn later_close_changes_no_date(
+  report: Report,
+  applications: [Application],
+  open: Application,
+  closed: Application,
+  percent: Percent,
+) {
+  require report.describes(applications), open == Application { ..closed, outcome: :open }
+
+  claim if report.likely_date(closed, percent) returns first
+      and report.likely_date(open, percent) returns second {
+    first == second
+  }
+}
+
+pub proof fn dates_fail_as_waits_do(
+  report: Report,
+  application: Application,
+  percent: Percent,
+  problem: Problem,
+) {
+  claim (report.likely_date(application, percent) fails NotOpen)
+    == (report.remaining_wait(application, percent) fails NotOpen)
+  claim (report.likely_date(application, percent) fails Problem(named) and named == problem)
+    == (report.remaining_wait(application, percent) fails Problem(named) and named == problem)
 }

@@ -6,6 +6,9 @@
 
 import time { Date, DayNumber, Year }
 
+// The number of 9999-12-31, where the calendar ends.
+pub const last_day = 2_932_896
+
 // Later than every date. It stands for the end of a wait or a hold that hasn't ended.
 pub const far_future = 3_000_000
 

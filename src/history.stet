@@ -1,7 +1,7 @@
 // Turns an application's history into the time that it has waited on the office.
 
 import time { Date, DayNumber }
-import ./days { Day, day_number, far_future }
+import ./days { Day, day_number, far_future, last_day }
 import ./holds { Hold, count_held, ends_before_it_starts, has_backward_hold, held_days }
 import ./wait { Carried, Wait }
 
@@ -184,6 +184,23 @@ pub spec fn Application.wait_on(self, today: DayNumber) -> Wait? {
 
   if @filed.day_number() > today or @runs_backward() { return none }
   Wait.of(@age_on(today), @outcome is :decided(date) and date.day_number() <= today)
+}
+
+// Whether `answer` is the first date by which it would have waited `remaining` more days than by
+// `today`, if it stayed open, or none if there's no such date.
+pub spec fn Application.runs_out_on(
+  self,
+  today: DayNumber,
+  remaining: Int?,
+  answer: Date?,
+) -> Bool {
+  still_open = Application { ..self, outcome: :open }
+  to_go = remaining else return answer is none
+  age = @age_on(today) + to_go
+  date = answer else return still_open.age_on(last_day) < age
+  today < date.day_number()
+    and still_open.age_on(date.day_number()) == age
+    and still_open.age_on(date.day_number() - 1) < age
 }
 
 // Its wait, if it was filed from `since` through `as_of`. With no `since`, there's no period.

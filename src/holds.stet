@@ -3,7 +3,7 @@
 part proofs/holds
 
 import time { Date, DayNumber }
-import ./days { Day, day_number, far_future }
+import ./days { Day, day_number, far_future, last_day }
 
 // A time when the office was waiting on the applicant. It covers the day `from` and not the day
 // `until`, which is none while the applicant has yet to answer.
@@ -153,19 +153,40 @@ fn held_days_by_sorting(holds: [Hold], start: DayNumber, end: DayNumber) -> Int?
   sweep.held
 }
 
+pub spec fn count_unheld(holds: [Hold], start: Int, end: Int) -> Int {
+  end - start - count_held(holds, start, end)
+}
+
 // The first date by which this many days, from the day `start` on, have passed with no hold.
 // Returns none if the calendar ends first, as it does once a hold with no end has begun.
 pub fn after_unheld_days(holds: [Hold], start: DayNumber, days: Size) -> Date? {
   proved require days >= 1 and not has_backward_hold(holds)
 
+  claim (result is none) == (count_unheld(holds, start, last_day) < days)
+  claim if result is some(date) {
+    start < date.day_number()
+      and count_unheld(holds, start, date.day_number()) == days
+      and count_unheld(holds, start, date.day_number() - 1) == days - 1
+  }
+
   var spans = holds.map(hold => hold.days()), reached: Day = start, left = days
   spans.sort_by(((from, _)) => from)
-  for (from, until) in spans {
+  proof spans_cover_held_days(holds, spans)
+  for at, (from, until) in spans {
+    invariant start <= reached and 1 <= left == days - count_unheld(holds, start, reached)
+    invariant every i in 0..at { spans[i].1 <= reached }
+
     unheld = max(from - reached, 0)
     if unheld >= left { break }
+    proof gap_counts(holds, start, reached, reached + unheld, max(reached, until))
     left -= unheld
     reached = max(reached, until)
   }
 
+  spec end = min(reached + left, far_future)
+  prove every day in reached..end { not is_spanned(spans, day) }
+  proof gap_counts(holds, start, reached, end, end)
+  proof gap_counts(holds, start, reached, max(end - 1, reached), max(end - 1, reached))
+  proof unheld_days_add_up(holds, start, min(end, last_day), max(end - 1, last_day))
   Date.from_day_number(try DayNumber.of(reached + left))
 }

@@ -180,3 +180,34 @@ proof fn some_lane_adds(
     some_lane_adds(froms, untils, firsts, start, day, earlier)
   }
 }
+
+proof fn spans_cover_held_days(holds: [Hold], spans: [Span]) {
+  require is_permutation(spans, spans_of(holds)), not has_backward_hold(holds)
+
+  claim every span in spans { span.0 <= span.1 }
+  claim every day: Int {
+    day >= far_future or is_spanned(spans, day) == is_held(holds, day)
+  }
+
+  spans_stand_for_holds(holds, 0, 0)
+}
+
+// A gap between holds, from..to, adds its length, and the held days after it add nothing.
+proof fn gap_counts(holds: [Hold], start: Int, from: Int, to: Int, end: Int) {
+  require start <= from <= to <= end, every day in from..end { is_held(holds, day) == (day >= to) }
+  decreases end - from
+
+  claim count_unheld(holds, start, end) == count_unheld(holds, start, from) + to - from
+
+  if from < end { gap_counts(holds, start, from, min(to, end - 1), end - 1) }
+}
+
+proof fn unheld_days_add_up(holds: [Hold], start: Int, middle: Int, end: Int) {
+  require start <= middle <= end
+
+  claim count_unheld(holds, start, end)
+    == count_unheld(holds, start, middle) + count_unheld(holds, middle, end)
+  claim count_unheld(holds, middle, end) >= 0
+
+  range_list_join(start, middle, end)
+}

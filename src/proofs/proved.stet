@@ -1,4 +1,4 @@
-// Why the laws about a period hold.
+// Why the laws about periods and likely dates hold.
 
 part of proved
 
@@ -110,4 +110,48 @@ proof fn none_is_carried_in(
   if applications.size > 0 {
     none_is_carried_in(applications[..applications.size - 1], permit_type, since, as_of)
   }
+}
+
+proof fn ages_are_in_order(application: Application) {
+  claim every earlier: DayNumber, later: DayNumber {
+    if application.filed.day_number() <= earlier <= later and not application.runs_backward() {
+      application.age_on(earlier) <= application.age_on(later)
+    }
+  } by {
+    history.ages_never_fall(application, earlier, later)
+  }
+}
+
+proof fn surer_waits_are_no_shorter(
+  report: Report,
+  applications: [Application],
+  application: Application,
+  lower: Percent,
+  higher: Percent,
+) {
+  require report.describes(applications), lower <= higher
+
+  claim if report.remaining_wait(application, higher) returns some(surer)
+      and report.remaining_wait(application, lower) returns likely {
+    likely is some(days) and days <= surer
+  }
+}
+
+proof fn stays_run_out(
+  application: Application,
+  today: DayNumber,
+  days: Int,
+  likely: Date?,
+  day: DayNumber,
+) {
+  require application.outcome is :open, not application.runs_backward()
+  require application.filed.day_number() <= today <= day,
+    application.runs_out_on(today, days, likely)
+
+  claim (application.age_on(day) >= application.age_on(today) + days)
+    == (likely is some(date) and date.day_number() <= day)
+
+  prove application == Application { ..application, outcome: :open }
+
+  ages_are_in_order(application)
 }
