@@ -183,6 +183,7 @@ pub fn after_unheld_days(holds: [Hold], start: DayNumber, days: Size) -> Date? {
     reached = max(reached, until)
   }
 
+  // No hold covers the days that are left, so each of them counts, up to the calendar's end.
   spec end = min(reached + left, far_future)
   prove every day in reached..end { not is_spanned(spans, day) }
   proof gap_counts(holds, start, reached, end, end)

@@ -188,8 +188,6 @@ proof fn spans_cover_held_days(holds: [Hold], spans: [Span]) {
   claim every day: Int {
     day >= far_future or is_spanned(spans, day) == is_held(holds, day)
   }
-
-  spans_stand_for_holds(holds, 0, 0)
 }
 
 // A gap between holds, from..to, adds its length, and the held days after it add nothing.
@@ -208,6 +206,4 @@ proof fn unheld_days_add_up(holds: [Hold], start: Int, middle: Int, end: Int) {
   claim count_unheld(holds, start, end)
     == count_unheld(holds, start, middle) + count_unheld(holds, middle, end)
   claim count_unheld(holds, middle, end) >= 0
-
-  range_list_join(start, middle, end)
 }

@@ -14,6 +14,8 @@ proof fn no_age_is_skipped(application: Application, first: DayNumber, last: Day
 
   if start < last {
     no_age_is_skipped(application, first, last - 1, age)
+
+    // A case ages by at most a day a day.
     history.ages_never_fall(application, last - 1, last)
   }
 }
@@ -117,8 +119,6 @@ proof fn ages_are_in_order(application: Application) {
     if application.filed.day_number() <= earlier <= later and not application.runs_backward() {
       application.age_on(earlier) <= application.age_on(later)
     }
-  } by {
-    history.ages_never_fall(application, earlier, later)
   }
 }
 
@@ -150,8 +150,6 @@ proof fn stays_run_out(
 
   claim (application.age_on(day) >= application.age_on(today) + days)
     == (likely is some(date) and date.day_number() <= day)
-
-  prove application == Application { ..application, outcome: :open }
 
   ages_are_in_order(application)
 }
