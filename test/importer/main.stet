@@ -38,6 +38,12 @@ fn share_of(curve: Curve, days: Int) -> F64? {
   curve.share_waiting(days)
 }
 
+fn date_for(report: Report, application: Application) -> Date? {
+  claim if succeeds and result is some(date) { date > report.as_of }
+
+  report.likely_date(application)
+}
+
 fn answers_are_right(today: Date) -> Bool {
   application = Application { permit_type: "deck", filed: today }
   report = report_at_once([application], today)
@@ -49,6 +55,7 @@ fn answers_are_right(today: Date) -> Bool {
     and report.typical_wait("deck") is none
     and report.remaining_wait(application) is none
     and report.remaining_waits([application]).size == 1
+    and date_for(report, application) is none
     and caseload.tally("deck") is not none
     and caseload.report().curves.size == 1
     and period_at_once([application], today, today).backlog("deck")?.still_open == 1
