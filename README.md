@@ -2,7 +2,7 @@
 
 A Stet package that estimates how long permits take, counting unfinished applications so that slow cases don't vanish from the figures.
 
-An average of finished cases leaves out the ones that are taking longest. This package subtracts the time that each application spent waiting on its applicant, counts the cases pending and decided at each age, and builds a Kaplan-Meier curve: the estimated share still waiting after each day. From that it gives each permit type's typical wait, and an open case's likely remaining wait.
+An average of finished cases leaves out the ones that are taking longest. This package subtracts the time that each application spent waiting on its applicant, counts the cases pending and decided at each age, and builds a Kaplan-Meier curve: the estimated share still waiting after each day. From that it gives each permit type's typical wait, and an open case's likely remaining wait and date of decision.
 
 ## Using it
 Add it to your project with `stet add PATH/TO/THIS/FOLDER city/permit_waits`. Your program can say `must only panic explicitly`, but not `must not panic`: some of the package's checks are ruled out only by its claims, which an importer's proof doesn't use for that.
@@ -29,11 +29,13 @@ fn main() {
   // The finished cases took 5, 10 and 40 days. Counting the open ones, the median is 40 and not 10.
   if report.typical_wait("deck") is some(days) { Console.print("A deck takes {days} days.") }
   if report.remaining_wait(recent) is some(days) { Console.print("Yours has {days} to go.") }
+  if report.likely_date(recent) is some(likely) { Console.print("Its likely date is {likely}.") }
 }
 ```
 ```text
 A deck takes 40 days.
 Yours has 20 to go.
+Its likely date is 2026-07-20.
 ```
 
 | Call | What it gives |
@@ -46,6 +48,7 @@ Yours has 20 to go.
 | `report.typical_wait(permit_type)` | The median wait. |
 | `report.remaining_wait(application, percent = 50)` | The further days within which that share of the cases that have waited as long are decided. It fails if the application wasn't open on the report's date, or its dates run backward. |
 | `report.remaining_waits(applications, percent = 50)` | The `index` and `remaining` wait of every open application in a list, found on several cores. It fails with the position of the first open one whose dates run backward. |
+| `report.likely_date(application, percent = 50)` | The day on which that application's remaining wait runs out. It fails just as `remaining_wait` does. |
 | `report.curves` | A Curve for each type, with `cases`, `decided`, `oldest`, `share_waiting(days)`, `median()`, `percentile(percent)` and `remaining(age, percent)`. |
 | `application.wait(as_of)` | One case's `age()` and `is_decided()`. |
 | `Curve.of(Tally.of(waits))` | A curve from ages that you work out yourself, given as `Wait.decided(age)` or `Wait.unfinished(age)`. |
@@ -55,6 +58,16 @@ Yours has 20 to go.
 - **A report describes the end of the day `as_of`.** A case that was closed later counts as open, and one that was filed later is left out.
 - **A withdrawn case** is pending until it's withdrawn, and is never decided.
 - **The median** is the first day on which the curve is at or below one half. It's never a midpoint between two days.
+
+## What a likely date means
+It's the day on which an open application's remaining wait runs out, counted from the report's date, with a period or without one. A case with 20 days to go on June 30 has a likely date of July 20.
+
+- **It isn't a promise.** By the estimate, up to half of such cases take longer. Before booking a builder, ask for a higher percentage, such as 90, which never gives an earlier date.
+- **Holds put it off,** since the wait doesn't run during one. If that case is on hold until July 10, its date is July 30. Every hold that you pass counts, even one that starts or ends after the report's date. Nothing is allowed for holds that aren't on record yet.
+- **A hold with no end leaves no date,** unless the wait runs out before the hold starts. The case keeps its remaining wait, so you can still say how many days it has to go once the applicant answers.
+- **Nor is there a date** if there's no remaining wait, or if it wouldn't have run out by 9999-12-31. None of these is a failure.
+- **A decision or a withdrawal after the report's date** makes no difference.
+- **It may fall on a weekend.**
 
 ## A recent period
 Old years drown a slowdown, and passing only the recent filings would drop the old slow cases. So pass all of the applications, and the period's first day.
@@ -119,6 +132,8 @@ remodel          20       11          123 days
 …
 ```
 
+The table of open cases ends with each one's "Likely date", such as 2027-01-02, or "not known" where there's none.
+
 Add `--since 2026-07-01` to report on a period.
 
 ```text
@@ -142,7 +157,7 @@ bench/month_ends.stet estimates a city's million applications afresh as of 60 mo
 
 Most of that is reading the records. `estimate` and `remaining_waits` use several cores for a list of more than 32,768 applications, and their answers are the same on any number. bench/unusual.stet times tiny and odd inputs.
 
-A period takes about as long as no period, and bench/periods.stet times some.
+A period takes about as long as no period, and bench/periods.stet times some. A likely date costs a remaining wait, and a sort of that application's holds.
 
 Three odd inputs cost much more:
 - **An exact tie** is settled afresh, with big integers, each time that it's asked about. Usually that's a microsecond or so. On ten years of records that were made up to tie with cases dropping out every day, it's 1.5 ms for each question, and that grows with the square of the days.
@@ -170,6 +185,7 @@ Proved, for every input:
 - **The vector tally's counts** are exactly those that counting case by case gives, and end at the oldest case. A curve's `cases`, `decided` and `oldest` are right too.
 - **A median or a percentile** is the first day on which the exact Kaplan-Meier product of the cases gets that far, and there's none if it doesn't before an unseen age. Rounding can't change that. `typical_wait` is the median of that type's cases.
 - **A remaining wait** is exact in the same way, over the counts at greater ages. A Report gives it from the application's own type and age, and only if `is_open_on` holds, which it does from the filing until the close. `remaining_waits` lists every open application once and in order, and fails only for the first open one with a bad history.
+- **A likely date** agrees with the remaining wait: an application that stays open has waited just that many more days by then, and not by the day before, however its holds lie. There's none exactly when there's no remaining wait, or no such day by 9999-12-31. It's after the report's date, and a higher percentage never gives an earlier one. A later close doesn't change it, and asking for it fails just as `remaining_wait` does.
 - **The share waiting** is between 0 and 1, and never rises. It's within 4 in 10^12 of the exact product before it's turned into a float, and is none exactly when there are no cases, or the day is at or beyond an unseen age and the product wasn't 0 before the first one. Without a period, only the ages beyond the oldest case are unseen.
 - **Every call ends, and none panics.** Running out of memory is left out, and so is an Age or a Percent outside its range, which is checked at run time where you pass it.
 
@@ -190,6 +206,6 @@ Only tested:
 - That the shortcuts for permit types and remaining waits are recorded. Only the benchmarks show that they're then taken, and a missed one would only be slow.
 - That `percent` is 50 when it's left out.
 - That the formula is the usual Kaplan-Meier, against a textbook example.
-- The built program. On the benchmark's million histories, reports are compared with those from a plain way of reading them (test/plain.stet), which uses the package's own tally and curve. Tallies are compared with plain counts on two million cases, and so are two periods' tallies and backlogs on the million histories.
+- The built program. On the benchmark's million histories, reports are compared with those from a plain way of reading them (test/plain.stet), which uses the package's own tally and curve. Tallies are compared with plain counts on two million cases, and so are two periods' tallies and backlogs on the million histories. Their open cases' likely dates are compared with going through the calendar a day at a time.
 - That a program which imports the package can be proved and released, with the examples above and one that makes every call.
 - The demo, which reads the CSV files, and the wording of the failures.
