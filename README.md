@@ -175,29 +175,32 @@ Each wait is compared with eight thresholds by one vector addition, so a tally's
 ## What's proved, and what's only tested
 The proofs are about the code that ships, with its tables, vectors and several cores. They run from the histories that you pass in to the answers that you get. src/history.stet ends with the rules for one case, src/kaplan_meier.stet says what each answer means, and proved.stet joins them up.
 
+They take your records as given: two spellings of a type are two types, and an application that's passed twice counts twice. Nor do they say that an answer rests on enough cases to come true. One decision can give a date at 99 percent.
+
 Proved, for every input:
 - **A case's age** is the days from its filing to its close or the report's date, whichever is first, less each of those days that any hold covers. Overlapping holds are subtracted once, in whatever order they come. It counts as decided only if it was decided by the report's date.
 - **A history is refused** exactly when it closes before it's filed, or has a hold that ends before it starts. The problem that's named is one that it has. `estimate` names the first such history, and `Caseload.add` changes nothing when it refuses one.
-- **Every case that had been filed is counted once, under its own type,** from a list or by a Caseload, unless it was closed before the period. A type has a curve exactly when it has such a case.
+- **Every case that was filed by the report's date is counted once, under its own type,** from a list or by a Caseload, unless it was refused, or closed before the period. A type has a curve exactly when it has such a case.
 - **A period is refused** exactly when its first day is after the report's date.
 - **In a period, a case is pending once at each age that it had there,** and at no other. A decision in the period counts once, at the case's last age.
 - **Each of a backlog's five counts** is what the applications' dates show, and carried in plus filed equals decided plus withdrawn plus still open.
 - **The vector tally's counts** are exactly those that counting case by case gives, and end at the oldest case. A curve's `cases`, `decided` and `oldest` are right too.
-- **A median or a percentile** is the first day on which the exact Kaplan-Meier product of the cases gets that far, and there's none if it doesn't before an unseen age. Rounding can't change that. `typical_wait` is the median of that type's cases.
-- **A remaining wait** is exact in the same way, over the counts at greater ages. A Report gives it from the application's own type and age, and only if `is_open_on` holds, which it does from the filing until the close. `remaining_waits` lists every open application once and in order, and fails only for the first open one with a bad history.
-- **A likely date** agrees with the remaining wait: an application that stays open has waited just that many more days by then, and not by the day before, however its holds lie. There's none exactly when there's no remaining wait, or no such day by 9999-12-31. It's after the report's date, and a higher percentage never gives an earlier one. A later close doesn't change it, and asking for it fails just as `remaining_wait` does.
-- **The share waiting** is between 0 and 1, and never rises. It's within 4 in 10^12 of the exact product before it's turned into a float, and is none exactly when there are no cases, or the day is at or beyond an unseen age and the product wasn't 0 before the first one. Without a period, only the ages beyond the oldest case are unseen.
+- **A median or a percentile** is the first day by which the exact Kaplan-Meier curve has that share of the cases decided. There's none if an unseen age, at which no case was pending, comes first. Rounding can't change that. `typical_wait` is the median of that type's cases.
+- **A remaining wait** is exact in the same way, from the counts for the application's own type at ages greater than its own. Asking for one fails exactly when the application wasn't open on the report's date, or its dates run backward. `remaining_waits` lists every open application once and in order, and fails only for the first open one whose dates run backward.
+- **A likely date** agrees with the remaining wait: an application that stays open has waited just that many more days by then, and not by the day before. Days on hold don't count. There's no date exactly when there's no remaining wait, or it wouldn't run out by 9999-12-31, as when it meets a hold with no end.
+- **That date is after the report's date,** and a higher percentage never gives an earlier one. A decision or a withdrawal after the report's date doesn't change it, and asking for it fails just as `remaining_wait` does.
+- **The share waiting** is between 0 and 1, and never rises. It's within 4 in 10^12 of the exact curve before it's turned into a float. A curve that has any cases gives a share for each day before its first unseen age. From there on it gives none, unless it had already reached 0. Without a period, only the ages beyond the oldest case are unseen.
 - **Every call ends, and none panics.** Running out of memory is left out, and so is an Age or a Percent outside its range, which is checked at run time where you pass it.
 
 These are proved too, and don't depend on the Kaplan-Meier formula being written down right:
+- Listing a hold twice changes no case's age, and no case is younger in a later report.
+- No percentile or share above 0 is given at or beyond an unseen age. No remaining wait reaches an unseen age greater than the case's own.
+- A period that begins on or before the earliest filing has the same types, numbers of cases, shares, percentiles and remaining waits as no period.
+
+So are these, but only where no case is carried into a period:
 - No median is given that more than half of the cases are known to have outlasted.
 - If half of the cases were decided by some age, there's a median, and it's no later than that.
 - The same two hold for a remaining wait, at any percentage, among the cases that waited longer. It's at least a day, and there's none if no case waited longer.
-- Listing a hold twice changes nothing, and no case is younger in a later report.
-- No wait reaches an unseen age, and no share above 0 is given at or beyond one.
-- A period that begins on or before the earliest filing has the same types, numbers of cases, shares, percentiles and remaining waits as no period.
-
-The first three count heads, and needn't hold once cases are carried in.
 
 The proofs assume the claims of Stet's own libraries, such as its calendar and its big integers, and that parallel work has a plain loop's result. The table of years is checked as the package is built.
 
