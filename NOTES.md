@@ -1,8 +1,7 @@
 # Notes
 
 ## Open questions
-- Should a case whose hold has no end have a likely date? The ticket doesn't mention holds, but by rules 2 and 10 a wait doesn't run during one. So today it has a remaining wait and no date, unless the wait runs out before the hold starts. A date "if you answer today" would break rule 10.
-- Should a report for a past date use holds that began or ended after it? Today a likely date does, since rule 10 needs it, and the ticket sets aside only later decisions and withdrawals. So it can differ from the date that was given at the time.
+None.
 
 ## Rules that must always hold
 1. No slow case vanishes. Without a period, an unfinished application counts as pending at every age that it has reached. With one, every case that was with the office during the period is pending once at each age that it had in the period, and at no other.
