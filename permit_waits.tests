@@ -528,6 +528,76 @@ test "a backlog has the counts that the dates give" (count: FewDays, start: u8, 
   expect report.backlog("deck") == plain.backlog(applications, "deck", since, as_of)
 }
 
+// Stalled cases
+
+test "abandoned cases don't slow a later period" {
+  abandoned = deck(iso("2020-03-01"), :open, [Hold { from: iso("2020-03-11") }])
+  finished = [on(6, 11), on(6, 11), on(6, 29)].map(date => deck(on(6, 1), :decided(date)))
+  applications = finished + List.filled(3, abandoned)
+
+  report = june_report(applications)
+  expect (report.curves["deck"].cases, report.typical_wait("deck")) == (3, 10)
+  expect june_tally(applications).pending == runs([(3, 10), (1, 28)])
+  expect report.backlog("deck")
+    == Backlog { carried_in: 3, filed: 3, decided: 3, withdrawn: 0, still_open: 3 }
+  expect report.remaining_wait(abandoned) == 18
+  expect report.likely_date(abandoned) is none
+
+  for all in [
+    estimate(applications, on(6, 30)),
+    estimate_period(applications, abandoned.filed, on(6, 30)),
+  ] {
+    expect (all.curves["deck"].cases, all.typical_wait("deck")) == (6, 28)
+  }
+}
+
+test "a case is pending if it aged a day in the period, or was filed or decided in it" {
+  cases: List<(Application, List<Int>)> = [
+    (deck(on(5, 1), :open, [Hold { from: on(5, 31) }]), []),
+    (deck(on(5, 1), :open, [Hold { from: on(6, 1) }]), [31]),
+    (deck(on(5, 1), :open, [Hold { from: on(5, 11), until: on(6, 30) }]), []),
+    (deck(on(5, 1), :open, [Hold { from: on(5, 21), until: on(6, 29) }]), [20, 21]),
+    (deck(on(5, 1), :decided(on(6, 20)), [Hold { from: on(5, 8) }]), [7]),
+    (deck(on(5, 1), :withdrawn(on(6, 20)), [Hold { from: on(5, 4) }]), []),
+    (
+      deck(on(5, 1), :open, [Hold { from: on(5, 6), until: on(6, 15) }, Hold { from: on(6, 15) }]),
+      [],
+    ),
+    (deck(on(6, 10), :open, [Hold { from: on(6, 10) }]), [0]),
+  ]
+
+  for (application, ages) in cases { expect june_tally([application]).pending == ones_at(ages) }
+
+  applications = cases.map(case => case.0)
+  expect june_tally(applications).pending == ones_at([0, 7, 20, 21, 31])
+  expect june_tally(applications).decided == runs([(0, 6), (1, 7), (0, 31)])
+
+  report = june_report(applications)
+  expect report.curves["deck"] == Curve.of(june_tally(applications))
+  expect report.curves["deck"].cases == 4
+  expect report.backlog("deck")
+    == Backlog { carried_in: 7, filed: 1, decided: 1, withdrawn: 1, still_open: 6 }
+}
+
+fn ones_at(ages: [Int]) -> List<Int> {
+  List.filled_by((ages.max() else -1) + 1, age => Int(ages.has(age)))
+}
+
+test "a type with only a stalled case keeps its place and its backlog, and has an empty curve" {
+  fence = Application { permit_type: "fence", filed: on(5, 1), holds: [Hold { from: on(5, 4) }] }
+  applications = [fence, deck(on(6, 1)), deck(on(6, 2))]
+  expect june_caseload(applications).tally("fence") == Tally.of([])
+
+  report = june_report(applications)
+  expect report.curves.keys() == ["fence", "deck"]
+  expect report.curves["fence"].cases == 0 and report.curves["fence"].oldest is none
+  expect report.typical_wait("fence") is none
+  expect report.backlog("fence")
+    == Backlog { carried_in: 1, filed: 0, decided: 0, withdrawn: 0, still_open: 1 }
+  expect report.remaining_wait(fence) is none
+  expect report.likely_date(fence) is none
+}
+
 // Likely dates
 
 // By this report, a deck that has waited 20 days has 20 to go.

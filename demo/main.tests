@@ -162,3 +162,13 @@ test "a case on hold keeps its days to go, but its date is later or not known" w
     expect printed.contains("B          deck         10 days       20 days   {date}\n")
   })
 }
+
+test "a type with only a stalled case has its row, and the case is listed" with scenarios {
+  scenarios.run(main, autostart: false, () => {
+    write_file("applications.csv", applications_header + "A,fence,2026-05-01,,\n")
+    write_file("holds.csv", holds_header + "A,2026-05-04,\n")
+    lines = run_command("applications.csv holds.csv 2026-06-30 --since 2026-06-01").stdout.lines()
+    expect lines.has("fence                 1      0        0          0           1     not known")
+    expect lines.has("A          fence        3 days     not known    not known")
+  })
+}
