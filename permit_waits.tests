@@ -448,8 +448,10 @@ test "a history that runs backward is refused, though it was closed before the p
 }
 
 // The plain version lives through the period, and notes each age that the case has on a day when
-// it's with the office.
+// it's with the office. A stalled case has none that counts.
 fn ages_in_period(application: Application, since: Int, as_of: Int) -> List<Int> {
+  if plain.is_stalled(application, day(since), day(as_of)) { return [] }
+
   var ages = List<Int>()
   for today in since..=as_of {
     if application.outcome is :decided(closed) | :withdrawn(closed) and closed < day(today) {
@@ -596,6 +598,32 @@ test "a type with only a stalled case keeps its place and its backlog, and has a
     == Backlog { carried_in: 1, filed: 0, decided: 0, withdrawn: 0, still_open: 1 }
   expect report.remaining_wait(fence) is none
   expect report.likely_date(fence) is none
+}
+
+test "a case that the office couldn't work on in a period changes nothing in its curve" (
+  count: FewDays,
+  start: u8,
+  length: FewDays,
+) {
+  (since, as_of) = (75 + start % 90, 75 + start % 90 + length)
+  others = [open("deck", since)] + List.filled_by(2 * count, _ => any_application("deck"))
+
+  // Two holds share the days from the period's eve to its end between them.
+  (filed, split) = (since - 1 - Sim.below(30), since - 1 + Sim.below(length + 2))
+  outcomes: List<Outcome> = [
+    :open,
+    :withdrawn(day(since + Sim.below(20))),
+    :decided(day(as_of + 1)),
+  ]
+  held = deck(day(filed), sim.one_of(outcomes), [
+    Hold { from: day(split), until: if Sim.below(2) == 0 { none } else { day(as_of) } },
+    Hold { from: day(filed + Sim.below(since - filed)), until: day(split) },
+  ])
+
+  var all = copy others[..]
+  all.insert(Sim.below(all.size + 1), held)
+  expect estimate_in_parts(all, day(since), day(as_of), 1 + Sim.below(40)).curves
+    == estimate_period(others, day(since), day(as_of)).curves
 }
 
 // Likely dates

@@ -261,8 +261,8 @@ spec fn had_age(application: Application, first: DayNumber, last: DayNumber, age
   }
 }
 
-// A case is pending once at each age that it had in the period, and at no other. A decision in the
-// period counts once, at the case's last age.
+// Unless it's stalled, a case is pending once at each age that it had in the period, and at no
+// other. A decision in the period counts once, at the case's last age.
 pub proof fn period_counts_each_age_once(
   applications: [Application],
   permit_type: Text,
@@ -275,7 +275,9 @@ pub proof fn period_counts_each_age_once(
   spec waits = waits_in(applications, permit_type, since, as_of)
   spec carried = carried_in(applications, permit_type, since, as_of)
   claim pending_with(waits, carried, age) == applications.count(case => {
-    case.permit_type == permit_type and had_age(case, since.day_number(), as_of.day_number(), age)
+    case.permit_type == permit_type
+      and not case.is_stalled(since, as_of)
+      and had_age(case, since.day_number(), as_of.day_number(), age)
   })
 
   claim decided_with(waits, carried, age) == applications.count(case => {

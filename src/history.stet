@@ -209,6 +209,14 @@ pub spec fn Application.filed_in(self, since: Date?, as_of: Date) -> Wait? {
   @wait_on(as_of.day_number())
 }
 
+// Whether it was filed before a period, wasn't decided by the period's end, and was no older then
+// than on the day before the period.
+pub spec fn Application.is_stalled(self, since: Date, as_of: Date) -> Bool {
+  @filed < since
+    and not (@outcome is :decided(date) and date <= as_of)
+    and @age_on(as_of.day_number()) <= @age_on(since.day_number() - 1)
+}
+
 // Its first age and its wait, if it was filed before the period and not closed before it.
 pub spec fn Application.carried_into(self, since: Date?, as_of: Date) -> Carried? {
   first_day = try since

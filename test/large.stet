@@ -97,6 +97,8 @@ fn check_period(applications: [Application], since: Date) {
     last = plain.wait(application, as_of) else continue
     first_age = plain.wait(application, since)?.age() else 0
     edit counts = expected.get_or_insert(application.permit_type, ([], []))
+    if plain.is_stalled(application, since, as_of) { continue }
+
     counts.0.grow_to(last.age() + 1, 0)
     counts.1.grow_to(last.age() + 1, 0)
     for age in first_age..=last.age() { counts.0[age] += 1 }

@@ -35,6 +35,16 @@ pub fn is_open_on(application: Application, day: Date) -> Bool {
   application.filed <= day and not (closed_on(application) is some(closed) and closed <= day)
 }
 
+// Whether a case in a period was carried in, wasn't decided, and is no older than on the day
+// before.
+pub fn is_stalled(application: Application, since: Date, as_of: Date) -> Bool fails Problem {
+  eve = since.plus_days(-1) else return false
+  wait(application, eve) is some(before)
+    and wait(application, as_of) is some(after)
+    and not after.is_decided()
+    and after.age() <= before.age()
+}
+
 fn closed_on(application: Application) -> Date? {
   match application.outcome {
     :open => none
