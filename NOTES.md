@@ -4,7 +4,7 @@
 None.
 
 ## Rules that must always hold
-1. No slow case vanishes. Without a period, an unfinished application counts as pending at every age that it has reached. With one, every case that was with the office during the period is pending once at each age that it had in the period, and at no other.
+1. No slow case vanishes. Without a period, an unfinished application counts as pending at every age that it has reached. With one, every case that was with the office during the period is pending once at each age that it had in the period, and at no other, unless it's stalled (rule 13).
 2. A day spent waiting on the applicant is subtracted once, however many holds cover it, and no other day is subtracted.
 3. The pending and decided counts at each age are exactly those that counting case by case gives.
 4. The share still waiting never rises from one day to the next.
@@ -16,6 +16,7 @@ None.
 10. A likely date agrees with the remaining wait: an application that stays open has waited just that many more days by that date, and not by the day before. There's no date only if there's no remaining wait, or it wouldn't have run out by 9999-12-31.
 11. A likely date is after the report's date, and a higher percentage never gives an earlier one.
 12. Asking for a likely date fails just when asking for the remaining wait does, and in the same way. A decision or a withdrawal after the report's date makes no difference to it.
+13. A carried-in case is stalled if it wasn't decided in the period, and is no older on the report's date than on the day before the period. It's pending at no age, and changes none of the period's shares or waits. The backlog still counts it.
 
 ## Other rules
 - Only the part of a hold between the filing and the close (or the report's date) is subtracted. A hold that lies outside them isn't an error.
@@ -25,5 +26,5 @@ None.
 - An open case is taken to have outlasted its present age, so a remaining wait is at least one day, even for a case that's on hold.
 - If a period and a history both run backward, the failure is the period's.
 - A case that was filed before a period is carried in even if holds have kept its age at 0.
-- A period's types are in the order of their first cases that count in it.
+- A period's types are in the order of their first cases that count in its backlog.
 - Before day 0 the share waiting is 1, on any curve that has a case, even if age 0 is unseen.

@@ -107,6 +107,7 @@ In June, a deck took 20 days.
 
 - **The period** includes both `since` and `as_of`. A case that was closed before it is left out, though its history is still checked.
 - **A case that was filed earlier is carried in.** It's pending from the age that a report dated the first day would give it, and at no younger age. A curve's `cases` includes it.
+- **But a stalled case is pending at no age,** so that abandoned applications don't look like a slowdown. That's a carried-in case that wasn't decided in the period, and is no older on the report's date than on the day before the period. Its type's tally and curve, with `cases` and `oldest`, are as if it weren't there, and may be empty. It still counts in the backlog and in the order of types, and you can still ask about it.
 - **Nothing is guessed across an unseen age,** which is one at which no case was pending. There's no share, median or percentile from the first such age on, except that a share which has reached 0 stays 0.
 - **A remaining wait** uses the case's whole age since filing, and only the counts at greater ages. So an old case can have one though the curve has a gap, or has fallen to 0, at a younger age.
 

@@ -87,7 +87,8 @@ pub fn estimate(applications: [Application], as_of: Date) -> Report fails BadHis
 }
 
 // The same for the days from `since` through `as_of`. Pass the older applications too, since one
-// that was still with the office counts from the age that it had on the first day.
+// that was still with the office counts from the age that it had on the first day. But one that
+// grew no older in the period, and wasn't decided in it, counts only in the backlog.
 pub fn estimate_period(applications: [Application], since: Date, as_of: Date) -> Report
     fails BadPeriod | BadHistory {
   claim fails == (since > as_of or applications.any(application => application.runs_backward()))
@@ -250,7 +251,9 @@ fn report_on(gathered: Map<Str, Gathered>, since: Date?, as_of: Date) -> Report 
 
     if since is not none {
       cases = gathered.value_at(at)
-      backlogs[gathered.key_at(at)] = backlog.behind(curve, cases.carried.size, cases.withdrawn)
+      filed = cases.filed.sum(waits => waits.size)
+      backlogs[gathered.key_at(at)] =
+        backlog.behind(curve, cases.carried.size, filed, cases.withdrawn)
     }
 
     curves[gathered.key_at(at)] = curve
@@ -448,7 +451,8 @@ pub spec fn Caseload.withdrawn_of(self, permit_type: Str) -> Int {
   @cases.get(permit_type)?.withdrawn else 0
 }
 
-// The pending and decided counts behind a permit type's curve, or none if it has no cases.
+// The pending and decided counts behind a permit type's curve, or none if it has no cases. They're
+// empty if all of its cases are stalled.
 pub fn Caseload.tally(self, permit_type: Str) -> Tally? {
   spec waits = @waits_of(permit_type)
   spec carried = @carried_of(permit_type)
@@ -483,7 +487,8 @@ pub fn Caseload.report(self) -> Report {
 
     curve = Curve.of(cases.tally())
     if @since is not none {
-      backlogs[permit_type] = backlog.behind(curve, cases.carried.size, cases.withdrawn)
+      backlogs[permit_type] =
+        backlog.behind(curve, cases.carried.size, cases.filed.size, cases.withdrawn)
     }
 
     curves[permit_type] = curve

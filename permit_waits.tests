@@ -364,7 +364,8 @@ test "holds are subtracted on both sides of a period's first day" {
     deck(on(5, 1), :decided(on(6, 20)), [Hold { from: on(5, 8) }]),
   ])
 
-  expect counts.pending == runs([(0, 2), (1, 3), (0, 6), (1, 7), (0, 9), (1, 20)])
+  expect counts.pending == runs([(0, 6), (1, 7), (0, 9), (1, 20)])
+  expect Curve.of(counts).cases == 2
   expect counts.decided == runs([(0, 6), (1, 7), (0, 19), (1, 20)])
 }
 
@@ -518,7 +519,7 @@ test "there's no backlog without a period, or for a type with no case in it" {
 
 test "a case that has been on hold since its filing is still carried in" {
   held = deck(on(5, 1), :withdrawn(on(7, 1)), [Hold { from: on(5, 1) }])
-  expect june_tally([held]).pending == [1]
+  expect june_tally([held]).pending.is_empty()
   expect june_report([held]).backlog("deck")
     == Backlog { carried_in: 1, filed: 0, decided: 0, withdrawn: 0, still_open: 1 }
 }

@@ -5,16 +5,17 @@ import ./wait { Carried, Wait }
 
 pub data Backlog { carried_in: Int, filed: Int, decided: Int, withdrawn: Int, still_open: Int }
 
-// The backlog of a curve's cases, given the two counts that the curve doesn't keep.
-pub fn behind(curve: Curve, carried_in: Size, withdrawn: Size) -> Backlog {
-  proved require 0 <= curve.decided <= curve.cases
+// The backlog of a curve's type, given the counts that the curve doesn't keep. Stalled cases count
+// here, though the curve leaves them out.
+pub fn behind(curve: Curve, carried_in: Size, filed: Size, withdrawn: Size) -> Backlog {
+  proved require 0 <= curve.decided <= carried_in + filed
 
   Backlog {
     carried_in,
-    filed: curve.cases - carried_in,
+    filed,
     decided: curve.decided,
     withdrawn,
-    still_open: curve.cases - curve.decided - withdrawn,
+    still_open: carried_in + filed - curve.decided - withdrawn,
   }
 }
 

@@ -11,11 +11,11 @@ import ./steps {
   is_staircase, pending_product, rounding_is_bounded, taken_by, undecided_product, unsettled, whole,
 }
 import ./stretch { Stretch }
-import ./tally { Tally, decided_with, decisions_add_up, is_oldest, pending_with }
+import ./tally { Tally, cases_with, decided_with, decisions_add_up, is_oldest, pending_with }
 import ./wait { Age, Carried, Wait, max_age }
 
 pub type Curve {
-  pub readonly cases: Int,  // This includes those that were carried in.
+  pub readonly cases: Int,  // This includes those that were carried in, unless they're stalled.
   pub readonly decided: Int,
   pub readonly oldest: Age?,  // This is none if there are no cases.
   opening: Stretch,           // Shares and percentiles come from this alone.
@@ -49,7 +49,7 @@ pub spec fn Curve.follows(self, tally: Tally) -> Bool {
 
 // Whether it's the curve of these cases.
 pub spec fn Curve.describes_with(self, waits: [Wait], carried: [Carried]) -> Bool {
-  @cases == waits.size + carried.size
+  @cases == cases_with(waits, carried)
     and @decided
       == waits.count(wait => wait.is_decided()) + carried.count(case => case.wait.is_decided())
     and is_oldest(waits, carried, @oldest else -1)

@@ -3,7 +3,7 @@
 import time { Date, DayNumber }
 import ./days { Day, day_number, far_future, last_day }
 import ./holds { Hold, count_held, ends_before_it_starts, has_backward_hold, held_days }
-import ./wait { Carried, Wait }
+import ./wait { Age, Carried, Wait }
 
 pub type Outcome = open | decided(Date) | withdrawn(Date)
 
@@ -65,12 +65,28 @@ pub fn carry_in(
   proved require application.filed < since <= as_of
   proved require application.wait_on(as_of.day_number()) == wait
 
-  claim result.wait == wait and result.first_age == application.age_on(since.day_number())
+  claim result.wait == wait and result.first_age == application.first_age(since, as_of)
 
   // Its first age is no greater than its last.
   proof ages_never_fall(application, since.day_number(), as_of.day_number())
-  at_first = application.wait(since) catch _ { never }
-  Carried { first_age: (at_first else never).age(), wait }
+  proof ages_never_fall(application, since.day_number() - 1, since.day_number())
+  first_day = day_number(since)
+  first_age = age_by(application, first_day)
+
+  // Most cases have aged since the first day, which saves reading the history again for its eve.
+  is_stalled = first_age == wait.age()
+    and not wait.is_decided()
+    and age_by(application, first_day - 1) == first_age
+  Carried { first_age: if is_stalled { none } else { first_age }, wait }
+}
+
+fn age_by(application: Application, day: DayNumber) -> Age {
+  proved require application.filed.day_number() <= day and not application.runs_backward()
+
+  claim result == application.age_on(day)
+
+  so_far = wait_by(application, day) catch _ { never }
+  (so_far else never).age()
 }
 
 inline fn closing_day(outcome: Outcome) -> Day {
@@ -217,13 +233,18 @@ pub spec fn Application.is_stalled(self, since: Date, as_of: Date) -> Bool {
     and @age_on(as_of.day_number()) <= @age_on(since.day_number() - 1)
 }
 
+// The first age at which a case that was carried into a period is pending, if there is one.
+spec fn Application.first_age(self, since: Date, as_of: Date) -> Int? {
+  if @is_stalled(since, as_of) { none } else { @age_on(since.day_number()) }
+}
+
 // Its first age and its wait, if it was filed before the period and not closed before it.
 pub spec fn Application.carried_into(self, since: Date?, as_of: Date) -> Carried? {
   first_day = try since
   if not (@filed < first_day <= as_of) or @is_closed_by(first_day.day_number() - 1) { return none }
   wait = try @wait_on(as_of.day_number())
   proof ages_never_fall(self, first_day.day_number(), as_of.day_number())
-  Carried { first_age: @age_on(first_day.day_number()), wait }
+  Carried { first_age: @first_age(first_day, as_of), wait }
 }
 
 // The waits of the applications of one type that were filed from `since` through `as_of`.

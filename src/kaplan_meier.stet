@@ -4,7 +4,7 @@
 part proofs/kaplan_meier
 
 import ./steps { whole }
-import ./tally { decided_at, decided_with, pending_at, pending_with }
+import ./tally { cases_with, decided_at, decided_with, pending_at, pending_with }
 import ./wait { Carried, Wait }
 
 // Of the cases that are waiting after the day `after`, the share that's waiting after the day
@@ -84,7 +84,7 @@ pub spec fn is_share(waits: [Wait], carried: [Carried], day: Int, answer: F64?) 
 
 // It's known until the first unseen age, and for good if it was 0 before then.
 spec fn is_share_known(waits: [Wait], carried: [Carried], day: Int) -> Bool {
-  if waits.is_empty() and carried.is_empty() { return false }
+  if cases_with(waits, carried) == 0 { return false }
   are_seen(waits, carried, -1, day) or any last in 0..day {
     are_seen(waits, carried, -1, last) and numerator(waits, carried, -1, last) == 0
   }

@@ -11,7 +11,7 @@ import ./wait { Carried, Wait, max_age }
 
 // Both lists are indexed by age, and end at the oldest case's. A case is pending at every age that
 // it reached, including the one at which it was decided, but one that was carried in isn't pending
-// below its first age.
+// below its first age. A stalled case is left out altogether.
 pub type Tally {
   pub readonly pending: List<Int>,
   pub readonly decided: List<Int>,
@@ -55,25 +55,30 @@ pub spec fn decided_at(waits: [Wait], age: Int) -> Int {
 }
 
 pub spec fn pending_with(waits: [Wait], carried: [Carried], age: Int) -> Int {
-  pending_at(waits, age) + carried.count(case => case.first_age <= age <= case.wait.age())
+  pending_at(waits, age)
+    + carried.count(case => case.first_age is some(first) and first <= age <= case.wait.age())
 }
 
 pub spec fn decided_with(waits: [Wait], carried: [Carried], age: Int) -> Int {
   decided_at(waits, age) + carried.count(case => case.wait.age() == age and case.wait.is_decided())
 }
 
-// Whether this is the age of the oldest case, or -1 if there are none.
+pub spec fn cases_with(waits: [Wait], carried: [Carried]) -> Int {
+  waits.size + carried.count(case => not case.is_stalled())
+}
+
+// Whether this is the age of the oldest case that isn't stalled, or -1 if there are none.
 pub spec fn is_oldest(waits: [Wait], carried: [Carried], age: Int) -> Bool {
   (every wait in waits { wait.age() <= age })
-    and (every case in carried { case.wait.age() <= age })
+    and (every case in carried { case.is_stalled() or case.wait.age() <= age })
     and (age == -1
       or (any wait in waits { wait.age() == age })
-      or any case in carried { case.wait.age() == age })
+      or any case in carried { not case.is_stalled() and case.wait.age() == age })
 }
 
 // Whether it ends at the oldest case's age, and has the counts that counting case by case gives.
 pub spec fn Tally.counts_with(self, waits: [Wait], carried: [Carried]) -> Bool {
-  @cases == waits.size + carried.size
+  @cases == cases_with(waits, carried)
     and is_oldest(waits, carried, @pending.size - 1)
     and every age in 0..@pending.size {
       @pending[age] == pending_with(waits, carried, age)
@@ -129,8 +134,8 @@ pub fn with_carried(lists: [[Wait]], carried: [Carried]) -> Tally {
   if carried.is_empty() { return filed }
 
   // Each is counted at all of its ages, and then taken off those below its first.
-  whole = Tally.of(carried.map(case => case.wait))
-  entered = Tally.of(carried.map(case => Wait.unfinished(case.first_age)))
+  (firsts, lasts) = first_and_last_waits(carried)
+  (entered, whole) = (Tally.of(firsts), Tally.of(lasts))
   ages = max(filed.pending.size, whole.pending.size)
   spec waits = joined(lists)
   prove every age in 0..ages {
@@ -140,9 +145,8 @@ pub fn with_carried(lists: [[Wait]], carried: [Carried]) -> Tally {
         == decided_with(waits, carried, age)
   } by {
     counts_at_any_age(filed, waits, age)
-    counts_at_any_age(whole, carried.map(case => case.wait), age)
-    counts_at_any_age(entered, carried.map(case => Wait.unfinished(case.first_age)), age + 1)
-    younger_ages_come_off(carried, age)
+    counts_at_any_age(whole, lasts, age)
+    counts_at_any_age(entered, firsts, age + 1)
   }
 
   pending = List.filled_by(ages, age => {
@@ -152,7 +156,21 @@ pub fn with_carried(lists: [[Wait]], carried: [Carried]) -> Tally {
   decided = List.filled_by(ages, age => count_at(filed.decided, age) + count_at(whole.decided, age))
   proof decisions_add_up(waits, carried, decided)
 
-  Tally { pending, decided, cases: filed.cases + carried.size }
+  Tally { pending, decided, cases: filed.cases + whole.cases }
+}
+
+// How long each case that isn't stalled had waited at a period's start, and at its end.
+fn first_and_last_waits(carried: [Carried]) -> (List<Wait>, List<Wait>) {
+  var firsts = List<Wait>(), lasts = List<Wait>()
+  firsts.reserve_exact(carried.size)
+  lasts.reserve_exact(carried.size)
+  for case in carried {
+    first_age = case.first_age else continue
+    firsts.push(Wait.unfinished(first_age))
+    lasts.push(case.wait)
+  }
+
+  (firsts, lasts)
 }
 
 // No case is pending or decided beyond the oldest.

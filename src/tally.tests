@@ -63,6 +63,7 @@ test "a case that's carried in is pending only from its first age" {
 test "with cases carried in, the counts are those of each case in turn" (
   filed: [(u8, Bool)],
   older: [(u8, u8, Bool)],
+  stalled_ages: [u8],
 ) {
   waits = filed.map(((age, is_decided)) => Wait.of(age, is_decided))
   carried = older.map(((a, b, is_decided)) => Carried {
@@ -70,12 +71,14 @@ test "with cases carried in, the counts are those of each case in turn" (
     wait: Wait.of(max(a, b), is_decided),
   })
 
-  tally = with_carried([waits], carried)
+  stalled = stalled_ages.map(age => Carried { first_age: none, wait: Wait.unfinished(age) })
+  tally = with_carried([waits], stalled + carried)
   all = waits.map(wait => Carried { first_age: 0, wait }) + carried
   expect tally.cases == all.size
   expect tally.pending.size == (all.map(case => case.wait.age() + 1).max() else 0)
   for age, pending in tally.pending {
-    expect pending == all.count(case => case.first_age <= age <= case.wait.age())
+    expect pending
+      == all.count(case => case.first_age is some(first) and first <= age <= case.wait.age())
     expect tally.decided[age] == all.count(case => case.wait == Wait.decided(age))
   }
 }

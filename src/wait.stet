@@ -39,5 +39,9 @@ pub fn Wait.age(self) -> Age { Int(@rank) / 2 }
 pub fn Wait.is_decided(self) -> Bool { @rank % 2 == 1 }
 
 // A case that was filed before a period began. It counts only from the age that it had on the
-// period's first day.
-pub data Carried { first_age: Age, wait: Wait } where first_age <= wait.age()
+// period's first day. A stalled case, which grew no older in the period and wasn't decided in it,
+// says nothing about the office's pace then. So it has no first age, and is pending at none.
+pub data Carried { first_age: Age?, wait: Wait }
+  where if first_age is some(age) { age <= wait.age() } else { not wait.is_decided() }
+
+pub fn Carried.is_stalled(self) -> Bool { @first_age is none }

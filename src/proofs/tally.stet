@@ -25,13 +25,6 @@ proof fn counts_at_any_age(tally: Tally, waits: [Wait], age: Size) {
   claim count_at(tally.decided, age) == decided_at(waits, age)
 }
 
-proof fn younger_ages_come_off(carried: [Carried], age: Int) {
-  spec whole = carried.map(case => case.wait)
-  spec entered = carried.map(case => Wait.unfinished(case.first_age))
-  claim pending_at(whole, age) - pending_at(entered, age + 1) == pending_with([], carried, age)
-  claim decided_at(whole, age) == decided_with([], carried, age)
-}
-
 spec fn are_below(waits: [Wait], threshold: Int) -> Bool {
   every wait in waits { wait.rank < threshold }
 }
