@@ -28,8 +28,8 @@ test "each permit type has its own figures" {
   report = estimate(applications, day(30))
   expect report.curves.map((name, curve) => "{name} {curve.decided}/{curve.cases}")
     == ["sign 1/2", "tower 0/1", "deck 1/1"]
-  expect ["sign", "tower", "deck", "Deck"].map(name => report.typical_wait(name))
-    == [3, none, 20, none]
+  expect ["sign", "tower", "deck", "Deck", "deck "].map(name => report.typical_wait(name))
+    == [3, none, 20, none, none]
 }
 
 test "a report for an earlier date knows nothing of what came later" {

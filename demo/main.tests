@@ -172,3 +172,40 @@ test "a type with only a stalled case has its row, and the case is listed" with 
     expect lines.has("A          fence        3 days     not known    not known")
   })
 }
+
+const spaced_decks = applications_header
+  + "A,deck,2026-03-01,2026-03-06,\nB,deck ,2026-03-01,,\nC,\tdeck\u{a0},2026-03-01,,\n"
+
+test "a stray space doesn't split a type, or part a hold from its application" with scenarios {
+  start = """
+    Permit type  Cases  Decided      Typical wait
+    deck             3        1  too few finished
+
+
+    """
+  scenarios.run(main, autostart: false, () => {
+    expect run_on(spaced_decks, holds_header).stdout.starts_with(start)
+    held = run_on(spaced_decks, holds_header + " B,2026-06-20,\n")
+    expect held.stdout.contains("\nB          deck         111 days  ")
+  })
+}
+
+test "a stray space hides neither a repeated id nor a missing type" with scenarios {
+  (row, message) = each(
+    ("A ,deck,2026-03-01,,\n", "application A: it's listed twice"),
+    ("D,,2026-03-01,,\n", "application D: it has no permit type"),
+    ("D, ,2026-03-01,,\n", "application D: it has no permit type"),
+  )
+
+  scenarios.run(main, autostart: false, () => {
+    expect run_on(spaced_decks + row, holds_header) == refusal(message)
+  })
+}
+
+test "any other difference in spelling makes another type" with scenarios {
+  name = each("new building", "Deck", "de ck", "deck\u{2003}", "deckà")
+  scenarios.run(main, autostart: false, () => {
+    ended = run_on(spaced_decks + "D,{name},2026-03-01,,\n", holds_header)
+    expect ended.stdout.contains("\n{name}  ")
+  })
+}
