@@ -1,3 +1,4 @@
+import sim
 import server/scenarios { CommandResult, run_command, write_file }
 
 const applications_header = "id,permit_type,filed,decided,withdrawn\n"
@@ -207,5 +208,35 @@ test "any other difference in spelling makes another type" with scenarios {
   scenarios.run(main, autostart: false, () => {
     ended = run_on(spaced_decks + "D,{name},2026-03-01,,\n", holds_header)
     expect ended.stdout.contains("\n{name}  ")
+  })
+}
+
+type Few = Int where 0 <= it <= 4
+
+fn any_spaces(most: Few) -> Text {
+  List.filled_by(Sim.below(most + 1), _ => sim.one_of([" ", "\t", "\u{a0}"])).join("")
+}
+
+// Puts spaces around this many of the first cells in each row below the header.
+fn with_stray_spaces(file: [u8], columns: Int, most: Few) -> Text {
+  var spaced = ""
+  for number, line in file.utf8_lossy().lines() {
+    var cells: List<Text> = line.split(',').map(cell => "{cell}")
+    if number > 0 {
+      for edit cell in cells[..columns] { cell = any_spaces(most) + cell + any_spaces(most) }
+    }
+
+    spaced += cells.join(",") + "\n"
+  }
+
+  spaced
+}
+
+test "spaces around any ids and types change nothing that's printed" (most: Few) with scenarios {
+  applications = with_stray_spaces(sample_applications, 2, most)
+  holds = with_stray_spaces(sample_holds, 1, most)
+  scenarios.run(main, autostart: false, () => {
+    expect run_on(applications, holds)
+      == run_on(sample_applications.utf8_lossy(), sample_holds.utf8_lossy())
   })
 }
