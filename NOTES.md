@@ -21,7 +21,8 @@ None.
 ## Other rules
 - Only the part of a hold between the filing and the close (or the report's date) is subtracted. A hold that lies outside them isn't an error.
 - A history whose dates run backward is refused even if those dates are after the report's.
-- Permit types are compared exactly as they're spelled, so "Deck" and "deck" are two types.
+- "Deck" and "deck" are two types, to the demo as well as the package.
+- The no-break space that the demo drops is U+00A0. It keeps other Unicode spaces and line breaks, and accepts an empty id.
 - Applications have no ids, so one that's given twice counts twice.
 - An open case is taken to have outlasted its present age, so a remaining wait is at least one day, even for a case that's on hold.
 - If a period and a history both run backward, the failure is the period's.

@@ -120,7 +120,7 @@ Look at a curve's `cases` and `decided`, or its tally, before you publish its wa
 - **No date is refused for being unlikely.** A case that was filed on the placeholder 0001-01-01 counts as a wait of 2,000 years.
 
 ## The demo
-It reads an office's records from two CSV files, and prints the typical waits and the outlook for each open case. The sample records are made up.
+It reads an office's records from two CSV files, and prints the typical waits and the outlook for each open case. The sample records are made up. It drops spaces, tabs and no-break spaces from both ends of each type and id, and refuses a type that's then blank. The package itself compares types exactly.
 
     stet build demo/main.stet -o tmp/demo
     tmp/demo demo/applications.csv demo/holds.csv 2026-12-31

@@ -65,17 +65,17 @@ fn main() -> u8 {
 fn read_applications(applications_file: cli.File, holds_file: cli.File) -> Map<Text, Application> {
   var applications = Map<Text, Application>()
   for row in read_rows<ApplicationRow>(applications_file) {
-    if applications.has(row.id) { fail BadRecord { id: row.id, reason: "it's listed twice" } }
-    applications[row.id] = Application {
-      permit_type: row.permit_type,
-      filed: row.filed,
-      outcome: outcome_of(row),
-    }
+    (id, permit_type) = (trim_spaces(row.id), trim_spaces(row.permit_type))
+    if applications.has(id) { fail BadRecord { id, reason: "it's listed twice" } }
+    outcome = outcome_of(row) else fail BadRecord { id, reason: "it's both decided and withdrawn" }
+    if permit_type.is_empty() { fail BadRecord { id, reason: "it has no permit type" } }
+    applications[id] = Application { permit_type, filed: row.filed, outcome }
   }
 
   for row in read_rows<HoldRow>(holds_file) {
-    edit application = applications.get(row.id)
-      else fail BadRecord { id: row.id, reason: "it has a hold, but isn't listed" }
+    id = trim_spaces(row.id)
+    edit application = applications.get(id)
+      else fail BadRecord { id, reason: "it has a hold, but isn't listed" }
     application.holds.push(Hold { from: row.from, until: row.until })
   }
 
@@ -87,12 +87,26 @@ fn read_rows<Row: csv.Csv + Owned>(file: cli.File) -> List<Row> {
   csv.decode<Row>(text, ',') catch e { fail BadFile { name: file.text(), reason: "{e}" } }
 }
 
-fn outcome_of(row: ApplicationRow) -> permit_waits.Outcome {
+// Drops spaces, tabs and no-break spaces from both ends. `unicode.trim` would drop others too.
+fn trim_spaces(cell: Str) -> Str {
+  var rest = cell
+  loop {
+    shorter = rest.trim_chars(space_or_tab).trim_prefix(no_break_space).trim_suffix(no_break_space)
+    if shorter.size == rest.size { return rest }
+    rest = shorter
+  }
+}
+
+const space_or_tab = ascii_set(" \t")
+const no_break_space = "\u{a0}"
+
+// Returns none if the row has two outcomes.
+fn outcome_of(row: ApplicationRow) -> permit_waits.Outcome? {
   match (row.decided, row.withdrawn) {
     (none, none) => :open
     (some(date), none) => :decided(date)
     (none, some(date)) => :withdrawn(date)
-    (some(_), some(_)) => fail BadRecord { id: row.id, reason: "it's both decided and withdrawn" }
+    (some(_), some(_)) => none
   }
 }
 
