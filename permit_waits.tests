@@ -725,3 +725,59 @@ test "a likely date is that of living through the remaining wait" (
       == plain.likely_date(application, report.as_of, report.remaining_wait(application, percent))
   }
 }
+
+// Holds from before the filing
+
+const early_hold = "one of its holds starts before it was filed"
+
+fn march_deck(holds: List<Hold>) -> Application { deck(on(3, 1), :decided(on(3, 31)), holds) }
+
+fn refusal_of<T>(call: fn() -> T fails Problem | NotOpen | BadHistory | BadPeriod) -> Text? {
+  _ = call() catch failure { return "{failure}" }
+  none
+}
+
+test "a hold may start on the filing day, or after the close" {
+  (from, until, days) =
+    each((on(3, 27), on(3, 29), 28), (on(3, 1), on(3, 3), 28), (on(4, 5), on(4, 10), 30))
+  expect march_deck([Hold { from, until }]).wait(on(6, 30)) == Wait.decided(days)
+}
+
+test "a hold that starts before the filing is refused by every call that reads a history" {
+  (from, until) = each(
+    (iso("2025-03-27"), on(3, 29)),
+    (on(2, 28), on(3, 3)),
+    (on(2, 1), on(2, 5)),
+    (on(2, 1), on(2, 1)),
+  )
+
+  bad = march_deck([Hold { from, until }])
+  second = "the application at index 1 was refused, since {early_hold}"
+  for as_of in [on(6, 30), on(1, 31)] {
+    expect refusal_of(() => bad.wait(as_of)) == early_hold
+    expect refusal_of(() => estimate([deck(on(1, 5)), bad], as_of)) == second
+  }
+
+  expect refusal_of(() => estimate_period([deck(on(1, 5)), bad], on(6, 1), on(6, 30))) == second
+  expect refusal_of(() => june_caseload([bad])) == early_hold
+
+  (report, asked) = (march_report(), Application { ..bad, outcome: :open })
+  expect refusal_of(() => report.remaining_wait(asked)) == early_hold
+  expect refusal_of(() => report.likely_date(asked)) == early_hold
+  expect refusal_of(() => report.remaining_waits([deck(on(1, 5)), asked])) == second
+}
+
+test "a history's other problems are named ahead of an early hold" {
+  (early, backward) =
+    (Hold { from: on(2, 1), until: on(2, 5) }, Hold { from: on(3, 5), until: on(3, 4) })
+  lists: List<List<Hold>> = [
+    [Hold { from: on(2, 5), until: on(2, 1) }],
+    [early, backward],
+    [backward, early],
+  ]
+  as_of = each(on(6, 30), on(1, 31))
+  for holds in lists {
+    expect march_deck(holds).wait(as_of) fails :hold_ends_before_it_starts
+    expect deck(on(3, 1), :decided(on(2, 28)), holds).wait(as_of) fails :closed_before_filed
+  }
+}

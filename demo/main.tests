@@ -57,6 +57,7 @@ test "a record that can't be right is refused by its id, and nothing is printed"
     ("A,deck,2026-03-01,2026-03-02,2026-03-02", "", "it's both decided and withdrawn"),
     ("A,deck,2026-03-01,2026-02-28,", "", "it was decided or withdrawn before it was filed"),
     ("A,deck,2026-03-01,,", "A,2026-03-03,2026-03-02", "one of its holds ends before it starts"),
+    ("A,deck,2026-03-01,,", "A,2026-02-28,", "one of its holds starts before it was filed"),
   )
 
   scenarios.run(main, autostart: false, () => {
