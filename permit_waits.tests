@@ -155,8 +155,8 @@ fn Sketch.application(self) -> Application {
       :withdrawn(after) => :withdrawn(day(@filed + after))
     },
     holds: @holds.map(((from, length)) => Hold {
-      from: day(from),
-      until: length.map(n => day(from + n)),
+      from: day(@filed + from),
+      until: length.map(n => day(@filed + from + n)),
     }),
   }
 }
@@ -169,7 +169,7 @@ fn Sketch.count_plainly(self, as_of: Int, edit pending: [Int], edit decisions: [
     if @ending is :decided(after) and today == @filed + after { decisions[age] += 1 }
     if @ending is :decided(after) | :withdrawn(after) and today == @filed + after { return }
 
-    is_held = @holds.any(((from, length)) => from <= today and today < from + (length else 99))
+    is_held = @holds.any(((from, length)) => from <= today - @filed < from + (length else 99))
     if today < as_of and not is_held {
       age += 1
       pending[age] += 1
@@ -208,12 +208,12 @@ fn answer_of(read_wait: fn() -> Wait? fails Problem) -> (Wait?, Problem?) {
 }
 
 // Its days run from late in one year to early March, and it has up to 12 holds, which may lie
-// outside its wait.
+// beyond its close.
 fn any_application(permit_type: Str) -> Application {
   filed = 70 + Sim.below(60)
   closed = day(filed + Sim.below(40))
   var holds = List.filled_by(Sim.below(sim.one_of([1, 4, 13])), _ => {
-    from = filed - 5 + Sim.below(50)
+    from = filed + max(Sim.below(50) - 5, 0)
     Hold {
       from: day(from),
       until: if Sim.below(12) == 0 { none } else { day(from + Sim.below(9)) },
@@ -230,8 +230,16 @@ test "a likely history has the plain version's wait, or its refusal" (days: u8) 
   var application = any_application("deck")
   expect_plain_wait(application, as_of)
 
+  from = Date.from_day_number(application.filed.day_number() - 1 - Sim.below(5))
+  early = Hold { from, until: sim.one_of([none, from, from.plus_days(Sim.below(9))]) }
+  application.holds.insert(Sim.below(application.holds.size + 1), early)
+  expect_plain_wait(application, as_of)
+
   backward = Hold { from: day(100), until: day(99) }
   application.holds.insert(Sim.below(application.holds.size + 1), backward)
+  expect_plain_wait(application, as_of)
+
+  application.holds.retain(hold => hold != early)
   expect_plain_wait(application, as_of)
 }
 

@@ -15,13 +15,14 @@ pub data Application {
 }
 
 // Dates that run backward. At least one of them is wrong, and any guess would skew the figures.
-pub type Problem = closed_before_filed | hold_ends_before_it_starts
+pub type Problem = closed_before_filed | hold_ends_before_it_starts | hold_starts_before_filed
 
 Problem is Shown {
   fn text(self) -> Text {
     match self {
       :closed_before_filed => "it was decided or withdrawn before it was filed"
       :hold_ends_before_it_starts => "one of its holds ends before it starts"
+      :hold_starts_before_filed => "one of its holds starts before it was filed"
     }
   }
 }
@@ -154,14 +155,21 @@ fn Application.closed_on(self) -> Date? {
 // The rules, for claims. They use the library's day numbers, and none of the code above.
 
 pub spec fn Application.runs_backward(self) -> Bool {
-  @is_closed_early() or has_backward_hold(@holds)
+  @is_closed_early() or has_backward_hold(@holds) or @has_early_hold()
 }
 
+// Whether this is the problem to name. Of several, that's the first in this list.
 pub spec fn Application.has_problem(self, problem: Problem) -> Bool {
   match problem {
     :closed_before_filed => @is_closed_early()
-    :hold_ends_before_it_starts => has_backward_hold(@holds)
+    :hold_ends_before_it_starts => has_backward_hold(@holds) and not @is_closed_early()
+    :hold_starts_before_filed =>
+      @has_early_hold() and not (@is_closed_early() or has_backward_hold(@holds))
   }
+}
+
+spec fn Application.has_early_hold(self) -> Bool {
+  any hold in @holds { hold.from < @filed }
 }
 
 spec fn Application.is_closed_early(self) -> Bool { @is_closed_by(@filed.day_number() - 1) }

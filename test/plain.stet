@@ -13,6 +13,7 @@ pub fn wait(application: Application, as_of: Date) -> Wait? fails Problem {
     fail :hold_ends_before_it_starts
   }
 
+  if application.holds.any(hold => hold.from < application.filed) { fail :hold_starts_before_filed }
   if application.filed > as_of { return none }
 
   start = application.filed.day_number()
