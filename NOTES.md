@@ -17,9 +17,10 @@ None.
 11. A likely date is after the report's date, and a higher percentage never gives an earlier one.
 12. Asking for a likely date fails just when asking for the remaining wait does, and in the same way. A decision or a withdrawal after the report's date makes no difference to it.
 13. A carried-in case is stalled if it wasn't decided in the period, and is no older on the report's date than on the day before the period. It's pending at no age, and changes none of the period's shares or waits. The backlog still counts it.
+14. A history is refused exactly when it closes before it's filed, or has a hold that ends before it starts or starts before the filing.
 
 ## Other rules
-- Only the part of a hold between the filing and the close (or the report's date) is subtracted. A hold that lies outside them isn't an error.
+- Only the part of a hold before the close (or the report's date) is subtracted.
 - A history whose dates run backward is refused even if those dates are after the report's.
 - "Deck" and "deck" are two types, to the demo as well as the package.
 - The no-break space that the demo drops is U+00A0. It keeps other Unicode spaces and line breaks, and accepts an empty id.

@@ -55,6 +55,7 @@ Its likely date is 2026-07-20.
 
 - **None means that the records don't say.** There's no median, percentile or remaining wait unless the curve gets that far, and no share beyond the oldest case unless the curve has reached 0.
 - **Waits are calendar days with the office.** Time on hold, past or future, comes on top. A hold covers the day `from` and not the day `until`, and one with no `until` is still running.
+- **A history's dates run backward** if it closes before it's filed, has a hold that ends before it starts, or has one that starts before the filing. It's refused for the first of those that applies. A hold may start on the filing day, or after the close.
 - **A report describes the end of the day `as_of`.** A case that was closed later counts as open, and one that was filed later is left out.
 - **A withdrawn case** is pending until it's withdrawn, and is never decided.
 - **The median** is the first day on which the curve is at or below one half. It's never a midpoint between two days.
@@ -180,7 +181,7 @@ They take your records as given: two spellings of a type are two types, and an a
 
 Proved, for every input:
 - **A case's age** is the days from its filing to its close or the report's date, whichever is first, less each of those days that any hold covers. Overlapping holds are subtracted once, in whatever order they come. It counts as decided only if it was decided by the report's date.
-- **A history is refused** exactly when it closes before it's filed, or has a hold that ends before it starts. The problem that's named is one that it has. `estimate` names the first such history, and `Caseload.add` changes nothing when it refuses one.
+- **A history is refused** exactly when it closes before it's filed, or has a hold that ends before it starts or starts before the filing. The problem that's named is the first of those that it has. `estimate` names the first such history, and `Caseload.add` changes nothing when it refuses one.
 - **Every case that was filed by the report's date is counted once, under its own type,** from a list or by a Caseload, unless it was refused, or closed before the period. A type has a curve exactly when it has such a case.
 - **A period is refused** exactly when its first day is after the report's date.
 - **In a period, a case is pending once at each age that it had there,** and at no other. A decision in the period counts once, at the case's last age.
@@ -206,7 +207,7 @@ So are these, but only where no case is carried into a period:
 The proofs assume the claims of Stet's own libraries, such as its calendar and its big integers, and that parallel work has a plain loop's result. The table of years is checked as the package is built.
 
 Only tested:
-- That `report.curves` is in the order in which the types were first seen, and which problem is named for a history that has both.
+- That `report.curves` is in the order in which the types were first seen.
 - That the shortcuts for permit types and remaining waits are recorded. Only the benchmarks show that they're then taken, and a missed one would only be slow.
 - That `percent` is 50 when it's left out.
 - That the formula is the usual Kaplan-Meier, against a textbook example.

@@ -46,8 +46,10 @@ pub inline fn wait_by(application: Application, today: DayNumber) -> Wait? fails
   start = day_number(application.filed)
   closed = closing_day(application.outcome)
   if closed < start { fail :closed_before_filed }
-  if start > today {
+  has_early_hold = application.holds.any(hold => day_number(hold.from) < start)
+  if has_early_hold or start > today {
     if application.holds.any(ends_before_it_starts) { fail :hold_ends_before_it_starts }
+    if has_early_hold { fail :hold_starts_before_filed }
     return none
   }
 
