@@ -241,3 +241,17 @@ test "spaces around any ids and types change nothing that's printed" (most: Few)
       == run_on(sample_applications.utf8_lossy(), sample_holds.utf8_lossy())
   })
 }
+
+const last_line = "Likely dates assume no further holds.\n"
+
+test "a date that's sooner than any case was decided comes with its condition" with scenarios {
+  var applications: Text = applications_header + "N,deck,2026-06-30,,\n", holds: Text = holds_header
+  for id in 0..100 {
+    applications += "{id},deck,2026-03-01,2026-04-10,\n"
+    holds += "{id},2026-03-06,2026-04-05\n"
+  }
+
+  scenarios.run(main, autostart: false, () => {
+    expect run_on(applications, holds).stdout.ends_with("  2026-07-10\n\n{last_line}")
+  })
+}
