@@ -108,10 +108,10 @@ test "whatever the damage, a refusal names the file or the application" (
 const sample_applications: [u8] = embed "applications.csv"
 const sample_holds: [u8] = embed "holds.csv"
 
-fn run_on_sample(flags: Str) -> CommandResult {
+fn run_on_sample(flags: Str, as_of: Str = "2026-12-31") -> CommandResult {
   write_file("applications.csv", sample_applications)
   write_file("holds.csv", sample_holds)
-  run_command("applications.csv holds.csv 2026-12-31 {flags}")
+  run_command("applications.csv holds.csv {as_of} {flags}")
 }
 
 test "with --since, it names the period and gives its backlog and its waits" with scenarios {
@@ -253,5 +253,14 @@ test "a date that's sooner than any case was decided comes with its condition" w
 
   scenarios.run(main, autostart: false, () => {
     expect run_on(applications, holds).stdout.ends_with("  2026-07-10\n\n{last_line}")
+  })
+}
+
+// The earliest of these dates are before any filing, and so have no open case.
+test "any report's figures end with that condition" (days: u8, period: u8?) with scenarios {
+  as_of = Date.from_day_number(20_454 + 2 * Int(days))
+  since = period.map(length => "--since {Date.from_day_number(as_of.day_number() - length)}")
+  scenarios.run(main, autostart: false, () => {
+    expect run_on_sample(since else "", "{as_of}").stdout.ends_with("\n\n{last_line}")
   })
 }
