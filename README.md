@@ -63,7 +63,8 @@ Its likely date is 2026-07-20.
 ## What a likely date means
 It's the day on which an open application's remaining wait runs out, counted from the report's date, with a period or without one. A case with 20 days to go on June 30 has a likely date of July 20.
 
-- **It isn't a promise.** By the estimate, up to half of such cases take longer. Before booking a builder, ask for a higher percentage, such as 90, which never gives an earlier date.
+- **It isn't a promise, and its percentage holds only if no further hold comes.** Even then, by the estimate, up to half of such cases miss the usual date. A higher percentage, such as 90, never gives an earlier date, but allows no more for holds.
+- **Where holds are common, most cases can miss the date.** Say that a hundred decks were each sent back once for 30 days, and took 40 calendar days. A new one's date is 10 days off at any percentage, though all of them took longer.
 - **Holds put it off,** since the wait doesn't run during one. If that case is on hold until July 10, its date is July 30. Every hold that you pass counts, even one that starts or ends after the report's date. Nothing is allowed for holds that aren't on record yet.
 - **A hold with no end leaves no date,** unless the wait runs out before the hold starts. The case keeps its remaining wait, so you can still say how many days it has to go once the applicant answers.
 - **Nor is there a date** if there's no remaining wait, or if it wouldn't have run out by 9999-12-31. None of these is a failure.
@@ -134,7 +135,7 @@ remodel          20       11          123 days
 …
 ```
 
-The table of open cases ends with each one's "Likely date", such as 2027-01-02, or "not known" where there's none.
+The table of open cases ends with each one's "Likely date", such as 2027-01-02, or "not known" where there's none. The figures always end with the line "Likely dates assume no further holds."
 
 Add `--since 2026-07-01` to report on a period.
 

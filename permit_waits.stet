@@ -635,6 +635,9 @@ pub spec fn Report.is_outlook(
 // out. The wait doesn't run during the application's holds, including those after the report's
 // date. Returns none if there's no remaining wait, or if it wouldn't have run out by 9999-12-31, as
 // when it meets a hold that has no end.
+//
+// The percentage holds only if no further hold comes. Where holds are common, most cases can miss
+// the date.
 pub fn Report.likely_date(self, application: Application, percent: Percent = 50) -> Date?
     fails Problem | NotOpen {
   spec today = @as_of.day_number()

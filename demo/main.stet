@@ -59,6 +59,7 @@ fn main() -> u8 {
   }
 
   print_open_cases(report, applications)
+  Console.print("Likely dates assume no further holds.")
   0
 }
 

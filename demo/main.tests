@@ -43,6 +43,7 @@ test "it prints each type's typical wait, and each open case's outlook" with sce
     E          deck          20 days           20 days   2026-07-20
     G          sign            1 day  too few finished    not known
 
+    Likely dates assume no further holds.
 
     """
   scenarios.run(main, autostart: false, () => {
