@@ -265,3 +265,32 @@ test "any report's figures end with that condition" (days: u8, period: u8?) with
     expect run_on_sample(since else "", "{as_of}").stdout.ends_with("\n\n{last_line}")
   })
 }
+
+fn warning(name: Str) -> Text {
+  "warning: \"{name}\" has no final line ending, so it may be cut short\n"
+}
+
+const march_deck = applications_header + "A,deck,2026-03-01,2026-03-31,"
+
+test "a file with no final line feed gives its figures, and a warning" with scenarios {
+  (ending, hold, wait, stderr): (Text, Text, Text, Text) = each(
+    ("\n", "A,2026-03-02,", "1 day", warning("holds.csv")),
+    ("\n", "A,2026-03-02,2026-03-04", "28 days", warning("holds.csv")),
+    ("", "A,2026-03-02,", "1 day", warning("applications.csv") + warning("holds.csv")),
+    ("\n", "A,2026-03-02,2026-03-04\n", "28 days", ""),
+    ("\r\n", "A,2026-03-02,2026-03-04\r\n", "28 days", ""),
+  )
+
+  scenarios.run(main, autostart: false, () => {
+    ended = run_on(march_deck + ending, holds_header + hold)
+    expect (ended.exit_code, ended.stderr) == (0, stderr)
+    expect ended.stdout.contains("  {wait}\n")
+  })
+}
+
+test "a file that's cut within a date is refused, with no warning" with scenarios {
+  scenarios.run(main, autostart: false, () => {
+    expect run_on(march_deck + "\n", holds_header + "A,2026-03-0")
+      == refusal(`"holds.csv": a row has a different number of cells than the header, on line 2`)
+  })
+}
