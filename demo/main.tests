@@ -294,3 +294,23 @@ test "a file that's cut within a date is refused, with no warning" with scenario
       == refusal(`"holds.csv": a row has a different number of cells than the header, on line 2`)
   })
 }
+
+test "a cut anywhere within a row gets a warning or a refusal, and never both" with scenarios {
+  applications = march_deck + "\r\nB,deck,2026-03-01,,2026-03-09\n"
+  holds = holds_header + "A,2026-03-02,2026-03-04\r\nA,2026-03-20,\n"
+  (name, whole) = each(("applications.csv", applications), ("holds.csv", holds))
+  scenarios.run(main, autostart: false, () => {
+    expect run_on(applications, holds).exit_code == 0
+    for size in 0..=whole.size {
+      kept = whole.first_bytes(size)
+      write_file(name, kept)
+      ended = run_command("applications.csv holds.csv 2026-06-30")
+      if ended.exit_code == 0 {
+        expect ended.stderr == if kept.ends_with("\n") { "" } else { warning(name) }
+      } else {
+        expect ended.exit_code == 1 and ended.stdout.is_empty()
+        expect ended.stderr.starts_with("error: ") and ended.stderr.lines().size == 1
+      }
+    }
+  })
+}
