@@ -137,6 +137,8 @@ remodel          20       11          123 days
 
 The table of open cases ends with each one's "Likely date", such as 2027-01-02, or "not known" where there's none. The figures always end with the line "Likely dates assume no further holds."
 
+Whenever it prints figures, it warns on standard error of each file that doesn't end with a line feed, since that file may be cut short. A cut between rows can't be seen.
+
 Add `--since 2026-07-01` to report on a period.
 
 ```text

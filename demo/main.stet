@@ -40,7 +40,8 @@ BadFile is Shown {
 
 fn main() -> u8 {
   options = cli.read<Options>("demo") catch e { return cli.report(e) }
-  applications = read_applications(options.applications, options.holds)
+  var warnings = List<LogLine>()
+  applications = read_applications(options.applications, options.holds, edit warnings)
 
   var caseload = match options.since {
     none => Caseload.new(options.as_of)
@@ -50,6 +51,9 @@ fn main() -> u8 {
   for id, application in applications {
     caseload.add(application) catch problem { fail BadRecord { id, reason: "{problem}" } }
   }
+
+  // These wait until nothing can be refused, since a refusal prints only its error.
+  for warning in warnings { Log.line(warning) }
 
   report = caseload.report()
   if report.since is some(since) {
@@ -63,9 +67,13 @@ fn main() -> u8 {
   0
 }
 
-fn read_applications(applications_file: cli.File, holds_file: cli.File) -> Map<Text, Application> {
+fn read_applications(
+  applications_file: cli.File,
+  holds_file: cli.File,
+  edit warnings: List<LogLine>,
+) -> Map<Text, Application> {
   var applications = Map<Text, Application>()
-  for row in read_rows<ApplicationRow>(applications_file) {
+  for row in read_rows<ApplicationRow>(applications_file, edit warnings) {
     (id, permit_type) = (trim_spaces(row.id), trim_spaces(row.permit_type))
     if applications.has(id) { fail BadRecord { id, reason: "it's listed twice" } }
     outcome = outcome_of(row) else fail BadRecord { id, reason: "it's both decided and withdrawn" }
@@ -73,7 +81,7 @@ fn read_applications(applications_file: cli.File, holds_file: cli.File) -> Map<T
     applications[id] = Application { permit_type, filed: row.filed, outcome }
   }
 
-  for row in read_rows<HoldRow>(holds_file) {
+  for row in read_rows<HoldRow>(holds_file, edit warnings) {
     id = trim_spaces(row.id)
     edit application = applications.get(id)
       else fail BadRecord { id, reason: "it has a hold, but isn't listed" }
@@ -83,8 +91,13 @@ fn read_applications(applications_file: cli.File, holds_file: cli.File) -> Map<T
   applications
 }
 
-fn read_rows<Row: csv.Csv + Owned>(file: cli.File) -> List<Row> {
+fn read_rows<Row: csv.Csv + Owned>(file: cli.File, edit warnings: List<LogLine>) -> List<Row> {
   text = io.read_text(file.path())
+  if not text.ends_with("\n") {
+    name = quoted_line(file.text())
+    warnings.push("warning: {name} has no final line ending, so it may be cut short")
+  }
+
   csv.decode<Row>(text, ',') catch e { fail BadFile { name: file.text(), reason: "{e}" } }
 }
 

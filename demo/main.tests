@@ -47,7 +47,7 @@ test "it prints each type's typical wait, and each open case's outlook" with sce
 
     """
   scenarios.run(main, autostart: false, () => {
-    expect run_on(applications, holds) == CommandResult { stdout }
+    expect run_on(applications + "\n", holds + "\n") == CommandResult { stdout }
   })
 }
 
@@ -99,7 +99,11 @@ test "whatever the damage, a refusal names the file or the application" (
     ended = run_command("applications.csv holds.csv 2026-06-30")
 
     // Some damage, such as to a type's name, leaves the records sound.
-    if ended.exit_code == 0 and ended.stderr.is_empty() { return }
+    if ended.exit_code == 0 {
+      expect ended.stderr == if damaged.ends_with("\n") { "" } else { warning(name) }
+      return
+    }
+
     expect ended.exit_code == 1 and ended.stdout.is_empty()
     expect ended.stderr.starts_with("error: \"{name}\": ")
       or ended.stderr.starts_with("error: application ")
