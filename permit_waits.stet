@@ -251,9 +251,7 @@ fn report_on(gathered: Map<Str, Gathered>, since: Date?, as_of: Date) -> Report 
 
     if since is not none {
       cases = gathered.value_at(at)
-      filed = cases.filed.sum(waits => waits.size)
-      backlogs[gathered.key_at(at)] =
-        backlog.behind(curve, cases.carried.size, filed, cases.withdrawn)
+      backlogs[gathered.key_at(at)] = backlog.behind(curve, cases.carried, cases.withdrawn)
     }
 
     curves[gathered.key_at(at)] = curve
@@ -487,8 +485,7 @@ pub fn Caseload.report(self) -> Report {
 
     curve = Curve.of(cases.tally())
     if @since is not none {
-      backlogs[permit_type] =
-        backlog.behind(curve, cases.carried.size, cases.filed.size, cases.withdrawn)
+      backlogs[permit_type] = backlog.behind(curve, cases.carried, cases.withdrawn)
     }
 
     curves[permit_type] = curve

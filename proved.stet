@@ -10,7 +10,7 @@ import ./permit_waits {
 import ./src/curve
 import ./src/history { carried_in, waits_in, withdrawn_in }
 import ./src/holds
-import ./src/tally { decided_with, pending_at, pending_with }
+import ./src/tally { cases_with, decided_with, pending_at, pending_with }
 import ./src/kaplan_meier { are_decided, is_percentile, is_remaining_wait, is_share }
 
 pub proof fn typical_wait_is_the_median(
@@ -300,7 +300,7 @@ pub proof fn period_counts_each_age_once(
 }
 
 // Each of a backlog's counts is what the dates show, and as many cases are accounted for as came
-// in.
+// in. The curve has all but the stalled ones.
 pub proof fn backlog_matches_the_dates(
   report: Report,
   applications: [Application],
@@ -313,7 +313,8 @@ pub proof fn backlog_matches_the_dates(
   spec as_of = report.as_of
   spec cases = with_office(applications, permit_type, since, as_of)
   claim (report.backlog(permit_type) is none) == cases.is_empty()
-  claim (report.curves.get(permit_type)?.cases else 0) == cases.size
+  claim (report.curves.get(permit_type)?.cases else 0)
+    == cases.count(case => not case.is_stalled(since, as_of))
   claim if report.backlog(permit_type) is some(backlog) {
     backlog.carried_in == cases.count(case => case.filed < since)
       and backlog.filed == cases.count(case => case.filed >= since)

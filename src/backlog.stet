@@ -5,17 +5,18 @@ import ./wait { Carried, Wait }
 
 pub data Backlog { carried_in: Int, filed: Int, decided: Int, withdrawn: Int, still_open: Int }
 
-// The backlog of a curve's type, given the counts that the curve doesn't keep. Stalled cases count
+// The backlog of a curve's type, given what the curve doesn't keep. Stalled cases count
 // here, though the curve leaves them out.
-pub fn behind(curve: Curve, carried_in: Size, filed: Size, withdrawn: Size) -> Backlog {
-  proved require 0 <= curve.decided <= carried_in + filed
+pub fn behind(curve: Curve, carried: [Carried], withdrawn: Size) -> Backlog {
+  proved require 0 <= curve.decided <= curve.cases <= Size.largest()
 
+  filed = curve.cases - carried.count(case => not case.is_stalled())
   Backlog {
-    carried_in,
+    carried_in: carried.size,
     filed,
     decided: curve.decided,
     withdrawn,
-    still_open: carried_in + filed - curve.decided - withdrawn,
+    still_open: carried.size + filed - curve.decided - withdrawn,
   }
 }
 

@@ -147,6 +147,7 @@ pub fn with_carried(lists: [[Wait]], carried: [Carried]) -> Tally {
     counts_at_any_age(filed, waits, age)
     counts_at_any_age(whole, lasts, age)
     counts_at_any_age(entered, firsts, age + 1)
+    younger_ages_come_off(firsts, lasts, carried, age)
   }
 
   pending = List.filled_by(ages, age => {
@@ -161,10 +162,14 @@ pub fn with_carried(lists: [[Wait]], carried: [Carried]) -> Tally {
 
 // How long each case that isn't stalled had waited at a period's start, and at its end.
 fn first_and_last_waits(carried: [Carried]) -> (List<Wait>, List<Wait>) {
+  claim are_ends_of(result.0, result.1, carried)
+
   var firsts = List<Wait>(), lasts = List<Wait>()
   firsts.reserve_exact(carried.size)
   lasts.reserve_exact(carried.size)
-  for case in carried {
+  for at, case in carried {
+    invariant are_ends_of(firsts, lasts, carried[..at])
+
     first_age = case.first_age else continue
     firsts.push(Wait.unfinished(first_age))
     lasts.push(case.wait)

@@ -20,7 +20,7 @@ proof fn no_age_is_skipped(application: Application, first: DayNumber, last: Day
   }
 }
 
-// Whether these cases are the ones that were counted, in each of the five ways.
+// Whether these cases are the ones that were counted, for the backlog and for the curve.
 spec fn add_up(
   cases: [Application],
   waits: [Wait],
@@ -35,6 +35,7 @@ spec fn add_up(
     and decided == cases.count(case => case.outcome is :decided(date) and date <= as_of)
     and withdrawn == cases.count(case => case.outcome is :withdrawn(date) and date <= as_of)
     and cases.size == carried.size + waits.size
+    and cases_with(waits, carried) == cases.count(case => not case.is_stalled(since, as_of))
     and cases.size == decided + withdrawn + cases.count(case => case.is_open_at(as_of.day_number()))
 }
 

@@ -25,6 +25,19 @@ proof fn counts_at_any_age(tally: Tally, waits: [Wait], age: Size) {
   claim count_at(tally.decided, age) == decided_at(waits, age)
 }
 
+spec fn are_ends_of(firsts: [Wait], lasts: [Wait], carried: [Carried]) -> Bool {
+  counted = carried.filter(case => not case.is_stalled())
+  firsts == counted.map(case => Wait.unfinished(case.first_age else 0))
+    and lasts == counted.map(case => case.wait)
+}
+
+proof fn younger_ages_come_off(firsts: [Wait], lasts: [Wait], carried: [Carried], age: Int) {
+  require are_ends_of(firsts, lasts, carried)
+
+  claim pending_at(lasts, age) - pending_at(firsts, age + 1) == pending_with([], carried, age)
+  claim decided_at(lasts, age) == decided_with([], carried, age)
+}
+
 spec fn are_below(waits: [Wait], threshold: Int) -> Bool {
   every wait in waits { wait.rank < threshold }
 }
