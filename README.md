@@ -185,9 +185,9 @@ They take your records as given: two spellings of a type are two types, and an a
 Proved, for every input:
 - **A case's age** is the days from its filing to its close or the report's date, whichever is first, less each of those days that any hold covers. Overlapping holds are subtracted once, in whatever order they come. It counts as decided only if it was decided by the report's date.
 - **A history is refused** exactly when it closes before it's filed, or has a hold that ends before it starts or starts before the filing. The problem that's named is the first of those that it has. `estimate` names the first such history, and `Caseload.add` changes nothing when it refuses one.
-- **Every case that was filed by the report's date is counted once, under its own type,** from a list or by a Caseload, unless it was refused, or closed before the period. A type has a curve exactly when it has such a case.
+- **Every case that was filed by the report's date is counted once, under its own type,** from a list or by a Caseload, unless it was refused, or closed before the period. A type has a curve exactly when it has such a case, though a stalled one counts only in the backlog.
 - **A period is refused** exactly when its first day is after the report's date.
-- **In a period, a case is pending once at each age that it had there,** and at no other. A decision in the period counts once, at the case's last age.
+- **In a period, a case is pending once at each age that it had there,** and at no other, unless it's stalled, when it's pending at none. A decision in the period counts once, at the case's last age.
 - **Each of a backlog's five counts** is what the applications' dates show, and carried in plus filed equals decided plus withdrawn plus still open.
 - **The vector tally's counts** are exactly those that counting case by case gives, and end at the oldest case. A curve's `cases`, `decided` and `oldest` are right too.
 - **A median or a percentile** is the first day by which the exact Kaplan-Meier curve has that share of the cases decided. There's none if an unseen age, at which no case was pending, comes first. Rounding can't change that. `typical_wait` is the median of that type's cases.
@@ -200,6 +200,7 @@ Proved, for every input:
 These are proved too, and don't depend on the Kaplan-Meier formula being written down right:
 - Listing a hold twice changes no case's age, and no case is younger in a later report.
 - No percentile or share above 0 is given at or beyond an unseen age. No remaining wait reaches an unseen age greater than the case's own.
+- Adding a stalled case anywhere in a list changes no curve's `cases`, `decided`, `oldest`, shares, percentiles or remaining waits. If its type had no curve, that gets one with no cases.
 - A period that begins on or before the earliest filing has the same types, numbers of cases, shares, percentiles and remaining waits as no period.
 
 So are these, but only where no case is carried into a period:

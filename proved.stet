@@ -360,6 +360,13 @@ pub proof fn nothing_crosses_an_unseen_age(
   claim if age >= unseen and made.share_waiting(age) is some(share) { share == 0.0 }
 }
 
+spec fn answer_alike(a: Curve, b: Curve, age: Age, day: Int, percent: Percent) -> Bool {
+  (a.cases, a.decided, a.oldest) == (b.cases, b.decided, b.oldest)
+    and identical(a.share_waiting(day), b.share_waiting(day))
+    and a.percentile(percent) == b.percentile(percent)
+    and a.remaining(age, percent) == b.remaining(age, percent)
+}
+
 // A period that begins on or before the earliest filing gives the same answers as no period.
 pub proof fn early_period_changes_nothing(
   period: Report,
@@ -377,10 +384,7 @@ pub proof fn early_period_changes_nothing(
 
   claim period.curves.has(permit_type) == whole.curves.has(permit_type)
   claim if period.curves.get(permit_type) is some(a) and whole.curves.get(permit_type) is some(b) {
-    (a.cases, a.decided, a.oldest) == (b.cases, b.decided, b.oldest)
-      and identical(a.share_waiting(day), b.share_waiting(day))
-      and a.percentile(percent) == b.percentile(percent)
-      and a.remaining(age, percent) == b.remaining(age, percent)
+    answer_alike(a, b, age, day, percent)
   }
 
   none_is_carried_in(applications, permit_type, since, whole.as_of)
@@ -389,10 +393,44 @@ pub proof fn early_period_changes_nothing(
       a,
       b,
       waits_in(applications, permit_type, none, whole.as_of),
+      [],
       age,
       day,
       percent,
     )
+  }
+}
+
+// An abandoned case never looks like a slowdown. Wherever it is in the list, every type has the
+// same shares and waits as it would without it.
+pub proof fn stalled_case_changes_nothing(
+  with_it: Report,
+  without: Report,
+  before: [Application],
+  stalled: Application,
+  after: [Application],
+  since: Date,
+  permit_type: Text,
+  age: Age,
+  day: Int,
+  percent: Percent,
+) {
+  require with_it.since == since, without.since == since, since <= with_it.as_of == without.as_of
+  require with_it.describes(before + [stalled] + after), without.describes(before + after)
+  require stalled.is_stalled(since, with_it.as_of)
+
+  claim if without.curves.get(permit_type) is some(b) {
+    with_it.curves.get(permit_type) is some(a) and answer_alike(a, b, age, day, percent)
+  } else {
+    (with_it.curves.get(permit_type)?.cases else 0) == 0
+  }
+
+  as_of = with_it.as_of
+  waits = waits_in(before + after, permit_type, since, as_of)
+  carried = carried_in(before + after, permit_type, since, as_of)
+  curve_is_of_the_others(with_it, before, stalled, after, permit_type, since)
+  if with_it.curves.get(permit_type) is some(a) and without.curves.get(permit_type) is some(b) {
+    curve.same_cases_answer_alike(a, b, waits, carried, age, day, percent)
   }
 }
 

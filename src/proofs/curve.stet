@@ -145,26 +145,27 @@ pub proof fn same_cases_answer_alike(
   a: Curve,
   b: Curve,
   waits: [Wait],
+  carried: [Carried],
   age: Age,
   day: Int,
   percent: Percent,
 ) {
-  require a.describes(waits), b.describes(waits)
+  require a.describes_with(waits, carried), b.describes_with(waits, carried)
 
   claim (a.cases, a.decided, a.oldest) == (b.cases, b.decided, b.oldest)
   claim identical(a.share_waiting(day), b.share_waiting(day))
   claim a.percentile(percent) == b.percentile(percent)
   claim a.remaining(age, percent) == b.remaining(age, percent)
 
-  shares_agree(a, b, waits, day)
-  percentiles_are_exact(a, waits, [], percent)
-  percentiles_are_exact(b, waits, [], percent)
-  remaining_waits_are_exact(a, waits, [], age, percent, a.remaining(age, percent))
-  remaining_waits_are_exact(b, waits, [], age, percent, b.remaining(age, percent))
+  shares_agree(a, b, waits, carried, day)
+  percentiles_are_exact(a, waits, carried, percent)
+  percentiles_are_exact(b, waits, carried, percent)
+  remaining_waits_are_exact(a, waits, carried, age, percent, a.remaining(age, percent))
+  remaining_waits_are_exact(b, waits, carried, age, percent, b.remaining(age, percent))
 }
 
-proof fn shares_agree(a: Curve, b: Curve, waits: [Wait], day: Int) {
-  require a.describes(waits), b.describes(waits)
+proof fn shares_agree(a: Curve, b: Curve, waits: [Wait], carried: [Carried], day: Int) {
+  require a.describes_with(waits, carried), b.describes_with(waits, carried)
 
   claim identical(a.share_waiting(day), b.share_waiting(day))
 
@@ -172,21 +173,40 @@ proof fn shares_agree(a: Curve, b: Curve, waits: [Wait], day: Int) {
   prove a.opening.falls_to_zero() == b.opening.falls_to_zero()
 
   last = min(day, a.opening.end - 1)
-  heights_agree(a.opening, b.opening, waits, last)
+  heights_agree(a.opening, b.opening, waits, carried, last)
   prove taken_by(a.opening.steps, day) == taken_by(a.opening.steps, last)
 }
 
-proof fn heights_agree(a: Stretch, b: Stretch, waits: [Wait], day: Int) {
-  require a.describes(waits, []), a.first == 0, day < a.end
-  require b.describes(waits, []), b.first == 0, day < b.end
+proof fn heights_agree(a: Stretch, b: Stretch, waits: [Wait], carried: [Carried], day: Int) {
+  require a.describes(waits, carried), a.first == 0, day < a.end
+  require b.describes(waits, carried), b.first == 0, day < b.end
   decreases max(day + 1, 0)
 
   claim height(a.steps, taken_by(a.steps, day)) == height(b.steps, taken_by(b.steps, day))
 
   if day >= 0 {
-    heights_agree(a, b, waits, day - 1)
-    day_has_step_or_no_decisions(a, waits, [], day)
-    day_has_step_or_no_decisions(b, waits, [], day)
+    heights_agree(a, b, waits, carried, day - 1)
+    day_has_step_or_no_decisions(a, waits, carried, day)
+    day_has_step_or_no_decisions(b, waits, carried, day)
+  }
+}
+
+pub proof fn stalled_case_is_ignored(
+  curve: Curve,
+  waits: [Wait],
+  before: [Carried],
+  stalled: [Carried],
+  after: [Carried],
+) {
+  require curve.describes_with(waits, before + stalled + after)
+  require every case in stalled { case.is_stalled() }
+
+  claim curve.describes_with(waits, before + after)
+
+  prove every age: Int {
+    pending_with(waits, before + stalled + after, age) == pending_with(waits, before + after, age)
+      and decided_with(waits, before + stalled + after, age)
+        == decided_with(waits, before + after, age)
   }
 }
 

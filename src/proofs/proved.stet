@@ -98,6 +98,42 @@ proof fn cases_join(a: [Application], b: [Application], name: Text, since: Date,
     == withdrawn_in(a, name, since, as_of) + withdrawn_in(b, name, since, as_of)
 }
 
+proof fn curve_is_of_the_others(
+  report: Report,
+  before: [Application],
+  stalled: Application,
+  after: [Application],
+  name: Text,
+  since: Date,
+) {
+  require report.since == since, report.describes(before + [stalled] + after)
+  require stalled.is_stalled(since, report.as_of)
+
+  spec as_of = report.as_of
+  spec waits = waits_in(before + after, name, since, as_of)
+  spec carried = carried_in(before + after, name, since, as_of)
+  claim if report.curves.get(name) is some(made) {
+    made.describes_with(waits, carried)
+  } else {
+    waits.is_empty() and carried.is_empty()
+  }
+
+  cases_join(before, after, name, since, as_of)
+  cases_join(before, [stalled], name, since, as_of)
+  cases_join(before + [stalled], after, name, since, as_of)
+  prove waits_in([stalled], name, since, as_of).is_empty()
+  prove waits_in(before + [stalled] + after, name, since, as_of) == waits
+  if report.curves.get(name) is some(made) {
+    curve.stalled_case_is_ignored(
+      made,
+      waits,
+      carried_in(before, name, since, as_of),
+      carried_in([stalled], name, since, as_of),
+      carried_in(after, name, since, as_of),
+    )
+  }
+}
+
 proof fn none_is_carried_in(
   applications: [Application],
   permit_type: Text,
