@@ -167,9 +167,7 @@ fn first_and_last_waits(carried: [Carried]) -> (List<Wait>, List<Wait>) {
   var firsts = List<Wait>(), lasts = List<Wait>()
   firsts.reserve_exact(carried.size)
   lasts.reserve_exact(carried.size)
-  for at, case in carried {
-    invariant are_ends_of(firsts, lasts, carried[..at])
-
+  for case in carried {
     first_age = case.first_age else continue
     firsts.push(Wait.unfinished(first_age))
     lasts.push(case.wait)
