@@ -295,7 +295,7 @@ fn Cases.tally(self) -> Tally {
   tally.with_carried([@filed], @carried)
 }
 
-// The waits of each permit type. It keeps four bytes for each application, or eight for one that's
+// The waits of each permit type. It keeps four bytes for each application, or 16 for one that's
 // carried into a period.
 pub type Caseload { since: Date?, as_of: Date, cases: Map<Text, Cases>, shortcuts: Shortcuts }
   claim runs_forward(@since, @as_of)
