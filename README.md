@@ -216,5 +216,5 @@ Only tested:
 - That `percent` is 50 when it's left out.
 - That the formula is the usual Kaplan-Meier, against a textbook example.
 - The built program. On the benchmark's million histories, reports are compared with those from a plain way of reading them (test/plain.stet), which uses the package's own tally and curve. Tallies are compared with plain counts on two million cases, and so are two periods' tallies and backlogs on the million histories. Their open cases' likely dates are compared with going through the calendar a day at a time.
-- That a program which imports the package can be proved and released, with the examples above and one that makes every call.
+- That a program which imports the package can be proved and released, with the examples above and one that makes every call. That takes over a minute, so the gate leaves it out: run `slow/importers.sh` from this folder after a change.
 - The demo, which reads the CSV files, and the wording of the failures.

@@ -12,7 +12,7 @@ stet new . tool empty
 rm -f src/main.tests
 stet add "$package" city/permit_waits
 
-sed 's|^import permit_waits|import city/permit_waits|' "$package/test/importer/main.stet" > src/main.stet
+sed 's|^import permit_waits|import city/permit_waits|' "$package/slow/importer/main.stet" > src/main.stet
 stet release
 out/main
 
