@@ -5,8 +5,8 @@ import ./wait { Carried, Wait }
 
 pub data Backlog { carried_in: Int, filed: Int, decided: Int, withdrawn: Int, still_open: Int }
 
-// The backlog of a curve's type, given what the curve doesn't keep. Stalled cases count here, though
-// the curve leaves them out.
+// The backlog of a curve's type, given what the curve doesn't keep. Stalled cases count here,
+// though the curve leaves them out.
 pub fn behind(curve: Curve, carried: [Carried], withdrawn: Size) -> Backlog {
   proved require 0 <= curve.decided <= curve.cases <= Size.largest()
 
