@@ -1,31 +1,45 @@
 import sim
 import ./test/plain
 
-fn day(number: Int) -> Date { Date.from_day_number(20_000 + number) }
-
-fn decided(permit_type: Str, filed: Int, on: Int) -> Application {
-  Application { permit_type, filed: day(filed), outcome: :decided(day(on)) }
+fn on(month: Int, day: Int, year: Int = 2026) -> Date {
+  Date.of(year, month, day) else panic("that's a date")
 }
 
-fn open(permit_type: Str, filed: Int) -> Application {
-  Application { permit_type, filed: day(filed) }
+fn plus(date: Date, days: Int) -> Date { date.plus_days(days) else panic("that's a date") }
+
+fn permit(
+  permit_type: Str,
+  filed: Date,
+  outcome: Outcome = :open,
+  holds: List<Hold> = [],
+) -> Application {
+  Application { permit_type, filed, outcome, holds }
 }
 
 test "open cases lengthen the typical wait" {
-  finished = [decided("deck", 0, 5), decided("deck", 0, 10), decided("deck", 0, 40)]
-  expect estimate(finished, day(100)).typical_wait("deck") == 10
+  finished = [
+    permit("deck", on(3, 1), :decided(on(3, 6))),
+    permit("deck", on(3, 1), :decided(on(3, 11))),
+    permit("deck", on(3, 1), :decided(on(4, 10))),
+  ]
+  expect estimate(finished, on(6, 9)).typical_wait("deck") == 10
 
   var all = copy finished[..]
-  all.extend([open("deck", 0), open("deck", 10)])
-  expect estimate(all, day(100)).typical_wait("deck") == 40
+  all.extend([permit("deck", on(3, 1)), permit("deck", on(3, 11))])
+  expect estimate(all, on(6, 9)).typical_wait("deck") == 40
 
-  all.extend([open("deck", 20), open("deck", 30)])
-  expect estimate(all, day(100)).typical_wait("deck") is none
+  all.extend([permit("deck", on(3, 21)), permit("deck", on(3, 31))])
+  expect estimate(all, on(6, 9)).typical_wait("deck") is none
 }
 
 test "each permit type has its own figures" {
-  applications = [decided("sign", 0, 3), open("tower", 0), decided("deck", 0, 20), open("sign", 29)]
-  report = estimate(applications, day(30))
+  applications = [
+    permit("sign", on(3, 1), :decided(on(3, 4))),
+    permit("tower", on(3, 1)),
+    permit("deck", on(3, 1), :decided(on(3, 21))),
+    permit("sign", on(3, 30)),
+  ]
+  report = estimate(applications, on(3, 31))
   expect report.curves.map((name, curve) => "{name} {curve.decided}/{curve.cases}")
     == ["sign 1/2", "tower 0/1", "deck 1/1"]
   expect ["sign", "tower", "deck", "Deck", "deck "].map(name => report.typical_wait(name))
@@ -33,43 +47,39 @@ test "each permit type has its own figures" {
 }
 
 test "a report for an earlier date knows nothing of what came later" {
-  applications = [decided("deck", 0, 50), decided("sign", 40, 41)]
-  report = estimate(applications, day(30))
+  applications = [
+    permit("deck", on(3, 1), :decided(on(4, 20))),
+    permit("sign", on(4, 10), :decided(on(4, 11))),
+  ]
+  report = estimate(applications, on(3, 31))
   expect report.curves.keys() == ["deck"]
   expect report.typical_wait("deck") is none
 }
 
-test "no applications give an empty report" { expect estimate([], day(0)).curves.is_empty() }
+test "no applications give an empty report" { expect estimate([], on(3, 1)).curves.is_empty() }
 
 test "a bad history is named by its position" {
-  expect estimate([open("deck", 0), decided("deck", 9, 8)], day(30)) fails BadHistory {
+  applications = [permit("deck", on(3, 1)), permit("deck", on(3, 10), :decided(on(3, 9)))]
+  expect estimate(applications, on(3, 31)) fails BadHistory {
     index: 1,
     problem: :closed_before_filed,
   }
 }
 
 test "the first bad history is the one that's named, whichever part it's in" {
-  var applications = List.filled(9, open("deck", 0))
+  var applications = List.filled(9, permit("deck", on(3, 1)))
   first = each(0..8)
-  applications[first] = Application {
-    ..open("deck", 50),
-    holds: [Hold { from: day(2), until: day(1) }],
-  }
-
-  applications[8] = decided("deck", 9, 8)
-  _ = estimate_in_parts(applications, none, day(30), each(1..=9)) catch refusal {
-    expect refusal == BadHistory { index: first, problem: :hold_ends_before_it_starts }
-    return
-  }
-
-  panic("it should have been refused")
+  applications[first] = permit("deck", on(4, 20), :open, [Hold { from: on(3, 3), until: on(3, 2) }])
+  applications[8] = permit("deck", on(3, 10), :decided(on(3, 9)))
+  expect estimate_in_parts(applications, none, on(3, 31), each(1..=9)) fails refusal
+    and refusal == BadHistory { index: first, problem: :hold_ends_before_it_starts }
 }
 
 test "a caseload carries on after it refuses an application" {
-  var caseload = Caseload.new(day(2))
-  expect caseload.add(decided("sign", 1, 0)) fails :closed_before_filed
-  caseload.add(decided("deck", 0, 1))
-  caseload.add(open("deck", 0))
+  var caseload = Caseload.new(on(3, 3))
+  expect caseload.add(permit("sign", on(3, 2), :decided(on(3, 1)))) fails :closed_before_filed
+  caseload.add(permit("deck", on(3, 1), :decided(on(3, 2))))
+  caseload.add(permit("deck", on(3, 1)))
   expect caseload.tally("sign") is none
   expect caseload.tally("deck") is some(counts)
     and counts.pending == [2, 2, 1]
@@ -79,8 +89,8 @@ test "a caseload carries on after it refuses an application" {
 // With no shortcuts, every claim would still be met, and reading would only be slow.
 test "a caseload and its report each keep a shortcut to every type" {
   names = ["new building", "roof repair", "solar panels"]
-  var caseload = Caseload.new(day(9))
-  for name in names { caseload.add(open(name, 0)) }
+  var caseload = Caseload.new(on(3, 10))
+  for name in names { caseload.add(permit(name, on(3, 1))) }
 
   report = caseload.report()
   for position, name in names {
@@ -90,43 +100,65 @@ test "a caseload and its report each keep a shortcut to every type" {
 }
 
 fn deck_report() -> Report {
-  estimate([decided("deck", 0, 5), decided("deck", 0, 30), decided("deck", 0, 80)], day(100))
+  estimate(
+    [
+      permit("deck", on(3, 1), :decided(on(3, 6))),
+      permit("deck", on(3, 1), :decided(on(3, 31))),
+      permit("deck", on(3, 1), :decided(on(5, 20))),
+    ],
+    on(6, 9),
+  )
 }
 
 test "an open case's remaining wait depends on how long the office has had it" {
   report = deck_report()
-  expect report.remaining_wait(open("deck", 100)) == 30
-  expect report.remaining_wait(open("deck", 60)) == 40
-  expect report.remaining_wait(open("deck", 90), 90) == 70
+  expect report.remaining_wait(permit("deck", on(6, 9))) == 30
+  expect report.remaining_wait(permit("deck", on(4, 30))) == 40
+  expect report.remaining_wait(permit("deck", on(5, 30)), 90) == 70
 
-  on_hold = Application { ..open("deck", 60), holds: [Hold { from: day(70) }] }
+  on_hold = permit("deck", on(4, 30), :open, [Hold { from: on(5, 10) }])
   expect report.remaining_wait(on_hold) == 20
 
   // It was still open on the report's date.
-  expect report.remaining_wait(decided("deck", 60, 101)) == 40
+  expect report.remaining_wait(permit("deck", on(4, 30), :decided(on(6, 10)))) == 40
 }
 
 test "a case unlike any that has finished has no remaining wait" {
-  expect deck_report().remaining_wait(each(open("deck", 0), open("tower", 90))) is none
+  unlike = each(permit("deck", on(3, 1)), permit("tower", on(5, 30)))
+  expect deck_report().remaining_wait(unlike) is none
 }
 
 test "only an open case with a sound history can be asked about" {
-  withdrawn = Application { ..open("deck", 90), outcome: :withdrawn(day(100)) }
-  not_open = each(decided("deck", 90, 100), withdrawn, open("deck", 101))
+  withdrawn = permit("deck", on(5, 30), :withdrawn(on(6, 9)))
+  not_open =
+    each(permit("deck", on(5, 30), :decided(on(6, 9))), withdrawn, permit("deck", on(6, 10)))
   expect deck_report().remaining_wait(not_open) fails NotOpen {}
-  expect deck_report().remaining_wait(decided("deck", 90, 80)) fails Problem.closed_before_filed
+
+  backward = permit("deck", on(5, 30), :decided(on(5, 20)))
+  expect deck_report().remaining_wait(backward) fails Problem.closed_before_filed
 }
 
 test "every open case can be asked about at once" {
-  applications = [open("deck", 100), decided("deck", 0, 5), open("tower", 90), open("deck", 101)]
+  applications = [
+    permit("deck", on(6, 9)),
+    permit("deck", on(3, 1), :decided(on(3, 6))),
+    permit("tower", on(5, 30)),
+    permit("deck", on(6, 10)),
+  ]
   expect deck_report().remaining_waits(applications)
     == [OpenCase { index: 0, remaining: 30 }, OpenCase { index: 2, remaining: none }]
   expect deck_report().remaining_waits([]).is_empty()
 }
 
 test "the first open case with a bad history is named by its position" {
-  bad = Application { ..open("deck", 90), holds: [Hold { from: day(95), until: day(94) }] }
-  applications = [open("deck", 90), decided("deck", 9, 8), open("deck", 90), bad, bad]
+  bad = permit("deck", on(5, 30), :open, [Hold { from: on(6, 4), until: on(6, 3) }])
+  applications = [
+    permit("deck", on(5, 30)),
+    permit("deck", on(3, 10), :decided(on(3, 9))),
+    permit("deck", on(5, 30)),
+    bad,
+    bad,
+  ]
   expect deck_report().remaining_waits_in_parts(applications, 50, each(1..=5)) fails BadHistory {
     index: 3,
     problem: :hold_ends_before_it_starts,
@@ -137,6 +169,9 @@ test "a failure says what was wrong" {
   expect "{BadHistory { index: 3, problem: :closed_before_filed }}"
     == "the application at index 3 was refused, since it was decided or withdrawn before it was filed"
   expect "{Problem.hold_ends_before_it_starts}" == "one of its holds ends before it starts"
+  expect "{Problem.hold_starts_before_filed}" == "one of its holds starts before it was filed"
+  expect "{BadHistory { index: 1, problem: :hold_starts_before_filed }}"
+    == "the application at index 1 was refused, since one of its holds starts before it was filed"
   expect "{NotOpen {}}" == "the application wasn't open on the report's date"
 }
 
@@ -145,20 +180,23 @@ type FewDays = Int where 0 <= it < 16
 type Ending = open | decided(FewDays) | withdrawn(FewDays)
 type Sketch { is_deck: Bool, filed: FewDays, ending: Ending, holds: List<(FewDays, FewDays?)> }
 
+// A sketch counts its days from this one.
+const day_zero = on(10, 4, 2024)
+
 fn Sketch.application(self) -> Application {
-  Application {
-    permit_type: if @is_deck { "deck" } else { "sign" },
-    filed: day(@filed),
-    outcome: match @ending {
-      :open => :open
-      :decided(after) => :decided(day(@filed + after))
-      :withdrawn(after) => :withdrawn(day(@filed + after))
-    },
-    holds: @holds.map(((from, length)) => Hold {
-      from: day(@filed + from),
-      until: length.map(n => day(@filed + from + n)),
-    }),
+  filed = plus(day_zero, @filed)
+  outcome: Outcome = match @ending {
+    :open => :open
+    :decided(after) => :decided(plus(filed, after))
+    :withdrawn(after) => :withdrawn(plus(filed, after))
   }
+
+  holds = @holds.map(((from, length)) => Hold {
+    from: plus(filed, from),
+    until: length.map(days => plus(filed, from + days)),
+  })
+
+  permit(if @is_deck { "deck" } else { "sign" }, filed, outcome, holds)
 }
 
 // The plain version lives through the calendar a day at a time, and counts as it goes.
@@ -179,7 +217,7 @@ fn Sketch.count_plainly(self, as_of: Int, edit pending: [Int], edit decisions: [
 
 test "the counts from whole histories match the plain version" (sketches: [Sketch], back: FewDays) {
   as_of = 25 - back
-  var caseload = Caseload.new(day(as_of)), pending = [0; 26], decisions = [0; 26]
+  var caseload = Caseload.new(plus(day_zero, as_of)), pending = [0; 26], decisions = [0; 26]
   for sketch in sketches {
     caseload.add(sketch.application())
     if sketch.is_deck { sketch.count_plainly(as_of, edit pending, edit decisions) }
@@ -199,43 +237,40 @@ test "any history has the plain version's wait" (application: Application, as_of
 
 fn expect_plain_wait(application: Application, as_of: Date) {
   expect application.is_open_on(as_of) == plain.is_open_on(application, as_of)
-  expect answer_of(() => application.wait(as_of)) == answer_of(() => plain.wait(application, as_of))
-}
+  expected = plain.wait(application, as_of) catch problem {
+    expect application.wait(as_of) fails named and named == problem
+    return
+  }
 
-fn answer_of(read_wait: fn() -> Wait? fails Problem) -> (Wait?, Problem?) {
-  found = read_wait() catch problem { return (none, problem) }
-  (found, none)
+  expect application.wait(as_of) == expected
 }
 
 // Its days run from late in one year to early March, and it has up to 12 holds, which may lie
 // beyond its close.
 fn any_application(permit_type: Str) -> Application {
-  filed = 70 + Sim.below(60)
-  closed = day(filed + Sim.below(40))
+  filed = plus(on(12, 13, 2024), Sim.below(60))
+  closed = plus(filed, Sim.below(40))
   var holds = List.filled_by(Sim.below(sim.one_of([1, 4, 13])), _ => {
-    from = filed + max(Sim.below(50) - 5, 0)
-    Hold {
-      from: day(from),
-      until: if Sim.below(12) == 0 { none } else { day(from + Sim.below(9)) },
-    }
+    from = plus(filed, max(Sim.below(50) - 5, 0))
+    Hold { from, until: if Sim.below(12) == 0 { none } else { plus(from, Sim.below(9)) } }
   })
 
   if Sim.below(2) == 0 { holds.sort_by(hold => hold.from) }
   outcomes: List<Outcome> = [:open, :decided(closed), :decided(closed), :withdrawn(closed)]
-  Application { permit_type, filed: day(filed), outcome: sim.one_of(outcomes), holds }
+  permit(permit_type, filed, sim.one_of(outcomes), holds)
 }
 
 test "a likely history has the plain version's wait, or its refusal" (days: u8) {
-  as_of = day(60 + days % 120)
+  as_of = plus(on(12, 3, 2024), days % 120)
   var application = any_application("deck")
   expect_plain_wait(application, as_of)
 
-  from = Date.from_day_number(application.filed.day_number() - 1 - Sim.below(5))
+  from = plus(application.filed, -1 - Sim.below(5))
   early = Hold { from, until: sim.one_of([none, from, from.plus_days(Sim.below(9))]) }
   application.holds.insert(Sim.below(application.holds.size + 1), early)
   expect_plain_wait(application, as_of)
 
-  backward = Hold { from: day(100), until: day(99) }
+  backward = Hold { from: on(1, 12, 2025), until: on(1, 11, 2025) }
   application.holds.insert(Sim.below(application.holds.size + 1), backward)
   expect_plain_wait(application, as_of)
 
@@ -257,14 +292,14 @@ fn any_name() -> Text {
 test "a report has the plain version's answers" (count: FewDays, days: u8) {
   names = List.filled_by(1 + Sim.below(8), _ => any_name())
   applications = List.filled_by(3 * count, _ => any_application(sim.one_of(names)))
-  as_of = day(60 + days % 120)
+  as_of = plus(on(12, 3, 2024), days % 120)
   expect plain.agrees(estimate(applications, as_of), applications)
   expect plain.agrees(estimate_in_parts(applications, none, as_of, 1 + Sim.below(20)), applications)
 }
 
 test "asking about every open case is the same as asking about each" (days: u8, percent: Percent) {
   applications = List.filled_by(30, _ => any_application(sim.one_of(["deck", "new building"])))
-  report = estimate(applications, day(60 + days % 120))
+  report = estimate(applications, plus(on(12, 3, 2024), days % 120))
   var expected = List<OpenCase>()
   for index, application in applications {
     if not plain.is_open_on(application, report.as_of) { continue }
@@ -275,12 +310,6 @@ test "asking about every open case is the same as asking about each" (days: u8, 
 }
 
 // Periods
-
-fn on(month: Int, number: Int) -> Date { Date.of(2026, month, number) else panic("that's a date") }
-
-fn deck(filed: Date, outcome: Outcome = :open, holds: List<Hold> = []) -> Application {
-  Application { permit_type: "deck", filed, outcome, holds }
-}
 
 fn june_caseload(applications: [Application]) -> Caseload {
   var caseload = Caseload.for_period(on(6, 1), on(6, 30))
@@ -311,13 +340,13 @@ fn runs(pairs: [(Int, Int)]) -> List<Int> {
 }
 
 test "a period shows a slowdown that older cases would drown" {
-  (b, e) = (deck(on(5, 27)), deck(on(6, 15)))
-  var applications = List.filled(5, deck(on(1, 5), :decided(on(1, 10))))
+  (b, e) = (permit("deck", on(5, 27)), permit("deck", on(6, 15)))
+  var applications = List.filled(5, permit("deck", on(1, 5), :decided(on(1, 10))))
   applications.extend([
-    deck(on(5, 22), :decided(on(6, 11))),
+    permit("deck", on(5, 22), :decided(on(6, 11))),
     b,
-    deck(on(5, 30), :withdrawn(on(6, 7))),
-    deck(on(6, 1), :decided(on(6, 13))),
+    permit("deck", on(5, 30), :withdrawn(on(6, 7))),
+    permit("deck", on(6, 1), :decided(on(6, 13))),
     e,
   ])
 
@@ -343,11 +372,11 @@ test "a period shows a slowdown that older cases would drown" {
 
 test "a period includes its first day and its last, and no others" {
   applications = [
-    deck(on(5, 22), :decided(on(5, 31))),
-    deck(on(5, 22), :decided(on(6, 1))),
-    deck(on(5, 22), :decided(on(7, 1))),
-    deck(on(7, 1)),
-    Application { permit_type: "fence", filed: on(5, 22), outcome: :withdrawn(on(5, 31)) },
+    permit("deck", on(5, 22), :decided(on(5, 31))),
+    permit("deck", on(5, 22), :decided(on(6, 1))),
+    permit("deck", on(5, 22), :decided(on(7, 1))),
+    permit("deck", on(7, 1)),
+    permit("fence", on(5, 22), :withdrawn(on(5, 31))),
   ]
 
   expect june_tally(applications).pending == runs([(0, 9), (2, 10), (1, 39)])
@@ -364,12 +393,12 @@ test "a period includes its first day and its last, and no others" {
 
 test "holds are subtracted on both sides of a period's first day" {
   counts = june_tally([
-    deck(on(5, 1), :decided(on(6, 16)), [
+    permit("deck", on(5, 1), :decided(on(6, 16)), [
       Hold { from: on(5, 11), until: on(5, 26) },
       Hold { from: on(5, 21), until: on(6, 6) },
     ]),
-    deck(on(5, 1), :open, [Hold { from: on(5, 4) }]),
-    deck(on(5, 1), :decided(on(6, 20)), [Hold { from: on(5, 8) }]),
+    permit("deck", on(5, 1), :open, [Hold { from: on(5, 4) }]),
+    permit("deck", on(5, 1), :decided(on(6, 20)), [Hold { from: on(5, 8) }]),
   ])
 
   expect counts.pending == runs([(0, 6), (1, 7), (0, 9), (1, 20)])
@@ -378,12 +407,12 @@ test "holds are subtracted on both sides of a period's first day" {
 }
 
 test "no answer is guessed across unseen ages" {
-  recent = deck(on(6, 20))
+  recent = permit("deck", on(6, 20))
   applications = [
-    deck(on(6, 20), :decided(on(6, 25))),
+    permit("deck", on(6, 20), :decided(on(6, 25))),
     recent,
     recent,
-    deck(on(3, 1), :decided(on(6, 9))),
+    permit("deck", on(3, 1), :decided(on(6, 9))),
   ]
   expect june_tally(applications).pending == runs([(3, 5), (2, 10), (0, 91), (1, 100)])
 
@@ -398,10 +427,10 @@ test "no answer is guessed across unseen ages" {
 
 test "old cases have remaining waits beyond a fall to 0" {
   applications = [
-    deck(on(6, 10), :decided(on(6, 12))),
-    deck(on(3, 1), :decided(on(6, 29))),
-    deck(on(3, 1)),
-    deck(on(3, 20)),
+    permit("deck", on(6, 10), :decided(on(6, 12))),
+    permit("deck", on(3, 1), :decided(on(6, 29))),
+    permit("deck", on(3, 1)),
+    permit("deck", on(3, 20)),
   ]
 
   report = june_report(applications)
@@ -418,8 +447,8 @@ test "a remaining wait is exact where the share is too small to keep" {
   today = on(6, 30)
   var applications = List<Application>()
   for age in 0..200 {
-    filed = Date.from_day_number(today.day_number() - age)
-    applications.extend([deck(filed), deck(filed, :decided(today))])
+    filed = plus(today, -age)
+    applications.extend([permit("deck", filed), permit("deck", filed, :decided(today))])
   }
 
   var caseload = Caseload.for_period(today, today)
@@ -440,14 +469,18 @@ test "a remaining wait is exact where the share is too small to keep" {
 test "a period that starts after the report's date is refused" {
   (since, as_of) = (on(7, 1), on(6, 30))
   expect estimate_period([], since, as_of) fails BadPeriod { .. }
-  expect estimate_period([decided("deck", 9, 8)], since, as_of) fails BadPeriod { .. }
+  expect estimate_period(
+    [permit("deck", on(3, 10), :decided(on(3, 9)))],
+    since,
+    as_of,
+  ) fails BadPeriod { .. }
   expect Caseload.for_period(since, as_of) fails BadPeriod { .. }
   expect "{BadPeriod { since, as_of }}"
     == "the period's first day, 2026-07-01, is after the report's date, 2026-06-30"
 }
 
 test "a history that runs backward is refused, though it was closed before the period" {
-  applications = [deck(on(6, 2)), deck(on(3, 10), :decided(on(3, 5)))]
+  applications = [permit("deck", on(6, 2)), permit("deck", on(3, 10), :decided(on(3, 5)))]
   expect estimate_period(applications, on(6, 1), on(6, 30)) fails BadHistory {
     index: 1,
     problem: :closed_before_filed,
@@ -458,16 +491,15 @@ test "a history that runs backward is refused, though it was closed before the p
 
 // The plain version lives through the period, and notes each age that the case has on a day when
 // it's with the office. A stalled case has none that counts.
-fn ages_in_period(application: Application, since: Int, as_of: Int) -> List<Int> {
-  if plain.is_stalled(application, day(since), day(as_of)) { return [] }
+fn ages_in_period(application: Application, since: Date, as_of: Date) -> List<Int> {
+  if plain.is_stalled(application, since, as_of) { return [] }
 
   var ages = List<Int>()
-  for today in since..=as_of {
-    if application.outcome is :decided(closed) | :withdrawn(closed) and closed < day(today) {
-      break
-    }
+  for days in 0..=as_of.day_number() - since.day_number() {
+    today = plus(since, days)
+    if application.outcome is :decided(closed) | :withdrawn(closed) and closed < today { break }
 
-    if plain.wait(application, day(today)) is some(so_far) { ages.push_unique(so_far.age()) }
+    if plain.wait(application, today) is some(so_far) { ages.push_unique(so_far.age()) }
   }
 
   ages
@@ -480,9 +512,9 @@ test "a period's counts are those of living through it" (
 ) {
   applications =
     List.filled_by(2 * count, _ => any_application(sim.one_of(["deck", "new building"])))
-  since = 60 + start % 120
-  as_of = since + 2 * length
-  var caseload = Caseload.for_period(day(since), day(as_of))
+  since = plus(on(12, 3, 2024), start % 120)
+  as_of = plus(since, 2 * length)
+  var caseload = Caseload.for_period(since, as_of)
   var pending = List<Int>(), decisions = List<Int>()
   for application in applications {
     caseload.add(application)
@@ -494,7 +526,7 @@ test "a period's counts are those of living through it" (
     decisions.grow_to(last_age + 1, 0)
     for age in ages { pending[age] += 1 }
 
-    decisions[last_age] += Int(application.outcome is :decided(date) and date <= day(as_of))
+    decisions[last_age] += Int(application.outcome is :decided(date) and date <= as_of)
   }
 
   if caseload.tally("deck") is some(counts) {
@@ -503,7 +535,7 @@ test "a period's counts are those of living through it" (
     expect pending.is_empty()
   }
 
-  at_once = estimate_in_parts(applications, day(since), day(as_of), 1 + Sim.below(40))
+  at_once = estimate_in_parts(applications, since, as_of, 1 + Sim.below(40))
   expect at_once.curves == caseload.report().curves
   expect at_once.curves.keys() == caseload.report().curves.keys()
 }
@@ -514,19 +546,19 @@ test "a period from the earliest filing changes no answer" (
   days: u8,
 ) {
   applications = List.filled_by(1 + 2 * count, _ => any_application(sim.one_of(["deck", "sign"])))
-  earliest = applications.map(application => application.filed.day_number()).min() else never
-  (since, as_of) = (Date.from_day_number(earliest - earlier), Date.from_day_number(earliest + days))
+  earliest = applications.map(application => application.filed).min() else never
+  (since, as_of) = (plus(earliest, -earlier), plus(earliest, days))
   expect plain.agrees(estimate_period(applications, since, as_of), applications)
 }
 
 test "there's no backlog without a period, or for a type with no case in it" {
-  applications = [deck(on(5, 22), :withdrawn(on(5, 31)))]
+  applications = [permit("deck", on(5, 22), :withdrawn(on(5, 31)))]
   expect estimate(applications, on(6, 30)).backlog("deck") is none
   expect june_report(applications).backlog("deck") is none
 }
 
 test "a case that has been on hold since its filing is still carried in" {
-  held = deck(on(5, 1), :withdrawn(on(7, 1)), [Hold { from: on(5, 1) }])
+  held = permit("deck", on(5, 1), :withdrawn(on(7, 1)), [Hold { from: on(5, 1) }])
   expect june_tally([held]).pending.is_empty()
   expect june_report([held]).backlog("deck")
     == Backlog { carried_in: 1, filed: 0, decided: 0, withdrawn: 0, still_open: 1 }
@@ -534,7 +566,8 @@ test "a case that has been on hold since its filing is still carried in" {
 
 test "a backlog has the counts that the dates give" (count: FewDays, start: u8, length: FewDays) {
   applications = List.filled_by(3 * count, _ => any_application(sim.one_of(["deck", "sign"])))
-  (since, as_of) = (day(60 + start % 120), day(60 + start % 120 + length))
+  since = plus(on(12, 3, 2024), start % 120)
+  as_of = plus(since, length)
   report = estimate_in_parts(applications, since, as_of, 1 + Sim.below(50))
   expect report.backlog("deck") == plain.backlog(applications, "deck", since, as_of)
 }
@@ -542,8 +575,8 @@ test "a backlog has the counts that the dates give" (count: FewDays, start: u8, 
 // Stalled cases
 
 test "abandoned cases don't slow a later period" {
-  abandoned = deck(iso("2020-03-01"), :open, [Hold { from: iso("2020-03-11") }])
-  finished = [on(6, 11), on(6, 11), on(6, 29)].map(date => deck(on(6, 1), :decided(date)))
+  abandoned = permit("deck", on(3, 1, 2020), :open, [Hold { from: on(3, 11, 2020) }])
+  finished = [on(6, 11), on(6, 11), on(6, 29)].map(date => permit("deck", on(6, 1), :decided(date)))
   applications = finished + List.filled(3, abandoned)
 
   report = june_report(applications)
@@ -564,17 +597,20 @@ test "abandoned cases don't slow a later period" {
 
 test "a case is pending if it aged a day in the period, or was filed or decided in it" {
   cases: List<(Application, List<Int>)> = [
-    (deck(on(5, 1), :open, [Hold { from: on(5, 31) }]), []),
-    (deck(on(5, 1), :open, [Hold { from: on(6, 1) }]), [31]),
-    (deck(on(5, 1), :open, [Hold { from: on(5, 11), until: on(6, 30) }]), []),
-    (deck(on(5, 1), :open, [Hold { from: on(5, 21), until: on(6, 29) }]), [20, 21]),
-    (deck(on(5, 1), :decided(on(6, 20)), [Hold { from: on(5, 8) }]), [7]),
-    (deck(on(5, 1), :withdrawn(on(6, 20)), [Hold { from: on(5, 4) }]), []),
+    (permit("deck", on(5, 1), :open, [Hold { from: on(5, 31) }]), []),
+    (permit("deck", on(5, 1), :open, [Hold { from: on(6, 1) }]), [31]),
+    (permit("deck", on(5, 1), :open, [Hold { from: on(5, 11), until: on(6, 30) }]), []),
+    (permit("deck", on(5, 1), :open, [Hold { from: on(5, 21), until: on(6, 29) }]), [20, 21]),
+    (permit("deck", on(5, 1), :decided(on(6, 20)), [Hold { from: on(5, 8) }]), [7]),
+    (permit("deck", on(5, 1), :withdrawn(on(6, 20)), [Hold { from: on(5, 4) }]), []),
     (
-      deck(on(5, 1), :open, [Hold { from: on(5, 6), until: on(6, 15) }, Hold { from: on(6, 15) }]),
+      permit("deck", on(5, 1), :open, [
+        Hold { from: on(5, 6), until: on(6, 15) },
+        Hold { from: on(6, 15) },
+      ]),
       [],
     ),
-    (deck(on(6, 10), :open, [Hold { from: on(6, 10) }]), [0]),
+    (permit("deck", on(6, 10), :open, [Hold { from: on(6, 10) }]), [0]),
   ]
 
   for (application, ages) in cases { expect june_tally([application]).pending == ones_at(ages) }
@@ -595,8 +631,8 @@ fn ones_at(ages: [Int]) -> List<Int> {
 }
 
 test "a type with only a stalled case keeps its place and its backlog, and has an empty curve" {
-  fence = Application { permit_type: "fence", filed: on(5, 1), holds: [Hold { from: on(5, 4) }] }
-  applications = [fence, deck(on(6, 1)), deck(on(6, 2))]
+  fence = permit("fence", on(5, 1), :open, [Hold { from: on(5, 4) }])
+  applications = [fence, permit("deck", on(6, 1)), permit("deck", on(6, 2))]
   expect june_caseload(applications).tally("fence") == Tally.of([])
 
   report = june_report(applications)
@@ -614,45 +650,49 @@ test "a case that the office couldn't work on in a period changes nothing in its
   start: u8,
   length: FewDays,
 ) {
-  (since, as_of) = (75 + start % 90, 75 + start % 90 + length)
-  others = [open("deck", since)] + List.filled_by(2 * count, _ => any_application("deck"))
+  since = plus(on(12, 18, 2024), start % 90)
+  as_of = plus(since, length)
+  others = [permit("deck", since)] + List.filled_by(2 * count, _ => any_application("deck"))
 
   // Two holds share the days from the period's eve to its end between them.
-  (filed, split) = (since - 1 - Sim.below(30), since - 1 + Sim.below(length + 2))
+  head_start = 1 + Sim.below(30)
+  (filed, split) = (plus(since, -head_start), plus(since, Sim.below(length + 2) - 1))
   outcomes: List<Outcome> = [
     :open,
-    :withdrawn(day(since + Sim.below(20))),
-    :decided(day(as_of + 1)),
+    :withdrawn(plus(since, Sim.below(20))),
+    :decided(plus(as_of, 1)),
   ]
-  held = deck(day(filed), sim.one_of(outcomes), [
-    Hold { from: day(split), until: if Sim.below(2) == 0 { none } else { day(as_of) } },
-    Hold { from: day(filed + Sim.below(since - filed)), until: day(split) },
+  held = permit("deck", filed, sim.one_of(outcomes), [
+    Hold { from: split, until: if Sim.below(2) == 0 { none } else { as_of } },
+    Hold { from: plus(filed, Sim.below(head_start)), until: split },
   ])
 
   var all = copy others[..]
   all.insert(Sim.below(all.size + 1), held)
-  expect estimate_in_parts(all, day(since), day(as_of), 1 + Sim.below(40)).curves
-    == estimate_period(others, day(since), day(as_of)).curves
+  expect estimate_in_parts(all, since, as_of, 1 + Sim.below(40)).curves
+    == estimate_period(others, since, as_of).curves
 }
 
 // Likely dates
 
 // By this report, a deck that has waited 20 days has 20 to go.
 fn march_report() -> Report {
-  finished = [on(3, 6), on(3, 11), on(4, 10)].map(date => deck(on(3, 1), :decided(date)))
-  estimate(finished + [deck(on(3, 1)), deck(on(6, 10))], on(6, 30))
+  finished = [on(3, 6), on(3, 11), on(4, 10)].map(date => permit("deck", on(3, 1), :decided(date)))
+  estimate(finished + [permit("deck", on(3, 1)), permit("deck", on(6, 10))], on(6, 30))
 }
 
 test "a likely date is the day on which the remaining wait runs out, if there is one" {
-  expect march_report().likely_date(deck(on(6, 10))) == on(7, 20)
-  expect march_report().likely_date(deck(on(6, 10)), 75) is none
-  expect march_report().likely_date(deck(on(3, 1))) is none
-  expect march_report().likely_date(Application { permit_type: "fence", filed: on(6, 10) }) is none
+  expect march_report().likely_date(permit("deck", on(6, 10))) == on(7, 20)
+  expect march_report().likely_date(permit("deck", on(6, 10)), 75) is none
+  expect march_report().likely_date(permit("deck", on(3, 1))) is none
+  expect march_report().likely_date(permit("fence", on(6, 10))) is none
 }
 
 test "a likely date takes a percentage, which is 50 if it's left out" {
-  (older, newer) = (deck(on(6, 25)), deck(on(6, 30)))
-  finished = [on(1, 15), on(1, 25), on(2, 4), on(2, 14)].map(date => deck(on(1, 5), :decided(date)))
+  (older, newer) = (permit("deck", on(6, 25)), permit("deck", on(6, 30)))
+  finished = [on(1, 15), on(1, 25), on(2, 4), on(2, 14)].map(
+    date => permit("deck", on(1, 5), :decided(date))
+  )
   report = estimate(finished + [older, newer], on(6, 30))
   (asked, dates) =
     each((older, (on(7, 5), on(7, 15), on(8, 4))), (newer, (on(7, 10), on(7, 20), on(8, 9))))
@@ -663,59 +703,60 @@ test "a likely date takes a percentage, which is 50 if it's left out" {
 }
 
 test "a period's likely date is from the period's waits" {
-  asked = deck(on(6, 25))
-  applications = List.filled(3, deck(on(1, 5), :decided(on(1, 15))))
-    + [deck(on(5, 22), :decided(on(6, 21))), deck(on(5, 27)), asked]
+  asked = permit("deck", on(6, 25))
+  applications = List.filled(3, permit("deck", on(1, 5), :decided(on(1, 15))))
+    + [permit("deck", on(5, 22), :decided(on(6, 21))), permit("deck", on(5, 27)), asked]
   expect estimate(applications, on(6, 30)).likely_date(asked) == on(7, 5)
   expect june_report(applications).likely_date(asked) == on(7, 25)
 }
 
-fn iso(text: Str) -> Date { Date.parse(text) else panic("that's a date") }
-
 test "a likely date counts a leap day" {
-  (first, second) = (deck(iso("2028-01-30")), deck(iso("2028-01-31")))
-  finished = deck(iso("2027-11-01"), :decided(iso("2027-12-01")))
-  report = estimate([finished, first, second], iso("2028-02-20"))
-  expect report.likely_date(first) == iso("2028-02-29")
-  expect report.likely_date(second) == iso("2028-03-01")
+  (first, second) = (permit("deck", on(1, 30, 2028)), permit("deck", on(1, 31, 2028)))
+  finished = permit("deck", on(11, 1, 2027), :decided(on(12, 1, 2027)))
+  report = estimate([finished, first, second], on(2, 20, 2028))
+  expect report.likely_date(first) == on(2, 29, 2028)
+  expect report.likely_date(second) == on(3, 1, 2028)
 }
 
 test "there's no likely date beyond the calendar's end" {
-  (first, second) = (deck(iso("9999-12-01")), deck(iso("9999-12-02")))
-  finished = deck(iso("9999-10-01"), :decided(iso("9999-10-31")))
-  report = estimate([finished, first, second], iso("9999-12-20"))
-  expect report.likely_date(first) == iso("9999-12-31")
+  (first, second) = (permit("deck", on(12, 1, 9999)), permit("deck", on(12, 2, 9999)))
+  finished = permit("deck", on(10, 1, 9999), :decided(on(10, 31, 9999)))
+  report = estimate([finished, first, second], on(12, 20, 9999))
+  expect report.likely_date(first) == on(12, 31, 9999)
   expect report.remaining_wait(second) == 12
   expect report.likely_date(second) is none
 
-  one_day = Hold { from: iso("9999-12-30"), until: iso("9999-12-31") }
+  one_day = Hold { from: on(12, 30, 9999), until: on(12, 31, 9999) }
   expect report.likely_date(Application { ..first, holds: [one_day] }) is none
 }
 
 test "a close after the report's date makes no difference to a likely date" {
   outcome: Outcome = each(:open, :decided(on(7, 3)), :withdrawn(on(7, 3)))
   report = march_report()
-  expect report.likely_date(deck(on(6, 10), outcome)) == on(7, 20)
+  expect report.likely_date(permit("deck", on(6, 10), outcome)) == on(7, 20)
 
   // Nor does it cut a hold short.
   (until, expected): (Date?, Date?) = each((on(7, 6), on(7, 25)), (none, none))
-  expect report.likely_date(deck(on(6, 10), outcome, [Hold { from: on(7, 1), until }])) == expected
+  expect report.likely_date(permit("deck", on(6, 10), outcome, [Hold { from: on(7, 1), until }]))
+    == expected
 }
 
 test "only an open case with a sound history can be given a likely date" {
   report = march_report()
-  expect report.likely_date(deck(on(3, 1), :decided(on(4, 10)))) fails NotOpen {}
-  expect report.likely_date(deck(on(7, 1))) fails NotOpen {}
-  expect report.likely_date(deck(on(3, 10), :decided(on(3, 5)))) fails Problem.closed_before_filed
+  expect report.likely_date(permit("deck", on(3, 1), :decided(on(4, 10)))) fails NotOpen {}
+  expect report.likely_date(permit("deck", on(7, 1))) fails NotOpen {}
+  expect report.likely_date(
+    permit("deck", on(3, 10), :decided(on(3, 5)))
+  ) fails Problem.closed_before_filed
 
-  backward = deck(on(6, 10), :open, [Hold { from: on(9, 2), until: on(9, 1) }])
+  backward = permit("deck", on(6, 10), :open, [Hold { from: on(9, 2), until: on(9, 1) }])
   expect report.likely_date(backward) fails Problem.hold_ends_before_it_starts
 }
 
 test "a case that's on hold has a later date, or none until the hold has an end" {
   (until, expected): (Date?, Date?) =
     each((on(6, 30), on(7, 20)), (on(7, 10), on(7, 30)), (none, none))
-  held = deck(on(6, 5), :open, [Hold { from: on(6, 25), until }])
+  held = permit("deck", on(6, 5), :open, [Hold { from: on(6, 25), until }])
   expect march_report().remaining_wait(held) == 20
   expect march_report().likely_date(held) == expected
 }
@@ -726,8 +767,8 @@ test "a likely date is that of living through the remaining wait" (
   percent: Percent,
 ) {
   applications = List.filled_by(30, _ => any_application("deck"))
-  today = 90 + days % 60
-  report = estimate_in_parts(applications, period.map(length => day(today - length)), day(today), 9)
+  today = plus(on(1, 2, 2025), days % 60)
+  report = estimate_in_parts(applications, period.map(length => plus(today, -length)), today, 9)
   for application in applications.filter(case => case.is_open_on(report.as_of)) {
     expect report.likely_date(application, percent)
       == plain.likely_date(application, report.as_of, report.remaining_wait(application, percent))
@@ -736,43 +777,39 @@ test "a likely date is that of living through the remaining wait" (
 
 // Holds from before the filing
 
-const early_hold = "one of its holds starts before it was filed"
-
-fn march_deck(holds: List<Hold>) -> Application { deck(on(3, 1), :decided(on(3, 31)), holds) }
-
-fn refusal_of<T>(call: fn() -> T fails Problem | NotOpen | BadHistory | BadPeriod) -> Text? {
-  _ = call() catch failure { return "{failure}" }
-  none
-}
-
 test "a hold may start on the filing day, or after the close" {
   (from, until, days) =
     each((on(3, 27), on(3, 29), 28), (on(3, 1), on(3, 3), 28), (on(4, 5), on(4, 10), 30))
-  expect march_deck([Hold { from, until }]).wait(on(6, 30)) == Wait.decided(days)
+  held = permit("deck", on(3, 1), :decided(on(3, 31)), [Hold { from, until }])
+  expect held.wait(on(6, 30)) == Wait.decided(days)
 }
 
 test "a hold that starts before the filing is refused by every call that reads a history" {
   (from, until) = each(
-    (iso("2025-03-27"), on(3, 29)),
+    (on(3, 27, 2025), on(3, 29)),
     (on(2, 28), on(3, 3)),
     (on(2, 1), on(2, 5)),
     (on(2, 1), on(2, 1)),
   )
 
-  bad = march_deck([Hold { from, until }])
-  second = "the application at index 1 was refused, since {early_hold}"
+  bad = permit("deck", on(3, 1), :decided(on(3, 31)), [Hold { from, until }])
+  second = BadHistory { index: 1, problem: :hold_starts_before_filed }
   for as_of in [on(6, 30), on(1, 31)] {
-    expect refusal_of(() => bad.wait(as_of)) == early_hold
-    expect refusal_of(() => estimate([deck(on(1, 5)), bad], as_of)) == second
+    expect bad.wait(as_of) fails Problem.hold_starts_before_filed
+    expect estimate([permit("deck", on(1, 5)), bad], as_of) fails BadHistory(named)
+      and named == second
   }
 
-  expect refusal_of(() => estimate_period([deck(on(1, 5)), bad], on(6, 1), on(6, 30))) == second
-  expect refusal_of(() => june_caseload([bad])) == early_hold
+  expect estimate_period([permit("deck", on(1, 5)), bad], on(6, 1), on(6, 30)) fails BadHistory(
+    named
+  ) and named == second
+  expect june_caseload([bad]) fails Problem.hold_starts_before_filed
 
   (report, asked) = (march_report(), Application { ..bad, outcome: :open })
-  expect refusal_of(() => report.remaining_wait(asked)) == early_hold
-  expect refusal_of(() => report.likely_date(asked)) == early_hold
-  expect refusal_of(() => report.remaining_waits([deck(on(1, 5)), asked])) == second
+  expect report.remaining_wait(asked) fails Problem.hold_starts_before_filed
+  expect report.likely_date(asked) fails Problem.hold_starts_before_filed
+  expect report.remaining_waits([permit("deck", on(1, 5)), asked]) fails BadHistory(named)
+    and named == second
 }
 
 test "a history's other problems are named ahead of an early hold" {
@@ -785,7 +822,9 @@ test "a history's other problems are named ahead of an early hold" {
   ]
   as_of = each(on(6, 30), on(1, 31))
   for holds in lists {
-    expect march_deck(holds).wait(as_of) fails :hold_ends_before_it_starts
-    expect deck(on(3, 1), :decided(on(2, 28)), holds).wait(as_of) fails :closed_before_filed
+    closed_later = permit("deck", on(3, 1), :decided(on(3, 31)), holds)
+    closed_earlier = permit("deck", on(3, 1), :decided(on(2, 28)), holds)
+    expect closed_later.wait(as_of) fails :hold_ends_before_it_starts
+    expect closed_earlier.wait(as_of) fails :closed_before_filed
   }
 }
