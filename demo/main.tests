@@ -4,15 +4,33 @@ import server/scenarios { CommandResult, run_command, write_file }
 const applications_header = "id,permit_type,filed,decided,withdrawn\n"
 const holds_header = "id,from,until\n"
 
-fn run_on(applications: Str, holds: Str) -> CommandResult {
+const sample_applications: [u8] = embed "applications.csv"
+const sample_holds: [u8] = embed "holds.csv"
+
+fn run_on(
+  applications: [u8],
+  holds: [u8],
+  flags: Str = "",
+  as_of: Str = "2026-06-30",
+) -> CommandResult {
   write_file("applications.csv", applications)
   write_file("holds.csv", holds)
-  run_command("applications.csv holds.csv 2026-06-30")
+  run_command("applications.csv holds.csv {as_of} {flags}")
+}
+
+fn run_on_sample(flags: Str, as_of: Str = "2026-12-31") -> CommandResult {
+  run_on(sample_applications, sample_holds, flags, as_of)
 }
 
 fn refusal(message: Str) -> CommandResult {
   CommandResult { exit_code: 1, stderr: "error: {message}\n" }
 }
+
+fn warning(name: Str) -> Text {
+  "warning: \"{name}\" has no final line ending, so it may be cut short\n"
+}
+
+// The figures
 
 // The decks are the README's example. Their waits are 5, 10 and 40 days, with two still open.
 test "it prints each type's typical wait, and each open case's outlook" with scenarios {
@@ -51,74 +69,6 @@ test "it prints each type's typical wait, and each open case's outlook" with sce
   })
 }
 
-test "a record that can't be right is refused by its id, and nothing is printed" with scenarios {
-  (rows, holds, reason) = each(
-    ("A,deck,2026-03-01,,\nA,sign,2026-03-01,,", "", "it's listed twice"),
-    ("B,deck,2026-03-01,,", "A,2026-03-02,", "it has a hold, but isn't listed"),
-    ("A,deck,2026-03-01,2026-03-02,2026-03-02", "", "it's both decided and withdrawn"),
-    ("A,deck,2026-03-01,2026-02-28,", "", "it was decided or withdrawn before it was filed"),
-    ("A,deck,2026-03-01,,", "A,2026-03-03,2026-03-02", "one of its holds ends before it starts"),
-    ("A,deck,2026-03-01,,", "A,2026-02-28,", "one of its holds starts before it was filed"),
-  )
-
-  scenarios.run(main, autostart: false, () => {
-    expect run_on(applications_header + rows, holds_header + holds)
-      == refusal("application A: {reason}")
-  })
-}
-
-test "a short row is blamed on the file that has it" with scenarios {
-  problem = "a row has a different number of cells than the header, on line 2"
-  scenarios.run(main, autostart: false, () => {
-    expect run_on(applications_header + "A,deck", holds_header)
-      == refusal("\"applications.csv\": {problem}")
-    expect run_on(applications_header, holds_header + "A") == refusal("\"holds.csv\": {problem}")
-  })
-}
-
-test "whatever the damage, a refusal names the file or the application" (
-  is_in_holds: Bool,
-  place: u8,
-  size: u8,
-  junk: [u8],
-) with scenarios {
-  applications = applications_header + "A,deck,2026-03-01,2026-03-06,\nB,deck,2026-03-01,,\n"
-  holds = holds_header + "A,2026-03-02,2026-03-04\nB,2026-03-02,\n"
-  (name, sound) = if is_in_holds {
-    ("holds.csv", holds)
-  } else {
-    ("applications.csv", applications)
-  }
-
-  from = Int(place) % sound.size
-  damaged = concat([sound.bytes[..from], junk, sound.bytes[min(from + size % 4, sound.size)..]])
-
-  scenarios.run(main, autostart: false, () => {
-    expect run_on(applications, holds).exit_code == 0
-    write_file(name, damaged)
-    ended = run_command("applications.csv holds.csv 2026-06-30")
-
-    // Some damage, such as to a type's name, leaves the records sound.
-    if ended.exit_code == 0 {
-      expect ended.stderr == if damaged.ends_with("\n") { "" } else { warning(name) }
-      return
-    }
-
-    expect ended.exit_code == 1 and ended.stdout.is_empty()
-    expect ended.stderr.starts_with("error: \"{name}\": ")
-      or ended.stderr.starts_with("error: application ")
-  })
-}
-
-const sample_applications: [u8] = embed "applications.csv"
-const sample_holds: [u8] = embed "holds.csv"
-
-fn run_on_sample(flags: Str, as_of: Str = "2026-12-31") -> CommandResult {
-  write_file("applications.csv", sample_applications)
-  write_file("holds.csv", sample_holds)
-  run_command("applications.csv holds.csv {as_of} {flags}")
-}
-
 test "with --since, it names the period and gives its backlog and its waits" with scenarios {
   start = """
     Period: 2026-07-01 through 2026-12-31
@@ -136,13 +86,6 @@ test "with --since, it names the period and gives its backlog and its waits" wit
     expect ended.exit_code == 0 and ended.stderr.is_empty()
     expect ended.stdout.starts_with(start)
     expect ended.stdout.contains("P121       remodel       147 days       39 days   2027-02-08\n")
-  })
-}
-
-test "a period that starts after the report's date is refused, with no figures" with scenarios {
-  scenarios.run(main, autostart: false, () => {
-    expect run_on_sample("--since 2027-01-01")
-      == refusal("the period's first day, 2027-01-01, is after the report's date, 2026-12-31")
   })
 }
 
@@ -171,14 +114,64 @@ test "a case on hold keeps its days to go, but its date is later or not known" w
 }
 
 test "a type with only a stalled case has its row, and the case is listed" with scenarios {
+  applications = applications_header + "A,fence,2026-05-01,,\n"
+  holds = holds_header + "A,2026-05-04,\n"
   scenarios.run(main, autostart: false, () => {
-    write_file("applications.csv", applications_header + "A,fence,2026-05-01,,\n")
-    write_file("holds.csv", holds_header + "A,2026-05-04,\n")
-    lines = run_command("applications.csv holds.csv 2026-06-30 --since 2026-06-01").stdout.lines()
+    lines = run_on(applications, holds, "--since 2026-06-01").stdout.lines()
     expect lines.has("fence                 1      0        0          0           1     not known")
     expect lines.has("A          fence        3 days     not known    not known")
   })
 }
+
+const last_line = "Likely dates assume no further holds.\n"
+
+test "a date that's sooner than any case was decided comes with its condition" with scenarios {
+  var applications: Text = applications_header + "N,deck,2026-06-30,,\n", holds: Text = holds_header
+  for id in 0..100 {
+    applications += "{id},deck,2026-03-01,2026-04-10,\n"
+    holds += "{id},2026-03-06,2026-04-05\n"
+  }
+
+  scenarios.run(main, autostart: false, () => {
+    expect run_on(applications, holds).stdout.ends_with("  2026-07-10\n\n{last_line}")
+  })
+}
+
+// The earliest of these dates are before any filing, and so have no open case.
+test "any report's figures end with that condition" (days: u8, period: u8?) with scenarios {
+  as_of = Date.from_day_number(20_454 + 2 * Int(days))
+  since = period.map(length => "--since {Date.from_day_number(as_of.day_number() - length)}")
+  scenarios.run(main, autostart: false, () => {
+    expect run_on_sample(since else "", "{as_of}").stdout.ends_with("\n\n{last_line}")
+  })
+}
+
+// Refused records and periods
+
+test "a record that can't be right is refused by its id, and nothing is printed" with scenarios {
+  (rows, holds, reason) = each(
+    ("A,deck,2026-03-01,,\nA,sign,2026-03-01,,", "", "it's listed twice"),
+    ("B,deck,2026-03-01,,", "A,2026-03-02,", "it has a hold, but isn't listed"),
+    ("A,deck,2026-03-01,2026-03-02,2026-03-02", "", "it's both decided and withdrawn"),
+    ("A,deck,2026-03-01,2026-02-28,", "", "it was decided or withdrawn before it was filed"),
+    ("A,deck,2026-03-01,,", "A,2026-03-03,2026-03-02", "one of its holds ends before it starts"),
+    ("A,deck,2026-03-01,,", "A,2026-02-28,", "one of its holds starts before it was filed"),
+  )
+
+  scenarios.run(main, autostart: false, () => {
+    expect run_on(applications_header + rows, holds_header + holds)
+      == refusal("application A: {reason}")
+  })
+}
+
+test "a period that starts after the report's date is refused, with no figures" with scenarios {
+  scenarios.run(main, autostart: false, () => {
+    expect run_on_sample("--since 2027-01-01")
+      == refusal("the period's first day, 2027-01-01, is after the report's date, 2026-12-31")
+  })
+}
+
+// Stray spaces
 
 const spaced_decks = applications_header
   + "A,deck,2026-03-01,2026-03-06,\nB,deck ,2026-03-01,,\nC,\tdeck\u{a0},2026-03-01,,\n"
@@ -242,36 +235,52 @@ test "spaces around any ids and types change nothing that's printed" (most: Few)
   applications = with_stray_spaces(sample_applications, 2, most)
   holds = with_stray_spaces(sample_holds, 1, most)
   scenarios.run(main, autostart: false, () => {
-    expect run_on(applications, holds)
-      == run_on(sample_applications.utf8_lossy(), sample_holds.utf8_lossy())
+    expect run_on(applications, holds) == run_on(sample_applications, sample_holds)
   })
 }
 
-const last_line = "Likely dates assume no further holds.\n"
+// Damaged files
 
-test "a date that's sooner than any case was decided comes with its condition" with scenarios {
-  var applications: Text = applications_header + "N,deck,2026-06-30,,\n", holds: Text = holds_header
-  for id in 0..100 {
-    applications += "{id},deck,2026-03-01,2026-04-10,\n"
-    holds += "{id},2026-03-06,2026-04-05\n"
+test "a short row is blamed on the file that has it" with scenarios {
+  problem = "a row has a different number of cells than the header, on line 2"
+  scenarios.run(main, autostart: false, () => {
+    expect run_on(applications_header + "A,deck", holds_header)
+      == refusal("\"applications.csv\": {problem}")
+    expect run_on(applications_header, holds_header + "A") == refusal("\"holds.csv\": {problem}")
+  })
+}
+
+test "whatever the damage, a refusal names the file or the application" (
+  is_in_holds: Bool,
+  place: u8,
+  size: u8,
+  junk: [u8],
+) with scenarios {
+  applications = applications_header + "A,deck,2026-03-01,2026-03-06,\nB,deck,2026-03-01,,\n"
+  holds = holds_header + "A,2026-03-02,2026-03-04\nB,2026-03-02,\n"
+  (name, sound) = if is_in_holds {
+    ("holds.csv", holds)
+  } else {
+    ("applications.csv", applications)
   }
 
-  scenarios.run(main, autostart: false, () => {
-    expect run_on(applications, holds).stdout.ends_with("  2026-07-10\n\n{last_line}")
-  })
-}
+  from = Int(place) % sound.size
+  damaged = concat([sound.bytes[..from], junk, sound.bytes[min(from + size % 4, sound.size)..]])
 
-// The earliest of these dates are before any filing, and so have no open case.
-test "any report's figures end with that condition" (days: u8, period: u8?) with scenarios {
-  as_of = Date.from_day_number(20_454 + 2 * Int(days))
-  since = period.map(length => "--since {Date.from_day_number(as_of.day_number() - length)}")
   scenarios.run(main, autostart: false, () => {
-    expect run_on_sample(since else "", "{as_of}").stdout.ends_with("\n\n{last_line}")
-  })
-}
+    expect run_on(applications, holds).exit_code == 0
+    ended = if is_in_holds { run_on(applications, damaged) } else { run_on(damaged, holds) }
 
-fn warning(name: Str) -> Text {
-  "warning: \"{name}\" has no final line ending, so it may be cut short\n"
+    // Some damage, such as to a type's name, leaves the records sound.
+    if ended.exit_code == 0 {
+      expect ended.stderr == if damaged.ends_with("\n") { "" } else { warning(name) }
+      return
+    }
+
+    expect ended.exit_code == 1 and ended.stdout.is_empty()
+    expect ended.stderr.starts_with("error: \"{name}\": ")
+      or ended.stderr.starts_with("error: application ")
+  })
 }
 
 const march_deck = applications_header + "A,deck,2026-03-01,2026-03-31,"
@@ -307,8 +316,7 @@ test "a cut anywhere within a row gets a warning or a refusal, and never both" w
     expect run_on(applications, holds).exit_code == 0
     for size in 0..=whole.size {
       kept = whole.first_bytes(size)
-      write_file(name, kept)
-      ended = run_command("applications.csv holds.csv 2026-06-30")
+      ended = if name == "holds.csv" { run_on(applications, kept) } else { run_on(kept, holds) }
       if ended.exit_code == 0 {
         expect ended.stderr == if kept.ends_with("\n") { "" } else { warning(name) }
       } else {
