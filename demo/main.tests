@@ -123,6 +123,13 @@ test "a type with only a stalled case has its row, and the case is listed" with 
   })
 }
 
+test "a case whose close is mistyped into the future is listed as open" with scenarios {
+  scenarios.run(main, autostart: false, () => {
+    ended = run_on(applications_header + "A,deck,2026-03-01,2062-03-31,\n", holds_header)
+    expect ended.stdout.contains("\nA          deck         121 days  ")
+  })
+}
+
 const last_line = "Likely dates assume no further holds.\n"
 
 test "a date that's sooner than any case was decided comes with its condition" with scenarios {
@@ -171,7 +178,25 @@ test "a period that starts after the report's date is refused, with no figures" 
   })
 }
 
-// Stray spaces
+// Columns, ids and types
+
+test "columns may be in any order, and others are ignored" with scenarios {
+  applications = "withdrawn,decided,clerk,filed,permit_type,id\n,2026-03-31,x,2026-03-01,deck,A\n"
+  scenarios.run(main, autostart: false, () => {
+    ended = run_on(applications, "until,id,from\n2026-03-04,A,2026-03-02\n")
+    expect (ended.exit_code, ended.stderr) == (0, "")
+    expect ended.stdout.lines().has("deck             1        1       28 days")
+  })
+}
+
+test "an id may be empty" with scenarios {
+  applications = applications_header + ",deck,2026-03-01,2026-03-31,\n"
+  scenarios.run(main, autostart: false, () => {
+    ended = run_on(applications, holds_header + " ,2026-03-02,2026-03-04\n")
+    expect (ended.exit_code, ended.stderr) == (0, "")
+    expect ended.stdout.lines().has("deck             1        1       28 days")
+  })
+}
 
 const spaced_decks = applications_header
   + "A,deck,2026-03-01,2026-03-06,\nB,deck ,2026-03-01,,\nC,\tdeck\u{a0},2026-03-01,,\n"

@@ -171,3 +171,56 @@ test "a backlog has the counts that the dates give" (count: FewDays, start: u8, 
   report = report_by_parts(applications, since, as_of, 1 + Sim.below(50))
   expect report.backlog("deck") == plain.backlog(applications, "deck", since, as_of)
 }
+
+test "a caseload can be added to after a report, which stays as it was" {
+  var caseload = june_caseload([permit("deck", on(6, 1), :decided(on(6, 11)))])
+  first = caseload.report()
+  for _ in 0..2 { caseload.add(permit("deck", on(6, 1))) }
+
+  second = caseload.report()
+  expect second.typical_wait("deck") is none
+  expect second.backlog("deck")
+    == Backlog { carried_in: 0, filed: 3, decided: 1, withdrawn: 0, still_open: 2 }
+  expect first.typical_wait("deck") == 10
+  expect first.backlog("deck")
+    == Backlog { carried_in: 0, filed: 1, decided: 1, withdrawn: 0, still_open: 0 }
+}
+
+test "a long list with every kind of case gives the same as one application at a time" {
+  held = permit("deck", on(5, 1), :open, [Hold { from: on(5, 4) }])
+  recent = permit("deck", on(6, 18))
+  var applications: List<Application> = [permit("fence", on(1, 5), :decided(on(1, 10)))]
+  for _ in 0..14_000 {
+    applications.extend([
+      permit("deck", on(5, 1), :withdrawn(on(6, 1))),
+      held,
+      permit("deck", on(6, 1), :decided(on(6, 11))),
+      permit("deck", on(5, 27), :decided(on(6, 16))),
+      recent,
+    ])
+  }
+
+  applications.push(Application { ..held, permit_type: "fence" })
+  at_once = estimate_period(applications, on(6, 1), on(6, 30))
+  one_at_a_time = june_caseload(applications).report()
+  expect at_once.curves == one_at_a_time.curves
+  for report in [at_once, one_at_a_time] {
+    decks = report.curves["deck"]
+    expect report.curves.keys() == ["deck", "fence"]
+    expect (decks.cases, decks.decided, decks.oldest) == (56_000, 28_000, 31)
+    expect report.typical_wait("deck") == 20
+    expect report.backlog("deck") == Backlog {
+      carried_in: 42_000,
+      filed: 28_000,
+      decided: 28_000,
+      withdrawn: 14_000,
+      still_open: 28_000,
+    }
+
+    expect (report.remaining_wait(held), report.likely_date(held)) == (17, none)
+    expect (report.remaining_wait(recent), report.likely_date(recent)) == (8, on(7, 8))
+    expect report.curves["fence"].cases == 0
+    expect report.backlog("fence")
+      == Backlog { carried_in: 1, filed: 0, decided: 0, withdrawn: 0, still_open: 1 }
+  }
+}

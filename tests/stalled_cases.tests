@@ -71,6 +71,19 @@ fn ones_at(ages: [Int]) -> List<Int> {
   List.filled_by((ages.max() else -1) + 1, age => Int(ages.has(age)))
 }
 
+test "a case that's withdrawn on the first day is stalled if it was on hold the day before" {
+  applications = [
+    permit("deck", on(5, 1), :withdrawn(on(6, 1))),
+    permit("deck", on(5, 1), :withdrawn(on(6, 1)), [Hold { from: on(5, 31), until: on(6, 1) }]),
+  ]
+  expect june_tally(applications).pending == runs([(0, 30), (1, 31)])
+
+  report = june_report(applications)
+  expect report.curves["deck"].cases == 1
+  expect report.backlog("deck")
+    == Backlog { carried_in: 2, filed: 0, decided: 0, withdrawn: 2, still_open: 0 }
+}
+
 test "a type with only a stalled case keeps its place and its backlog, and has an empty curve" {
   fence = permit("fence", on(5, 1), :open, [Hold { from: on(5, 4) }])
   applications = [fence, permit("deck", on(6, 1)), permit("deck", on(6, 2))]
