@@ -6,17 +6,18 @@
 
 import time { Date, DayNumber, Year }
 
-// The number of 9999-12-31, where the calendar ends.
+// The numbers of 0000-01-01 and 9999-12-31, where the calendar starts and ends.
+pub const first_day = -719_528
 pub const last_day = 2_932_896
 
 // Later than every date. It stands for the end of a wait or a hold that hasn't ended.
 pub const far_future = 3_000_000
 
 // A date's number, or `far_future`.
-pub type Day = Int where -719_528 <= it <= far_future
+pub type Day = Int where first_day <= it <= far_future
 
 // The days from the eve of 0000-01-01 to 1970-01-01.
-const epoch = 719_529
+const epoch = 1 - first_day
 
 // These ranges are the tables' own, and show that the sum is always a DayNumber.
 type YearStart = i32 where -2 * epoch <= it <= 5_865_062

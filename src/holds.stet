@@ -3,7 +3,7 @@
 part proofs/holds
 
 import time { Date, DayNumber }
-import ./days { Day, day_number, far_future, last_day }
+import ./days { Day, day_number, far_future, first_day, last_day }
 
 // A time when the office was waiting on the applicant. It covers the day `from` and not the day
 // `until`, which is none while the applicant has yet to answer.
@@ -80,7 +80,7 @@ inline fn Sweep.add(edit self, from: Day, until: Day, end: DayNumber) {
 
 const lanes = 8
 
-type Lane = i32 where -719_528 <= it <= far_future
+type Lane = i32 where first_day <= it <= far_future
 type Lanes = [Lane; lanes]
 
 // Sorting a few holds would mostly be mispredicted branches. So each takes a lane of a vector, and

@@ -264,27 +264,28 @@ fn has_decided_exactly(steps: [Step], from: Size, to: Size, percent: Percent) ->
 
   claim result == decides(steps, from, to, percent)
 
-  var numerator = Integer.from_int(1), denominator = Integer.from_int(1), carried = 1
+  var numerator = Integer.from_int(1), denominator = Integer.from_int(1)
+  var deferred = 1  // The numerator's latest factor, which the next step may cancel.
   for at in from..to {
-    invariant numerator.value() * carried * pending_product(steps, from, at)
+    invariant numerator.value() * deferred * pending_product(steps, from, at)
       == denominator.value() * undecided_product(steps, from, at)
 
-    if steps[at].pending != carried {
-      numerator = numerator.mul_int(carried)
+    if steps[at].pending != deferred {
+      numerator = numerator.mul_int(deferred)
       denominator = denominator.mul_int(steps[at].pending)
     }
 
-    carried = steps[at].undecided
+    deferred = steps[at].undecided
   }
 
   proof equal_fractions_compare_alike(
-    numerator.value() * carried,
+    numerator.value() * deferred,
     denominator.value(),
     undecided_product(steps, from, to),
     pending_product(steps, from, to),
     100 - percent,
   )
-  numerator.mul_int(100 * carried).compare(denominator.mul_int(100 - percent)) <= 0
+  numerator.mul_int(100 * deferred).compare(denominator.mul_int(100 - percent)) <= 0
 }
 
 // Rounded heights that are clearly on either side of one half show where the exact curve halves.
