@@ -127,27 +127,6 @@ pub proof fn no_slow_case_vanishes(
   each_case_has_a_wait(applications, permit_type, report.as_of, age)
 }
 
-proof fn each_case_has_a_wait(
-  applications: [Application],
-  permit_type: Text,
-  as_of: Date,
-  age: Age,
-) {
-  require every application in applications { not application.runs_backward() }
-
-  spec filed = applications.filter(
-    application => application.permit_type == permit_type and application.filed <= as_of
-  )
-  spec waits = waits_in(applications, permit_type, none, as_of)
-  claim waits.size == filed.size
-  claim pending_at(waits, age)
-    == filed.count(application => application.age_on(as_of.day_number()) >= age)
-
-  if applications.size > 0 {
-    each_case_has_a_wait(applications[..applications.size - 1], permit_type, as_of, age)
-  }
-}
-
 // The office is never said to be quicker than the records show.
 pub proof fn most_cases_never_outlast_the_median(made: Curve, waits: [Wait]) {
   require made.describes(waits)

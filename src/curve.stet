@@ -187,76 +187,3 @@ pub proof fn never_rises(curve: Curve, earlier: Int, later: Int) {
   steps = curve.opening.steps
   floats_keep_order(height(steps, taken_by(steps, later)), height(steps, taken_by(steps, earlier)))
 }
-
-// The answers of a curve are those of the Kaplan-Meier product over its cases.
-pub proof fn percentiles_are_exact(
-  curve: Curve,
-  waits: [Wait],
-  carried: [Carried],
-  percent: Percent,
-) {
-  require curve.describes_with(waits, carried)
-
-  claim is_percentile(waits, carried, percent, curve.percentile(percent))
-
-  answer = curve.percentile(percent)
-  prove every day: Int {
-    if are_seen(waits, carried, -1, day) {
-      are_decided(waits, carried, -1, day, percent) == (answer is some(first) and first <= day)
-    }
-  } by {
-    steps_settle_seen_days(curve.opening, waits, carried, -1, day, percent)
-  }
-}
-
-pub proof fn remaining_waits_are_exact(
-  curve: Curve,
-  waits: [Wait],
-  carried: [Carried],
-  age: Age,
-  percent: Percent,
-  answer: Int?,
-) {
-  require curve.describes_with(waits, carried), curve.has_remaining(age, percent, answer)
-
-  claim is_remaining_wait(waits, carried, age, percent, answer)
-
-  if age + 1 < curve.opening.end {
-    stretch_is_exact(curve.opening, waits, carried, age, percent, answer)
-  } else {
-    prove every stretch in curve.later {
-      if stretch.first <= age + 1 < stretch.end
-          and is_remaining(stretch.steps, age, percent, answer) {
-        is_remaining_wait(waits, carried, age, percent, answer)
-      }
-    } by {
-      stretch_is_exact(stretch, waits, carried, age, percent, answer)
-    }
-  }
-}
-
-pub proof fn shares_are_right(curve: Curve, waits: [Wait], carried: [Carried], day: Int) {
-  require curve.describes_with(waits, carried)
-
-  claim is_share(waits, carried, day, curve.share_waiting(day))
-
-  opening = curve.opening
-  if day < opening.end {
-    height_is_close(opening, waits, carried, day)
-  } else if opening.falls_to_zero() {
-    prove are_seen(waits, carried, -1, opening.end - 1)
-    stays_at_zero(waits, carried, -1, opening.end - 1, opening.end - 1)
-    stays_at_zero(waits, carried, -1, opening.end - 1, day)
-    prove height(opening.steps, taken_by(opening.steps, day)) == 0
-    prove is_close(waits, carried, day, 0)
-  } else {
-    prove every last: Int {
-      if are_seen(waits, carried, -1, last) {
-        last < opening.end and numerator(waits, carried, -1, last) != 0
-      }
-    } by {
-      days_match_steps(opening, waits, carried, -1, last)
-      only_last_step_ends(opening, waits, carried, taken_by(opening.steps, last))
-    }
-  }
-}

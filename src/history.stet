@@ -1,5 +1,7 @@
 // Turns an application's history into the time that it has waited on the office.
 
+part proofs/history
+
 import time { Date, DayNumber }
 import ./days { Day, day_number, far_future, last_day }
 import ./holds { Hold, count_held, ends_before_it_starts, has_backward_hold, held_days }
@@ -306,26 +308,4 @@ pub spec fn withdrawn_in(
       and since is some(first_day)
       and first_day <= date <= as_of
   })
-}
-
-pub proof fn one_wait_each_at_most(
-  applications: [Application],
-  permit_type: Str,
-  since: Date?,
-  as_of: Date,
-) {
-  claim waits_in(applications, permit_type, since, as_of).size
-      + carried_in(applications, permit_type, since, as_of).size
-    <= applications.size
-
-  if applications.size > 0 {
-    one_wait_each_at_most(applications[..applications.size - 1], permit_type, since, as_of)
-  }
-}
-
-pub proof fn ages_never_fall(application: Application, earlier: DayNumber, later: DayNumber) {
-  require application.filed.day_number() <= earlier <= later, not application.runs_backward()
-
-  claim 0 <= application.age_on(earlier) <= application.age_on(later)
-  claim application.age_on(later) - application.age_on(earlier) <= later - earlier
 }

@@ -96,32 +96,3 @@ pub spec fn is_close(waits: [Wait], carried: [Carried], day: Int, parts: Int) ->
     <= whole * numerator(waits, carried, -1, day)
     <= (parts + 4 * whole / 1_000_000_000_000) * denominator(waits, carried, -1, day)
 }
-
-// With no case carried in, the only unseen ages are those beyond the oldest case, where the product
-// no longer moves. So they hold back no wait, and a share is known up to the oldest case, and for
-// good once it's 0.
-pub proof fn unseen_ages_need_a_period(
-  waits: [Wait],
-  age: Int,
-  day: Int,
-  percent: Int,
-  answer: Int?,
-) {
-  require age >= 0, Int.min_value() <= day <= Int.max_value()
-
-  claim if is_percentile(waits, [], percent, answer) {
-    are_decided(waits, [], -1, day, percent) == (answer is some(first) and first <= day)
-  }
-
-  claim if is_remaining_wait(waits, [], age, percent, answer) {
-    are_decided(waits, [], age, day, percent) == (answer is some(days) and age + days <= day)
-  }
-
-  claim is_share_known(waits, [], day)
-    == (pending_at(waits, day) > 0 or numerator(waits, [], -1, day) == 0)
-
-  zero_is_seen(waits, day)
-  if day >= 0 {
-    unseen_ages_need_a_period(waits, age, day - 1, percent, answer)
-  }
-}

@@ -1,6 +1,27 @@
-// Why the laws about periods and likely dates hold.
+// The lemmas behind the laws in proved.stet.
 
 part of proved
+
+proof fn each_case_has_a_wait(
+  applications: [Application],
+  permit_type: Text,
+  as_of: Date,
+  age: Age,
+) {
+  require every application in applications { not application.runs_backward() }
+
+  spec filed = applications.filter(
+    application => application.permit_type == permit_type and application.filed <= as_of
+  )
+  spec waits = waits_in(applications, permit_type, none, as_of)
+  claim waits.size == filed.size
+  claim pending_at(waits, age)
+    == filed.count(application => application.age_on(as_of.day_number()) >= age)
+
+  if applications.size > 0 {
+    each_case_has_a_wait(applications[..applications.size - 1], permit_type, as_of, age)
+  }
+}
 
 proof fn no_age_is_skipped(application: Application, first: DayNumber, last: DayNumber, age: Int) {
   require first <= last, not application.runs_backward()
