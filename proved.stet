@@ -1,4 +1,5 @@
-// Laws that take several of the package's calls. This file is only here for its proofs.
+// The package's laws, most of which take several of its calls. This file is only here for its
+// proofs, and their lemmas are in src/proofs/.
 
 part src/proofs/proved
 
@@ -7,11 +8,13 @@ import ./permit_waits {
   Age, Application, Carried, Caseload, Curve, NotOpen, Percent, Problem, Report, Tally, Wait,
   estimate, estimate_period,
 }
-import ./src/curve
+import ./src/curve { answer_alike }
 import ./src/history { carried_in, waits_in, withdrawn_in }
 import ./src/holds
 import ./src/tally { cases_with, decided_with, pending_at, pending_with }
 import ./src/kaplan_meier { are_decided, is_percentile, is_remaining_wait, is_share }
+
+// What the answers are
 
 pub proof fn typical_wait_is_the_median(
   applications: [Application],
@@ -103,7 +106,18 @@ pub proof fn curve_gives_exact_answers(
   curve.shares_are_right(made, waits, carried, day)
 }
 
-// The rest are harms that must never happen, worded without the rules that prevent them.
+// Harms that must never happen, worded without the rules that prevent them
+
+// The share that's still waiting never rises, and has no gap before a day on which it's known.
+pub proof fn never_rises(made: Curve, earlier: Int, later: Int) {
+  require earlier <= later
+
+  claim if made.share_waiting(later) is some(after) {
+    made.share_waiting(earlier) is some(before) and after <= before
+  }
+
+  curve.heights_keep_order(made, earlier, later)
+}
 
 // A case that's still open is in its type's curve, and pending at every age that it has reached.
 pub proof fn no_slow_case_vanishes(
@@ -231,6 +245,26 @@ pub proof fn cases_never_get_younger(application: Application, earlier: Date, la
   if start <= first <= second { range_list_join(start, first, second) }
 }
 
+// No wait, and no share above 0, reaches an age at which the tally shows nobody pending.
+pub proof fn nothing_crosses_an_unseen_age(
+  made: Curve,
+  counts: Tally,
+  unseen: Age,
+  age: Age,
+  percent: Percent,
+) {
+  require made.follows(counts), (counts.pending.get(unseen) else 0) == 0
+
+  claim if made.percentile(percent) is some(days) { days < unseen }
+  claim if made.remaining(age, percent) is some(days) {
+    days >= 1 and not (age < unseen <= age + days)
+  }
+
+  claim if age >= unseen and made.share_waiting(age) is some(share) { share == 0.0 }
+}
+
+// The rules for periods
+
 // Whether a case had this age on one of the days first..=last when it was with the office.
 spec fn had_age(application: Application, first: DayNumber, last: DayNumber, age: Int) -> Bool {
   any day in first..=last {
@@ -321,31 +355,6 @@ spec fn with_office(
   })
 }
 
-// No wait, and no share above 0, reaches an age at which the tally shows nobody pending.
-pub proof fn nothing_crosses_an_unseen_age(
-  made: Curve,
-  counts: Tally,
-  unseen: Age,
-  age: Age,
-  percent: Percent,
-) {
-  require made.follows(counts), (counts.pending.get(unseen) else 0) == 0
-
-  claim if made.percentile(percent) is some(days) { days < unseen }
-  claim if made.remaining(age, percent) is some(days) {
-    days >= 1 and not (age < unseen <= age + days)
-  }
-
-  claim if age >= unseen and made.share_waiting(age) is some(share) { share == 0.0 }
-}
-
-spec fn answer_alike(a: Curve, b: Curve, age: Age, day: Int, percent: Percent) -> Bool {
-  (a.cases, a.decided, a.oldest) == (b.cases, b.decided, b.oldest)
-    and identical(a.share_waiting(day), b.share_waiting(day))
-    and a.percentile(percent) == b.percentile(percent)
-    and a.remaining(age, percent) == b.remaining(age, percent)
-}
-
 // A period that begins on or before the earliest filing gives the same answers as no period.
 pub proof fn early_period_changes_nothing(
   period: Report,
@@ -412,6 +421,8 @@ pub proof fn stalled_case_changes_nothing(
     curve.same_cases_answer_alike(a, b, waits, carried, age, day, percent)
   }
 }
+
+// The rules for likely dates
 
 // An applicant who asks again on any later day finds that the wait has run out just when the likely
 // date has come. So no date is too hopeful, and none is held back.

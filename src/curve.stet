@@ -62,6 +62,14 @@ pub spec fn Curve.describes_with(self, waits: [Wait], carried: [Carried]) -> Boo
 
 pub spec fn Curve.describes(self, waits: [Wait]) -> Bool { @describes_with(waits, []) }
 
+// Whether two curves have the same totals, and the same answers to these questions.
+pub spec fn answer_alike(a: Curve, b: Curve, age: Age, day: Int, percent: Percent) -> Bool {
+  (a.cases, a.decided, a.oldest) == (b.cases, b.decided, b.oldest)
+    and identical(a.share_waiting(day), b.share_waiting(day))
+    and a.percentile(percent) == b.percentile(percent)
+    and a.remaining(age, percent) == b.remaining(age, percent)
+}
+
 pub fn Curve.of(tally: Tally) -> Curve {
   claim result.follows(tally)
 
@@ -175,15 +183,4 @@ inline fn remaining_in(stretch: Stretch, age: Age, percent: Percent) -> Int? {
 
   steps = stretch.steps
   steps[try first_to_decide(steps, steps_taken_by(steps, age), percent)].age - age
-}
-
-pub proof fn never_rises(curve: Curve, earlier: Int, later: Int) {
-  require earlier <= later
-
-  claim if curve.share_waiting(later) is some(after) {
-    curve.share_waiting(earlier) is some(before) and after <= before
-  }
-
-  steps = curve.opening.steps
-  floats_keep_order(height(steps, taken_by(steps, later)), height(steps, taken_by(steps, earlier)))
 }

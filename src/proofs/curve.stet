@@ -225,10 +225,7 @@ pub proof fn same_cases_answer_alike(
 ) {
   require a.describes_with(waits, carried), b.describes_with(waits, carried)
 
-  claim (a.cases, a.decided, a.oldest) == (b.cases, b.decided, b.oldest)
-  claim identical(a.share_waiting(day), b.share_waiting(day))
-  claim a.percentile(percent) == b.percentile(percent)
-  claim a.remaining(age, percent) == b.remaining(age, percent)
+  claim answer_alike(a, b, age, day, percent)
 
   shares_agree(a, b, waits, carried, day)
   percentiles_are_exact(a, waits, carried, percent)
@@ -281,6 +278,17 @@ pub proof fn stalled_case_is_ignored(
       and decided_with(waits, before + stalled + after, age)
         == decided_with(waits, before + after, age)
   }
+}
+
+pub proof fn heights_keep_order(curve: Curve, earlier: Int, later: Int) {
+  require earlier <= later
+
+  spec steps = curve.opening.steps
+  spec before = height(steps, taken_by(steps, earlier))
+  spec after = height(steps, taken_by(steps, later))
+  claim F64(after) / F64(whole) <= F64(before) / F64(whole)
+
+  floats_keep_order(after, before)
 }
 
 proof fn floats_keep_order(low: Parts, high: Parts) {
