@@ -45,19 +45,36 @@ pub inline fn wait_by(application: Application, today: DayNumber) -> Wait? fails
   claim if fails problem { application.has_problem(problem) }
   claim if succeeds { result == application.wait_on(today) }
 
-  start = day_number(application.filed)
-  closed = closing_day(application.outcome)
-  if closed < start { fail :closed_before_filed }
-  has_early_hold = application.holds.any(hold => day_number(hold.from) < start)
-  if has_early_hold or start > today {
-    if application.holds.any(ends_before_it_starts) { fail :hold_ends_before_it_starts }
-    if has_early_hold { fail :hold_starts_before_filed }
-    return none
-  }
+  // A history that has a wait is sound, so only the others take the extra passes over their holds.
+  found = wait_if_sound(application, today)
+  if found is none and first_problem(application) is some(problem) { fail problem }
+  found
+}
 
+// The problem that a history is refused for. Of several, it's the first in this order.
+inline fn first_problem(application: Application) -> Problem? {
+  filed = day_number(application.filed)
+  if closing_day(application.outcome) < filed { return :closed_before_filed }
+  if application.holds.any(ends_before_it_starts) { return :hold_ends_before_it_starts }
+  if has_hold_before(application, filed) { return :hold_starts_before_filed }
+  none
+}
+
+// Returns none if the application hadn't been filed, or its history has a problem.
+inline fn wait_if_sound(application: Application, today: DayNumber) -> Wait? {
+  claim result == application.wait_on(today)
+
+  filed = day_number(application.filed)
+  closed = closing_day(application.outcome)
   end = min(closed, today)
-  held = held_days(application.holds, start, end) else fail :hold_ends_before_it_starts
-  Wait.of(end - start - held, (application.outcome is :decided(_)) & (closed <= today))
+  if end < filed or has_hold_before(application, filed) { return none }
+
+  held = try held_days(application.holds, filed, end)
+  Wait.of(end - filed - held, (application.outcome is :decided(_)) & (closed <= today))
+}
+
+inline fn has_hold_before(application: Application, day: DayNumber) -> Bool {
+  application.holds.any(hold => day_number(hold.from) < day)
 }
 
 // A case that was filed before the day `since`, given its wait on the report's date.
