@@ -389,9 +389,7 @@ inline fn Caseload.push(edit self, application: Application, added: Wait, since:
 
   if since is some(first_day) and history.is_closed_before(application, first_day) { return }
 
-  permit_type = application.permit_type
-  position =
-    @shortcuts.find(@cases, permit_type) else look_up(edit @cases, edit @shortcuts, permit_type)
+  position = @shortcuts.position_or_insert(edit @cases, application.permit_type, () => Cases {})
   edit cases = @cases.value_at(position)
   if since is some(first_day) and application.filed < first_day {
     cases.carried.push(history.carry_in(application, added, first_day, proof_only(@as_of)))
@@ -402,15 +400,6 @@ inline fn Caseload.push(edit self, application: Application, added: Wait, since:
   if since is not none and application.outcome is :withdrawn(date) and date <= @as_of {
     cases.withdrawn += 1
   }
-}
-
-// Finds or adds a type the slow way, and leaves a shortcut for next time.
-fn look_up(edit cases: Map<Text, Cases>, edit shortcuts: Shortcuts, permit_type: Str) -> Int {
-  claim 0 <= result < cases.size
-
-  position = cases.position_or_insert(permit_type, Cases {})
-  shortcuts.remember(permit_type, position)
-  position
 }
 
 // Whether it has each of these applications that counts under its own type, and no other.
@@ -794,6 +783,6 @@ inline fn Report.remaining(self, permit_type: Str, age: Age, percent: Percent) -
     }
   }
 
-  position = try (@shortcuts.find(@curves, permit_type) else @curves.position(permit_type))
+  position = try @shortcuts.position(@curves, permit_type)
   @curves.value_at(position).remaining(age, percent)
 }

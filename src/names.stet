@@ -9,6 +9,35 @@ pub type Shortcuts { positions: [u16; 1 << slot_bits] = [0; 1 << slot_bits] }
 
 pub fn Shortcuts.new() -> Shortcuts { Shortcuts {} }
 
+// A name's position in the map, or none if it isn't there.
+pub inline fn Shortcuts.position<V: Any>(self, map: Map<Text, V>, name: Str) -> Int? {
+  @find(map, name) else map.position(name)
+}
+
+// The same, but a name that isn't there is added, with the value that `make` gives.
+pub inline fn Shortcuts.position_or_insert<V: Owned>(
+  edit self,
+  edit map: Map<Text, V>,
+  name: Str,
+  make: pure fn() -> V,
+) -> Int {
+  @find(map, name) else @look_up(edit map, name, make)
+}
+
+// Finds or adds a name the slow way, and leaves a shortcut for next time.
+fn Shortcuts.look_up<V: Owned>(
+  edit self,
+  edit map: Map<Text, V>,
+  name: Str,
+  make: pure fn() -> V,
+) -> Int {
+  claim 0 <= result < map.size
+
+  position = map.position_or_insert(name, make())
+  @remember(name, position)
+  position
+}
+
 // A name's position in the map, if the shortcut leads there. If not, ask the map.
 pub inline fn Shortcuts.find<V: Any>(self, map: Map<Text, V>, name: Str) -> Size? {
   claim if result is some(position) { position < map.size and map.key_at(position) == name }
