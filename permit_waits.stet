@@ -16,9 +16,11 @@ part src/proofs/permit_waits
 import parallel
 import time { Date }
 import ./src/backlog
+import ./src/case_store { CaseStore }
+import ./src/cases { Cases, cases_in }
 import ./src/curve
 import ./src/days
-import ./src/history { carried_in, waits_in, withdrawn_in }
+import ./src/history
 import ./src/holds
 import ./src/kaplan_meier { is_percentile, is_remaining_wait, no_cases_give_no_answer }
 import ./src/names { Shortcuts }
@@ -122,142 +124,98 @@ fn estimate_in_parts(
 
   if applications.size <= part_size { return Caseload.of(applications, 0, since, as_of).report() }
 
+  var whole = Caseload.empty(since, as_of)
   parts = read_parts(applications, since, as_of, part_size)
-  var gathered = Map<Str, Gathered>()
-  for at, part in parts {
+  prove parts.size * part_size >= applications.size
+  for at, part in take parts {
     spec done = applications[..min(at * part_size, applications.size)]
 
-    invariant every name: Text {
-      filed_for(gathered, name) == waits_in(done, name, since, as_of)
+    invariant whole.since == since and whole.as_of == as_of and whole.holds(done)
+
+    spec both = applications[..min((at + 1) * part_size, applications.size)]
+    prove both == done + applications.chunk_up_to(at, part_size)
+    prove every name: Text {
+      whole.cases_of(name).plus(part.cases_of(name)) == cases_in(both, name, since, as_of)
+        and cases_in(both, name, since, as_of).size() <= both.size
+    } by {
+      one_case_each_at_most(both, name, since, as_of)
     }
 
-    invariant every name: Text {
-      carried_for(gathered, name) == carried_in(done, name, since, as_of)
-    }
-
-    invariant every name: Text {
-      withdrawn_for(gathered, name) == withdrawn_in(done, name, since, as_of)
-    }
-
-    invariant every _, cases in gathered { cases.size() > 0 }
-
-    spec before = gathered
-    for permit_type, cases in part.cases {
-      invariant every name: Text {
-        filed_for(gathered, name)
-          == filed_for(before, name) + if _rest.has(name) { [] } else { part.waits_of(name) }
-      }
-
-      invariant every name: Text {
-        carried_for(gathered, name)
-          == carried_for(before, name) + if _rest.has(name) { [] } else { part.carried_of(name) }
-      }
-
-      invariant every name: Text {
-        withdrawn_for(gathered, name)
-          == withdrawn_for(before, name) + if _rest.has(name) { 0 } else { part.withdrawn_of(name) }
-      }
-
-      invariant every _, so_far in gathered { so_far.size() > 0 }
-
-      prove withdrawn_for(gathered, permit_type) <= applications.size
-      prove cases.withdrawn == part.withdrawn_of(permit_type) <= applications.size
-      gathered.get_or_insert(permit_type, Gathered {}).add(cases)
-    }
-
-    prove applications[..min((at + 1) * part_size, applications.size)]
-      == done + applications.chunk_up_to(at, part_size)
+    whole.append(part)
   }
 
-  prove parts.size * part_size >= applications.size
-  prove every at in 0..gathered.size { gathered.value_at(at).size() <= applications.size } by {
-    prove tally.joined(gathered.value_at(at).filed) == filed_for(gathered, gathered.key_at(at))
-    prove gathered.value_at(at).carried == carried_for(gathered, gathered.key_at(at))
-    history.one_wait_each_at_most(applications, gathered.key_at(at), since, as_of)
+  Report.of(whole, uses_cores: true)
+}
+
+// Adds the cases of a later part of the same list.
+fn Caseload.append(edit self, take later: Caseload) {
+  proved require every name: Text {
+    @cases_of(name).plus(later.cases_of(name)).size() <= Size.max_items()
   }
 
-  report_on(gathered, since, as_of)
-}
-
-// One type's cases from several parts. The waits are tallied where they lie, and aren't copied into
-// one list.
-type Gathered { filed: List<[Wait]> = [], carried: List<Carried> = [], withdrawn: Size = 0 }
-
-fn Gathered.add(edit self, cases: read Cases) {
-  from cases
-
-  proved require @withdrawn + cases.withdrawn <= Size.largest()
-
-  @filed.push(cases.filed)
-  @carried.extend(cases.carried)
-  @withdrawn += cases.withdrawn
-}
-
-spec fn Gathered.size(self) -> Int { tally.joined(@filed).size + @carried.size }
-
-spec fn filed_for(gathered: Map<Str, Gathered>, permit_type: Str) -> [Wait] {
-  if gathered.get(permit_type) is some(cases) { tally.joined(cases.filed) } else { [] }
-}
-
-spec fn carried_for(gathered: Map<Str, Gathered>, permit_type: Str) -> [Carried] {
-  if gathered.get(permit_type) is some(cases) { cases.carried } else { [] }
-}
-
-spec fn withdrawn_for(gathered: Map<Str, Gathered>, permit_type: Str) -> Int {
-  gathered.get(permit_type)?.withdrawn else 0
-}
-
-fn report_on(gathered: Map<Str, Gathered>, since: Date?, as_of: Date) -> Report {
-  proved require every at in 0..gathered.size { 0 < gathered.value_at(at).size() <= Size.largest() }
-
-  claim result.since == since and result.as_of == as_of
+  claim @since == old @since and @as_of == old @as_of
   claim every name: Text {
-    (waits, carried) = (filed_for(gathered, name), carried_for(gathered, name))
-    result.has_curve_with(name, waits, carried)
-      and result.has_backlog(name, waits, carried, withdrawn_for(gathered, name))
+    @cases_of(name) == (old self).cases_of(name).plus((old later).cases_of(name))
   }
 
-  built = parallel.filled_by(gathered.size, at => {
-    cases = gathered.value_at(at)
-    Curve.of(tally.with_carried(cases.filed, cases.carried))
-  })
+  spec added = later
+  entries = (take later.stores).into_list()
+  for at, (permit_type, store) in take entries {
+    invariant every name: Text {
+      @cases_of(name) == (old self).cases_of(name).plus(added.cases_among_first(at, name))
+    }
 
-  prove every at, curve in built {
-    curve.describes_with(tally.joined(gathered.value_at(at).filed), gathered.value_at(at).carried)
+    if edit @stores.get(permit_type) is some(earlier) {
+      earlier.append(store)
+    } else {
+      @stores.put(permit_type, store)
+    }
+  }
+}
+
+// A type's cases, or no cases unless it's one of this many first types.
+spec fn Caseload.cases_among_first(self, types: Int, permit_type: Str) -> Cases {
+  if @stores.position(permit_type) is some(position) and position < types {
+    @cases_of(permit_type)
+  } else {
+    Cases {}
+  }
+}
+
+fn Report.of(caseload: Caseload, uses_cores: Bool = false) -> Report {
+  claim result.since == caseload.since and result.as_of == caseload.as_of
+  claim every name: Text { result.has_figures_of(name, caseload.cases_of(name)) }
+
+  (since, as_of) = (caseload.since, caseload.as_of)
+  stores = caseload.stores
+  curves = if uses_cores {
+    parallel.filled_by(stores.size, at => Curve.of(stores.value_at(at).tally()))
+  } else {
+    List.filled_by(stores.size, at => Curve.of(stores.value_at(at).tally()))
   }
 
-  var curves = Map<Text, Curve>(), backlogs = Map<Text, Backlog>()
-  curves.reserve(built.size)
-  for at, curve in take built {
+  prove every at, made in curves {
+    made.describes_with(stores.value_at(at).cases().filed, stores.value_at(at).cases().carried)
+  }
+
+  var report = Report { since, as_of, curves: Map(), backlogs: Map(), shortcuts: Shortcuts.new() }
+  report.curves.reserve(curves.size)
+  for at, made in take curves {
+    invariant report.since == since and report.as_of == as_of
     invariant every name: Text {
-      curves.has(name) == (gathered.position(name) is some(position) and position < at)
+      report.has_figures_of(name, caseload.cases_among_first(at, name))
     }
 
-    invariant every name, made in curves {
-      made.describes_with(filed_for(gathered, name), carried_for(gathered, name))
-    }
-
-    invariant every name: Text {
-      backlogs.has(name) == (since is not none and curves.has(name))
-    }
-
-    invariant every name, counted in backlogs {
-      counted.counts(
-        filed_for(gathered, name),
-        carried_for(gathered, name),
-        withdrawn_for(gathered, name),
-      )
-    }
-
+    permit_type = stores.key_at(at)
     if since is not none {
-      cases = gathered.value_at(at)
-      backlogs[gathered.key_at(at)] = backlog.behind(curve, cases.carried, cases.withdrawn)
+      report.backlogs[permit_type] = stores.value_at(at).backlog(made)
     }
 
-    curves[gathered.key_at(at)] = curve
+    report.curves[permit_type] = made
+    report.shortcuts.remember(permit_type, at)
   }
 
-  Report.new(since, as_of, curves, backlogs)
+  report
 }
 
 fn read_parts(
@@ -285,26 +243,16 @@ fn read_parts(
   )
 }
 
-// One type's cases. Without a period, all of them are in `filed`, and withdrawals aren't counted.
-type Cases { filed: List<Wait> = [], carried: List<Carried> = [], withdrawn: Size = 0 }
-  claim @withdrawn <= @filed.size + @carried.size
-
-fn Cases.tally(self) -> Tally {
-  claim result.counts_with(@filed, @carried)
-
-  tally.with_carried([@filed], @carried)
-}
-
 // The waits of each permit type. It keeps four bytes for each application, or 16 for one that's
 // carried into a period.
-pub type Caseload { since: Date?, as_of: Date, cases: Map<Text, Cases>, shortcuts: Shortcuts }
+pub type Caseload { since: Date?, as_of: Date, stores: Map<Text, CaseStore>, shortcuts: Shortcuts }
   claim runs_forward(@since, @as_of)
-  claim every _, cases in @cases { cases.filed.size + cases.carried.size > 0 }
+  claim every _, store in @stores { store.cases().size() > 0 }
 
 pub fn Caseload.new(as_of: Date) -> Caseload {
   claim result.since is none and result.as_of == as_of and result.holds([])
 
-  Caseload { since: none, as_of, cases: Map(), shortcuts: Shortcuts.new() }
+  Caseload.empty(none, as_of)
 }
 
 // A caseload for the days from `since` through `as_of`.
@@ -315,7 +263,13 @@ pub fn Caseload.for_period(since: Date, as_of: Date) -> Caseload fails BadPeriod
   }
 
   if since > as_of { fail BadPeriod { since, as_of } }
-  Caseload { ..Caseload.new(as_of), since }
+  Caseload.empty(since, as_of)
+}
+
+inline fn Caseload.empty(since: Date?, as_of: Date) -> Caseload {
+  proved require runs_forward(since, as_of)
+
+  Caseload { since, as_of, stores: Map(), shortcuts: Shortcuts.new() }
 }
 
 // Reads part of a list, which starts at `first_index` in the whole.
@@ -350,7 +304,7 @@ inline fn read_part(
   }
 
   today = days.day_number(as_of)
-  var caseload = Caseload { since, as_of, cases: Map(), shortcuts: Shortcuts.new() }
+  var caseload = Caseload.empty(since, as_of)
   for at, application in applications {
     invariant caseload.since == since
       and caseload.as_of == as_of
@@ -382,6 +336,8 @@ pub fn Caseload.add(edit self, application: Application) fails Problem {
   if application.wait(@as_of) is some(added) { @push(application, added, @since) }
 }
 
+// Adds an application, given its wait. `since` is always the caseload's own. It's passed in so that
+// a caller with no period can give a constant none, which compiles away the tests for a period.
 inline fn Caseload.push(edit self, application: Application, added: Wait, since: Date?) {
   proved require application.wait_on(@as_of.day_number()) == added and since == @since
 
@@ -389,36 +345,32 @@ inline fn Caseload.push(edit self, application: Application, added: Wait, since:
 
   if since is some(first_day) and history.is_closed_before(application, first_day) { return }
 
-  position = @shortcuts.position_or_insert(edit @cases, application.permit_type, () => Cases {})
-  edit cases = @cases.value_at(position)
+  is_withdrawn = since is not none and application.outcome is :withdrawn(date) and date <= @as_of
+  position = @shortcuts.position_or_insert(edit @stores, application.permit_type, CaseStore.new)
+  edit store = @stores.value_at(position)
   if since is some(first_day) and application.filed < first_day {
-    cases.carried.push(history.carry_in(application, added, first_day, proof_only(@as_of)))
+    case = history.carry_in(application, added, first_day, proof_only(@as_of))
+    store.add_carried(case, is_withdrawn)
   } else {
-    cases.filed.push(added)
+    store.add_filed(added, is_withdrawn)
   }
+}
 
-  if since is not none and application.outcome is :withdrawn(date) and date <= @as_of {
-    cases.withdrawn += 1
-  }
+spec fn Caseload.cases_of(self, permit_type: Str) -> Cases {
+  if @stores.get(permit_type) is some(store) { store.cases() } else { Cases {} }
 }
 
 // Whether it has each of these applications that counts under its own type, and no other.
 pub spec fn Caseload.holds(self, applications: [Application]) -> Bool {
-  every permit_type: Text {
-    @waits_of(permit_type) == waits_in(applications, permit_type, @since, @as_of)
-      and @carried_of(permit_type) == carried_in(applications, permit_type, @since, @as_of)
-      and @withdrawn_of(permit_type) == withdrawn_in(applications, permit_type, @since, @as_of)
+  every name: Text {
+    @cases_of(name) == cases_in(applications, name, @since, @as_of)
   }
 }
 
 // Whether it has all that it had before, and this application if that counts.
 pub spec fn Caseload.has_gained(self, before: Caseload, application: Application) -> Bool {
   every name: Text {
-    @waits_of(name) == before.waits_of(name) + waits_in([application], name, @since, @as_of)
-      and @carried_of(name)
-        == before.carried_of(name) + carried_in([application], name, @since, @as_of)
-      and @withdrawn_of(name)
-        == before.withdrawn_of(name) + withdrawn_in([application], name, @since, @as_of)
+    @cases_of(name) == before.cases_of(name).plus(cases_in([application], name, @since, @as_of))
   }
 }
 
@@ -426,61 +378,34 @@ pub spec fn Caseload.date(self) -> Date { @as_of }
 
 pub spec fn Caseload.first_day(self) -> Date? { @since }
 
-pub spec fn Caseload.waits_of(self, permit_type: Str) -> [Wait] {
-  if @cases.get(permit_type) is some(cases) { cases.filed } else { [] }
-}
+// An importer's claims read a type's filed, carried and withdrawn cases by these three.
+pub spec fn Caseload.waits_of(self, permit_type: Str) -> [Wait] { @cases_of(permit_type).filed }
 
 pub spec fn Caseload.carried_of(self, permit_type: Str) -> [Carried] {
-  if @cases.get(permit_type) is some(cases) { cases.carried } else { [] }
+  @cases_of(permit_type).carried
 }
 
 pub spec fn Caseload.withdrawn_of(self, permit_type: Str) -> Int {
-  @cases.get(permit_type)?.withdrawn else 0
+  @cases_of(permit_type).withdrawn
 }
 
 // The pending and decided counts behind a permit type's curve, or none if it has no cases. They're
 // empty if all of its cases are stalled.
 pub fn Caseload.tally(self, permit_type: Str) -> Tally? {
-  spec waits = @waits_of(permit_type)
-  spec carried = @carried_of(permit_type)
+  spec cases = @cases_of(permit_type)
 
-  claim (result is none) == (waits.is_empty() and carried.is_empty())
-  claim if result is some(counted) { counted.counts_with(waits, carried) }
+  claim (result is none) == (cases.size() == 0)
+  claim if result is some(counted) { counted.counts_with(cases.filed, cases.carried) }
 
-  (try @cases.get(permit_type)).tally()
+  (try @stores.get(permit_type)).tally()
 }
 
+// A report on the applications so far. More can be added afterward.
 pub fn Caseload.report(self) -> Report {
   claim result.since == @since and result.as_of == @as_of
-  claim every name: Text {
-    result.has_curve_with(name, @waits_of(name), @carried_of(name))
-      and result.has_backlog(name, @waits_of(name), @carried_of(name), @withdrawn_of(name))
-  }
+  claim every name: Text { result.has_figures_of(name, @cases_of(name)) }
 
-  var curves = Map<Text, Curve>(), backlogs = Map<Text, Backlog>()
-  for permit_type, cases in @cases {
-    invariant every done: Text {
-      curves.has(done) == (@cases.has(done) and not _rest.has(done))
-    }
-
-    invariant every done, made in curves { made.describes_with(@waits_of(done), @carried_of(done)) }
-    invariant every done: Text {
-      backlogs.has(done) == (@since is not none and curves.has(done))
-    }
-
-    invariant every done, counted in backlogs {
-      counted.counts(@waits_of(done), @carried_of(done), @withdrawn_of(done))
-    }
-
-    curve = Curve.of(cases.tally())
-    if @since is not none {
-      backlogs[permit_type] = backlog.behind(curve, cases.carried, cases.withdrawn)
-    }
-
-    curves[permit_type] = curve
-  }
-
-  Report.new(@since, @as_of, curves, backlogs)
+  Report.of(self)
 }
 
 // A curve for each permit type, in the order in which the types were first seen.
@@ -495,11 +420,13 @@ pub type Report {
 // Whether each type's curve and backlog are those of its own applications, and there are no others.
 pub spec fn Report.describes(self, applications: [Application]) -> Bool {
   every name: Text {
-    waits = waits_in(applications, name, @since, @as_of)
-    carried = carried_in(applications, name, @since, @as_of)
-    @has_curve_with(name, waits, carried)
-      and @has_backlog(name, waits, carried, withdrawn_in(applications, name, @since, @as_of))
+    @has_figures_of(name, cases_in(applications, name, @since, @as_of))
   }
+}
+
+spec fn Report.has_figures_of(self, permit_type: Str, cases: Cases) -> Bool {
+  @has_curve_with(permit_type, cases.filed, cases.carried)
+    and @has_backlog(permit_type, cases.filed, cases.carried, cases.withdrawn)
 }
 
 // Whether a type has the curve of these cases, or no curve if there are none.
@@ -537,18 +464,6 @@ pub spec fn Report.has_backlog(
   }
 }
 
-fn Report.new(
-  since: Date?,
-  as_of: Date,
-  take curves: Map<Text, Curve>,
-  take backlogs: Map<Text, Backlog>,
-) -> Report {
-  var shortcuts = Shortcuts.new()
-  for position in 0..curves.size { shortcuts.remember(curves.key_at(position), position) }
-
-  Report { since, as_of, curves, backlogs, shortcuts }
-}
-
 // A permit type's five counts for the period. Returns none if it has no cases in the period, or if
 // the report has no period.
 pub fn Report.backlog(self, permit_type: Str) -> Backlog? { @backlogs.get(permit_type) }
@@ -558,18 +473,13 @@ pub fn Report.backlog(self, permit_type: Str) -> Backlog? { @backlogs.get(permit
 pub fn Report.typical_wait(self, permit_type: Str) -> Age? {
   claim every applications: List<Application> {
     if @describes(applications) {
-      is_percentile(
-        waits_in(applications, permit_type, @since, @as_of),
-        carried_in(applications, permit_type, @since, @as_of),
-        50,
-        result,
-      )
+      cases = cases_in(applications, permit_type, @since, @as_of)
+      is_percentile(cases.filed, cases.carried, 50, result)
     }
   } by {
-    waits = waits_in(applications, permit_type, @since, @as_of)
-    carried = carried_in(applications, permit_type, @since, @as_of)
+    counted = cases_in(applications, permit_type, @since, @as_of)
     if @curves.get(permit_type) is some(found) {
-      curve.percentiles_are_exact(found, waits, carried, 50)
+      curve.percentiles_are_exact(found, counted.filed, counted.carried, 50)
     }
   }
 
@@ -606,13 +516,8 @@ pub spec fn Report.is_outlook(
 ) -> Bool {
   every applications: List<Application> {
     if @describes(applications) {
-      is_remaining_wait(
-        waits_in(applications, permit_type, @since, @as_of),
-        carried_in(applications, permit_type, @since, @as_of),
-        age,
-        percent,
-        answer,
-      )
+      cases = cases_in(applications, permit_type, @since, @as_of)
+      is_remaining_wait(cases.filed, cases.carried, age, percent, answer)
     }
   }
 }
@@ -764,21 +669,15 @@ inline fn Report.remaining(self, permit_type: Str, age: Age, percent: Percent) -
   claim @is_outlook(permit_type, age, percent, result) by {
     prove every applications: List<Application> {
       if @describes(applications) {
-        is_remaining_wait(
-          waits_in(applications, permit_type, @since, @as_of),
-          carried_in(applications, permit_type, @since, @as_of),
-          age,
-          percent,
-          result,
-        )
+        cases = cases_in(applications, permit_type, @since, @as_of)
+        is_remaining_wait(cases.filed, cases.carried, age, percent, result)
       }
     } by {
-      waits = waits_in(applications, permit_type, @since, @as_of)
-      carried = carried_in(applications, permit_type, @since, @as_of)
+      counted = cases_in(applications, permit_type, @since, @as_of)
       if @curves.get(permit_type) is some(found) {
-        curve.remaining_waits_are_exact(found, waits, carried, age, percent, result)
+        curve.remaining_waits_are_exact(found, counted.filed, counted.carried, age, percent, result)
       } else {
-        no_cases_give_no_answer(waits, age, percent)
+        no_cases_give_no_answer(counted.filed, age, percent)
       }
     }
   }

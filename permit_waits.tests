@@ -29,7 +29,7 @@ test "a caseload and its report each keep a shortcut to every type" {
 
   report = caseload.report()
   for position, name in names {
-    expect caseload.shortcuts.find(caseload.cases, name) == position
+    expect caseload.shortcuts.find(caseload.stores, name) == position
     expect report.shortcuts.find(report.curves, name) == position
   }
 }

@@ -8,8 +8,9 @@ import ./permit_waits {
   Age, Application, Carried, Caseload, Curve, NotOpen, Percent, Problem, Report, Tally, Wait,
   estimate, estimate_period,
 }
+import ./src/cases { Cases, cases_in }
 import ./src/curve { answer_alike }
-import ./src/history { carried_in, waits_in, withdrawn_in }
+import ./src/history
 import ./src/holds
 import ./src/tally { cases_with, decided_with, pending_at, pending_with }
 import ./src/kaplan_meier { are_decided, is_percentile, is_remaining_wait, is_share }
@@ -23,7 +24,7 @@ pub proof fn typical_wait_is_the_median(
 ) {
   claim if estimate(applications, as_of) returns report
       and report.typical_wait(permit_type) returns answer {
-    is_percentile(waits_in(applications, permit_type, none, as_of), [], 50, answer)
+    is_percentile(cases_in(applications, permit_type, none, as_of).filed, [], 50, answer)
   }
 }
 
@@ -36,7 +37,7 @@ pub proof fn remaining_wait_is_from_its_own_type(
   claim if estimate(applications, as_of) returns report
       and report.remaining_wait(asked, percent) returns answer {
     is_remaining_wait(
-      waits_in(applications, asked.permit_type, none, as_of),
+      cases_in(applications, asked.permit_type, none, as_of).filed,
       [],
       asked.age_on(as_of.day_number()),
       percent,
@@ -133,7 +134,7 @@ pub proof fn no_slow_case_vanishes(
   spec filed = applications.filter(
     application => application.permit_type == permit_type and application.filed <= report.as_of
   )
-  spec waits = waits_in(applications, permit_type, none, report.as_of)
+  spec waits = cases_in(applications, permit_type, none, report.as_of).filed
   claim (report.curves.get(permit_type)?.cases else 0) == filed.size
   claim pending_at(waits, age)
     == filed.count(application => application.age_on(report.as_of.day_number()) >= age)
@@ -285,15 +286,14 @@ pub proof fn period_counts_each_age_once(
 ) {
   require since <= as_of, every application in applications { not application.runs_backward() }
 
-  spec waits = waits_in(applications, permit_type, since, as_of)
-  spec carried = carried_in(applications, permit_type, since, as_of)
-  claim pending_with(waits, carried, age) == applications.count(case => {
+  spec counted = cases_in(applications, permit_type, since, as_of)
+  claim pending_with(counted.filed, counted.carried, age) == applications.count(case => {
     case.permit_type == permit_type
       and not case.is_stalled(since, as_of)
       and had_age(case, since.day_number(), as_of.day_number(), age)
   })
 
-  claim decided_with(waits, carried, age) == applications.count(case => {
+  claim decided_with(counted.filed, counted.carried, age) == applications.count(case => {
     case.permit_type == permit_type
       and case.outcome is :decided(date)
       and since <= date <= as_of
@@ -380,7 +380,7 @@ pub proof fn early_period_changes_nothing(
     curve.same_cases_answer_alike(
       a,
       b,
-      waits_in(applications, permit_type, none, whole.as_of),
+      cases_in(applications, permit_type, none, whole.as_of).filed,
       [],
       age,
       day,
@@ -414,11 +414,10 @@ pub proof fn stalled_case_changes_nothing(
   }
 
   as_of = with_it.as_of
-  waits = waits_in(before + after, permit_type, since, as_of)
-  carried = carried_in(before + after, permit_type, since, as_of)
+  counted = cases_in(before + after, permit_type, since, as_of)
   curve_is_of_the_others(with_it, before, stalled, after, permit_type, since)
   if with_it.curves.get(permit_type) is some(a) and without.curves.get(permit_type) is some(b) {
-    curve.same_cases_answer_alike(a, b, waits, carried, age, day, percent)
+    curve.same_cases_answer_alike(a, b, counted.filed, counted.carried, age, day, percent)
   }
 }
 

@@ -275,54 +275,3 @@ pub spec fn Application.carried_into(self, since: Date?, as_of: Date) -> Carried
   proof ages_never_fall(self, first_day.day_number(), as_of.day_number())
   Carried { first_age: @first_age(first_day, as_of), wait }
 }
-
-// The waits of the applications of one type that were filed from `since` through `as_of`.
-pub spec fn waits_in(
-  applications: [Application],
-  permit_type: Str,
-  since: Date?,
-  as_of: Date,
-) -> [Wait] {
-  applications.flat_map(application => {
-    if application.permit_type == permit_type and application.filed_in(since, as_of) is some(wait) {
-      [wait]
-    } else {
-      []
-    }
-  })
-}
-
-// The cases of one type that were carried into that period.
-pub spec fn carried_in(
-  applications: [Application],
-  permit_type: Str,
-  since: Date?,
-  as_of: Date,
-) -> [Carried] {
-  claim if since is none { result.is_empty() }
-
-  applications.flat_map(application => {
-    if application.permit_type == permit_type
-        and application.carried_into(since, as_of) is some(case) {
-      [case]
-    } else {
-      []
-    }
-  })
-}
-
-// How many cases of one type were withdrawn in that period. Without a period, they aren't counted.
-pub spec fn withdrawn_in(
-  applications: [Application],
-  permit_type: Str,
-  since: Date?,
-  as_of: Date,
-) -> Int {
-  applications.count(application => {
-    application.permit_type == permit_type
-      and not application.runs_backward()
-      and application.outcome is :withdrawn(date)
-      and since is some(first_day)
-      and first_day <= date <= as_of
-  })
-}

@@ -13,7 +13,7 @@ proof fn each_case_has_a_wait(
   spec filed = applications.filter(
     application => application.permit_type == permit_type and application.filed <= as_of
   )
-  spec waits = waits_in(applications, permit_type, none, as_of)
+  spec waits = cases_in(applications, permit_type, none, as_of).filed
   claim waits.size == filed.size
   claim pending_at(waits, age)
     == filed.count(application => application.age_on(as_of.day_number()) >= age)
@@ -42,21 +42,15 @@ proof fn no_age_is_skipped(application: Application, first: DayNumber, last: Day
 }
 
 // Whether these cases are the ones that were counted, for the backlog and for the curve.
-spec fn add_up(
-  cases: [Application],
-  waits: [Wait],
-  carried: [Carried],
-  withdrawn: Int,
-  since: Date,
-  as_of: Date,
-) -> Bool {
-  decided = waits.count(wait => wait.is_decided()) + carried.count(case => case.wait.is_decided())
+spec fn add_up(cases: [Application], counted: Cases, since: Date, as_of: Date) -> Bool {
+  Cases { filed, carried, withdrawn } = counted
+  decided = filed.count(wait => wait.is_decided()) + carried.count(case => case.wait.is_decided())
   carried.size == cases.count(case => case.filed < since)
-    and waits.size == cases.count(case => case.filed >= since)
+    and filed.size == cases.count(case => case.filed >= since)
     and decided == cases.count(case => case.outcome is :decided(date) and date <= as_of)
     and withdrawn == cases.count(case => case.outcome is :withdrawn(date) and date <= as_of)
-    and cases.size == carried.size + waits.size
-    and cases_with(waits, carried) == cases.count(case => not case.is_stalled(since, as_of))
+    and cases.size == carried.size + filed.size
+    and cases_with(filed, carried) == cases.count(case => not case.is_stalled(since, as_of))
     and cases.size == decided + withdrawn + cases.count(case => case.is_open_at(as_of.day_number()))
 }
 
@@ -68,9 +62,7 @@ spec fn are_accounted_for(
 ) -> Bool {
   add_up(
     with_office(applications, name, since, as_of),
-    waits_in(applications, name, since, as_of),
-    carried_in(applications, name, since, as_of),
-    withdrawn_in(applications, name, since, as_of),
+    cases_in(applications, name, since, as_of),
     since,
     as_of,
   )
@@ -111,12 +103,8 @@ proof fn accounts_join(a: [Application], b: [Application], name: Text, since: Da
 proof fn cases_join(a: [Application], b: [Application], name: Text, since: Date, as_of: Date) {
   claim with_office(a + b, name, since, as_of)
     == with_office(a, name, since, as_of) + with_office(b, name, since, as_of)
-  claim waits_in(a + b, name, since, as_of)
-    == waits_in(a, name, since, as_of) + waits_in(b, name, since, as_of)
-  claim carried_in(a + b, name, since, as_of)
-    == carried_in(a, name, since, as_of) + carried_in(b, name, since, as_of)
-  claim withdrawn_in(a + b, name, since, as_of)
-    == withdrawn_in(a, name, since, as_of) + withdrawn_in(b, name, since, as_of)
+  claim cases_in(a + b, name, since, as_of)
+    == cases_in(a, name, since, as_of).plus(cases_in(b, name, since, as_of))
 }
 
 proof fn curve_is_of_the_others(
@@ -131,26 +119,25 @@ proof fn curve_is_of_the_others(
   require stalled.is_stalled(since, report.as_of)
 
   spec as_of = report.as_of
-  spec waits = waits_in(before + after, name, since, as_of)
-  spec carried = carried_in(before + after, name, since, as_of)
+  spec counted = cases_in(before + after, name, since, as_of)
   claim if report.curves.get(name) is some(made) {
-    made.describes_with(waits, carried)
+    made.describes_with(counted.filed, counted.carried)
   } else {
-    waits.is_empty() and carried.is_empty()
+    counted.filed.is_empty() and counted.carried.is_empty()
   }
 
   cases_join(before, after, name, since, as_of)
   cases_join(before, [stalled], name, since, as_of)
   cases_join(before + [stalled], after, name, since, as_of)
-  prove waits_in([stalled], name, since, as_of).is_empty()
-  prove waits_in(before + [stalled] + after, name, since, as_of) == waits
+  prove cases_in([stalled], name, since, as_of).filed.is_empty()
+  prove cases_in(before + [stalled] + after, name, since, as_of).filed == counted.filed
   if report.curves.get(name) is some(made) {
     curve.stalled_case_is_ignored(
       made,
-      waits,
-      carried_in(before, name, since, as_of),
-      carried_in([stalled], name, since, as_of),
-      carried_in(after, name, since, as_of),
+      counted.filed,
+      cases_in(before, name, since, as_of).carried,
+      cases_in([stalled], name, since, as_of).carried,
+      cases_in(after, name, since, as_of).carried,
     )
   }
 }
@@ -163,9 +150,9 @@ proof fn none_is_carried_in(
 ) {
   require every application in applications { since <= application.filed }
 
-  claim carried_in(applications, permit_type, since, as_of).is_empty()
-  claim waits_in(applications, permit_type, since, as_of)
-    == waits_in(applications, permit_type, none, as_of)
+  claim cases_in(applications, permit_type, since, as_of).carried.is_empty()
+  claim cases_in(applications, permit_type, since, as_of).filed
+    == cases_in(applications, permit_type, none, as_of).filed
 
   if applications.size > 0 {
     none_is_carried_in(applications[..applications.size - 1], permit_type, since, as_of)
