@@ -208,7 +208,7 @@ fn Report.of(caseload: Caseload, uses_cores: Bool = false) -> Report {
 
     permit_type = stores.key_at(at)
     if since is not none {
-      report.backlogs[permit_type] = stores.value_at(at).backlog(made)
+      report.backlogs[permit_type] = stores.value_at(at).backlog(made.decided)
     }
 
     report.curves[permit_type] = made

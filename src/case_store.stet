@@ -2,7 +2,6 @@
 
 import ./backlog { Backlog }
 import ./cases { Cases }
-import ./curve { Curve }
 import ./tally { Tally }
 import ./wait { Carried, Wait }
 
@@ -65,8 +64,15 @@ pub fn CaseStore.tally(self) -> Tally {
   tally.with_carried(lists, @carried)
 }
 
-pub fn CaseStore.backlog(self, curve: Curve) -> Backlog {
-  proved require curve.describes_with(@cases().filed, @cases().carried)
+// Every case counts here, stalled or not. The caller says how many were decided, which saves going
+// through the waits again once they've been tallied.
+pub fn CaseStore.backlog(self, decided: Int) -> Backlog {
+  proved require decided == @cases().decided()
 
-  backlog.behind(curve, @carried, @withdrawn)
+  claim result.counts(@cases().filed, @cases().carried, @cases().withdrawn)
+
+  carried_in = @carried.size
+  filed = @earlier_filed.sum(waits => waits.size) + @filed.size
+  still_open = carried_in + filed - decided - @withdrawn
+  Backlog { carried_in, filed, decided, withdrawn: @withdrawn, still_open }
 }

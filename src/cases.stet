@@ -9,6 +9,10 @@ pub spec data Cases { filed: List<Wait> = [], carried: List<Carried> = [], withd
 
 pub spec fn Cases.size(self) -> Int { @filed.size + @carried.size }
 
+pub spec fn Cases.decided(self) -> Int {
+  @filed.count(wait => wait.is_decided()) + @carried.count(case => case.wait.is_decided())
+}
+
 pub spec fn Cases.plus(self, later: Cases) -> Cases {
   Cases {
     filed: @filed + later.filed,
