@@ -301,14 +301,10 @@ pub proof fn period_counts_each_age_once(
   })
 
   if applications.last() is some(last) {
-    period_counts_each_age_once(
-      applications[..applications.size - 1],
-      permit_type,
-      since,
-      as_of,
-      age,
-    )
-    no_age_is_skipped(last, since.day_number(), as_of.day_number(), age)
+    rest = applications[..applications.size - 1]
+    period_counts_each_age_once(rest, permit_type, since, as_of, age)
+    last_case_adds_its_counts(applications, permit_type, since, as_of, age)
+    one_case_counts_once(last, permit_type, since, as_of, age)
   }
 }
 

@@ -23,6 +23,45 @@ proof fn each_case_has_a_wait(
   }
 }
 
+proof fn last_case_adds_its_counts(
+  applications: [Application],
+  name: Text,
+  since: Date,
+  as_of: Date,
+  age: Age,
+) {
+  require applications.size > 0
+
+  spec all = cases_in(applications, name, since, as_of)
+  spec rest = cases_in(applications[..applications.size - 1], name, since, as_of)
+  spec last = cases_in([applications[applications.size - 1]], name, since, as_of)
+  claim pending_with(all.filed, all.carried, age)
+    == pending_with(rest.filed, rest.carried, age) + pending_with(last.filed, last.carried, age)
+  claim decided_with(all.filed, all.carried, age)
+    == decided_with(rest.filed, rest.carried, age) + decided_with(last.filed, last.carried, age)
+
+  prove all == rest.plus(last)
+}
+
+proof fn one_case_counts_once(case: Application, name: Text, since: Date, as_of: Date, age: Age) {
+  require since <= as_of, not case.runs_backward()
+
+  spec counted = cases_in([case], name, since, as_of)
+  claim pending_with(counted.filed, counted.carried, age) == Int(
+    case.permit_type == name
+      and not case.is_stalled(since, as_of)
+      and had_age(case, since.day_number(), as_of.day_number(), age)
+  )
+  claim decided_with(counted.filed, counted.carried, age) == Int(
+    case.permit_type == name
+      and case.outcome is :decided(date)
+      and since <= date <= as_of
+      and case.age_on(date.day_number()) == age
+  )
+
+  no_age_is_skipped(case, since.day_number(), as_of.day_number(), age)
+}
+
 proof fn no_age_is_skipped(application: Application, first: DayNumber, last: DayNumber, age: Int) {
   require first <= last, not application.runs_backward()
   decreases last - first
@@ -98,6 +137,27 @@ proof fn accounts_join(a: [Application], b: [Application], name: Text, since: Da
   claim are_accounted_for(a + b, name, since, as_of)
 
   cases_join(a, b, name, since, as_of)
+  sums_join(
+    with_office(a, name, since, as_of),
+    with_office(b, name, since, as_of),
+    cases_in(a, name, since, as_of),
+    cases_in(b, name, since, as_of),
+    since,
+    as_of,
+  )
+}
+
+proof fn sums_join(
+  a: [Application],
+  b: [Application],
+  in_a: Cases,
+  in_b: Cases,
+  since: Date,
+  as_of: Date,
+) {
+  require add_up(a, in_a, since, as_of), add_up(b, in_b, since, as_of)
+
+  claim add_up(a + b, in_a.plus(in_b), since, as_of)
 }
 
 proof fn cases_join(a: [Application], b: [Application], name: Text, since: Date, as_of: Date) {
