@@ -17,7 +17,7 @@ import parallel
 import time { Date }
 import ./src/backlog
 import ./src/case_store { CaseStore }
-import ./src/cases { Cases, cases_in }
+import ./src/cases { Cases, cases_in, cases_join, one_case_each_at_most }
 import ./src/curve
 import ./src/days
 import ./src/history

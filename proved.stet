@@ -8,7 +8,7 @@ import ./permit_waits {
   Age, Application, Carried, Caseload, Curve, NotOpen, Percent, Problem, Report, Tally, Wait,
   estimate, estimate_period,
 }
-import ./src/cases { Cases, cases_in }
+import ./src/cases { Cases, cases_in, cases_join }
 import ./src/curve { answer_alike }
 import ./src/history
 import ./src/holds

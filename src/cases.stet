@@ -1,5 +1,7 @@
 // Which of the applications count under one permit type, and how. Only claims use this.
 
+part proofs/cases
+
 import time { Date }
 import ./history { Application }
 import ./wait { Carried, Wait }

@@ -37,6 +37,7 @@ fn estimate_in_parts(
       whole.cases_of(name).plus(part.cases_of(name)) == cases_in(both, name, since, as_of)
         and cases_in(both, name, since, as_of).size() <= both.size
     } by {
+      cases_join(done, applications.chunk_up_to(at, part_size), name, since, as_of)
       one_case_each_at_most(both, name, since, as_of)
     }
 

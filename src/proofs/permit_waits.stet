@@ -1,19 +1,6 @@
-// Why reading or searching a list in parts gives what taking it whole would.
+// Why searching a list in parts finds what searching it whole would.
 
 part of permit_waits
-
-proof fn one_case_each_at_most(
-  applications: [Application],
-  permit_type: Str,
-  since: Date?,
-  as_of: Date,
-) {
-  claim cases_in(applications, permit_type, since, as_of).size() <= applications.size
-
-  if applications.size > 0 {
-    one_case_each_at_most(applications[..applications.size - 1], permit_type, since, as_of)
-  }
-}
 
 proof fn parts_join(
   report: Report,

@@ -136,6 +136,9 @@ proof fn accounts_join(a: [Application], b: [Application], name: Text, since: Da
 
   claim are_accounted_for(a + b, name, since, as_of)
 
+  prove with_office(a + b, name, since, as_of)
+    == with_office(a, name, since, as_of) + with_office(b, name, since, as_of)
+
   cases_join(a, b, name, since, as_of)
   sums_join(
     with_office(a, name, since, as_of),
@@ -158,13 +161,6 @@ proof fn sums_join(
   require add_up(a, in_a, since, as_of), add_up(b, in_b, since, as_of)
 
   claim add_up(a + b, in_a.plus(in_b), since, as_of)
-}
-
-proof fn cases_join(a: [Application], b: [Application], name: Text, since: Date, as_of: Date) {
-  claim with_office(a + b, name, since, as_of)
-    == with_office(a, name, since, as_of) + with_office(b, name, since, as_of)
-  claim cases_in(a + b, name, since, as_of)
-    == cases_in(a, name, since, as_of).plus(cases_in(b, name, since, as_of))
 }
 
 proof fn curve_is_of_the_others(
