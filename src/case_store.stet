@@ -7,12 +7,15 @@ import ./wait { Carried, Wait }
 
 // When stores are appended, their filed waits stay in the lists that they were read into, and are
 // tallied there. That saves copying them all into one.
+//
+// The `where` follows from the claims. But without it, `stet add` warns a user that counting a
+// withdrawal could overflow.
 pub type CaseStore {
   earlier_filed: List<List<Wait>> = [],
   filed: List<Wait> = [],
   carried: List<Carried> = [],
   withdrawn: Size = 0,
-}
+} where withdrawn <= Size.max_items() + filed.size + carried.size
   claim @withdrawn <= @cases().size()
   claim @earlier_filed.flat_map(waits => waits).size <= Size.max_items()
 
