@@ -1,5 +1,7 @@
 // Keeps one permit type's cases as they're read.
 
+part proofs/case_store
+
 import ./backlog { Backlog }
 import ./cases { Cases }
 import ./tally { Tally }
@@ -74,6 +76,8 @@ pub fn CaseStore.backlog(self, decided: Int) -> Backlog {
 
   claim result.counts(@cases().filed, @cases().carried, @cases().withdrawn)
 
+  // The lists' sizes add up to the size of the whole.
+  proof sizes_add_up(@earlier_filed)
   carried_in = @carried.size
   filed = @earlier_filed.sum(waits => waits.size) + @filed.size
   still_open = carried_in + filed - decided - @withdrawn

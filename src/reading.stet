@@ -116,7 +116,11 @@ inline fn read_part(
       fail BadHistory { index: first_index + at, problem }
     }
 
+    spec before = caseload
     if found is some(added) { caseload.push(application, added, since) }
+
+    // It held those before this one, and has gained this one if it counts.
+    proof holds_one_more(before, caseload, applications, at)
   }
 
   caseload

@@ -1,6 +1,20 @@
-// Why searching a list in parts finds what searching it whole would.
+// Why reading or searching a list a piece at a time gives what taking it whole would.
 
 part of permit_waits
+
+proof fn holds_one_more(before: Caseload, after: Caseload, applications: [Application], at: Size) {
+  require at < applications.size, after.since == before.since, after.as_of == before.as_of
+  require before.holds(applications[..at]), after.has_gained(before, applications[at])
+
+  claim after.holds(applications[..at + 1])
+
+  prove applications[..at + 1] == applications[..at] + [applications[at]]
+  prove every name: Text {
+    after.cases_of(name) == cases_in(applications[..at + 1], name, after.since, after.as_of)
+  } by {
+    cases_join(applications[..at], [applications[at]], name, after.since, after.as_of)
+  }
+}
 
 proof fn parts_join(
   report: Report,
