@@ -1,4 +1,4 @@
-// A user's program that makes every call, and relies on the package's claims. slow/importers.sh
+// A user's program that makes every call, and relies on the package's claims. test/importer.sh
 // releases it in a project of its own.
 
 must only panic explicitly
