@@ -239,11 +239,6 @@ pub proof fn cases_never_get_younger(application: Application, earlier: Date, la
     after is some(wait)
       and 0 <= wait.age() - before.age() <= later.day_number() - earlier.day_number()
   }
-
-  start = application.filed.day_number()
-  (first, second) =
-    (application.last_seen(earlier.day_number()), application.last_seen(later.day_number()))
-  if start <= first <= second { range_list_join(start, first, second) }
 }
 
 // No wait, and no share above 0, reaches an age at which the tally shows nobody pending.

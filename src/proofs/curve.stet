@@ -287,12 +287,4 @@ pub proof fn heights_keep_order(curve: Curve, earlier: Int, later: Int) {
   spec before = height(steps, taken_by(steps, earlier))
   spec after = height(steps, taken_by(steps, later))
   claim F64(after) / F64(whole) <= F64(before) / F64(whole)
-
-  floats_keep_order(after, before)
-}
-
-proof fn floats_keep_order(low: Parts, high: Parts) {
-  require low <= high
-
-  claim F64(low) / F64(whole) <= F64(high) / F64(whole)
 }

@@ -136,9 +136,6 @@ proof fn accounts_join(a: [Application], b: [Application], name: Text, since: Da
 
   claim are_accounted_for(a + b, name, since, as_of)
 
-  prove with_office(a + b, name, since, as_of)
-    == with_office(a, name, since, as_of) + with_office(b, name, since, as_of)
-
   cases_join(a, b, name, since, as_of)
   sums_join(
     with_office(a, name, since, as_of),
