@@ -16,8 +16,26 @@ fn caseload_of(application: Application, as_of: Date) -> Caseload {
   claim if succeeds { result.holds([application]) }
 
   var caseload = Caseload.new(as_of)
-  caseload.add(application)
+  add_to(edit caseload, application)
   caseload
+}
+
+fn add_to(edit caseload: Caseload, application: Application) {
+  claim caseload.date() == (old caseload).date()
+    and caseload.first_day() == (old caseload).first_day()
+  claim if succeeds { caseload.has_gained(old caseload, application) }
+
+  caseload.add(application)
+}
+
+fn report_on(caseload: Caseload) -> Report {
+  claim every name: Text {
+    (waits, carried) = (caseload.waits_of(name), caseload.carried_of(name))
+    result.has_curve_with(name, waits, carried)
+      and result.has_backlog(name, waits, carried, caseload.withdrawn_of(name))
+  }
+
+  caseload.report()
 }
 
 fn period_at_once(applications: [Application], since: Date, as_of: Date) -> Report {
@@ -57,7 +75,7 @@ fn answers_are_right(today: Date) -> Bool {
     and report.remaining_waits([application]).size == 1
     and date_for(report, application) is none
     and caseload.tally("deck") is not none
-    and caseload.report().curves.size == 1
+    and report_on(caseload).curves.size == 1
     and period_at_once([application], today, today).backlog("deck")?.still_open == 1
     and Caseload.for_period(today, today).report().since == today
     and (curve.median(), curve.percentile(25), curve.remaining(1)) == (3, 3, 2)
