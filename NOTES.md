@@ -18,9 +18,10 @@ README.md explains the words that these rules use.
 
 ## Other rules
 - If a period and a history both run backward, the failure is the period's.
-- A case that was filed before a period is carried in even if holds have kept its age at 0.
+- A case that was filed before a period is carried in even if holds have kept its age at 0. A curve's `cases` includes those carried in, unless they're stalled.
 - A report's types are in the order of their first cases that count, and a stalled case counts for that.
 - A type whose cases are all stalled has an empty tally, and a curve with no cases. A stalled case can be asked about like any other.
 - Before day 0 the share waiting is 1, on any curve that has a case, even if age 0 is unseen.
+- The demo prints "not known" where there's no answer, except that a wait with no period is "too few finished".
 - The demo finds its columns by name, in any order, and ignores any others.
 - The only no-break space that the demo drops is U+00A0. An id may be empty.

@@ -112,7 +112,7 @@ These hold for every input, and are proved of the code that ships. proved.stet h
 - The share still waiting never rises. It's within 4 in 10^12 of the exact curve before it's turned into a float.
 - No answer is given across an unseen age, except that a share which has reached 0 stays 0.
 - A stalled case changes no share or wait. Nor does a period that begins on or before the earliest filing.
-- Unless cases are carried in, no median is given that most cases are known to have outlasted. And if half were decided by some age, there's a median that's no later. Remaining waits have the same two guarantees.
+- No median is given that most cases are known to have outlasted, and if half were decided by some age, there's a median that's no later. The same goes for remaining waits. These are proved only where no case is carried in.
 - A case that stays open has waited just its remaining wait by its likely date, and not by the day before. A higher percentage never gives an earlier date.
 - A call fails exactly as [Refusals](#refusals) says, and none hangs or panics. That leaves out running out of memory, and passing an age or a percentage outside its range.
 
@@ -122,7 +122,7 @@ The rest is only tested, by `stet test --scripts`.
 - The formula is compared with a textbook example of Kaplan-Meier.
 - Examples cover the order of a report's types, the default of 50 percent, the failures' wording, the demo, and that the shortcuts which make lookups fast are recorded.
 - The built package is compared with plain versions on a million applications.
-- The examples on this page are run, and a program that makes every call is proved and released in a project of its own. Each script takes under a minute, so no check is left in slow/.
+- The programs and the demo's commands on this page are run, and a program that makes every call is proved and released in a project of its own. Each script takes under a minute, so there's no slow/ folder to run by hand.
 
 ## How the figures can mislead
 Look at a curve's `cases` and `decided`, or its tally, before you publish its waits. These examples are for a report dated June 30, 2026.
